@@ -10,5 +10,20 @@ pub fn Person.role(self) -> Role {
   if @hours is none { :relative } else { :partner }
 }
 
-// People are keyed by their member id.
-pub data Couple { people: Map<Text, Person> }
+pub data Invitation { name: Text, role: Role, invited_by: Text }
+
+// People and invitations are keyed by member id.
+pub data Couple { people: Map<Text, Person>, invitations: Map<Text, Invitation> = Map() }
+
+pub fn Couple.partner_count(self) -> Int { @people.count((_, person) => person.role() == :partner) }
+
+// An open invitation holds a partner's place, so that accepting one never makes a third partner.
+pub fn Couple.has_room_for_partner(self) -> Bool {
+  @partner_count() + @invitations.count((_, invitation) => invitation.role == :partner) < 2
+}
+
+// Removes a person or their invitation, along with any invitations that they sent.
+pub fn Couple.remove(edit self, member_id: Str) {
+  @people.retain((id, _) => id != member_id)
+  @invitations.retain((id, invitation) => id != member_id and invitation.invited_by != member_id)
+}

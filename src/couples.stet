@@ -5,17 +5,25 @@ import json { Json }
 import server/http { Created, Reply, Request, Response, SignedIn }
 import server/saved_state { Tx }
 import server/verbs { Verbs }
-import ./couple { Couple, Person, Role }
+import ./access
+import ./couple { Couple, Invitation, Person, Role }
 import ./hours { Hours }
 import ./state { database }
 
 pub fn add_routes(edit router: http.Router<Text>) {
   router.read("GET /couples", list)
   router.write("POST /couples", create)
+  router.read("GET /couples/:couple_id", show)
+  router.write("POST /couples/:couple_id/invitations", invite)
+  router.write("POST /couples/:couple_id/accept", accept)
+  router.write("DELETE /couples/:couple_id/people/:member_id", remove)
 }
 
+const max_people = 100  // in one couple, counting invitations
+
 data PersonView is Json { id: Text, name: Text, role: Role, hours: Hours? }
-data CoupleView is Json { id: Text, people: List<PersonView> }
+data InvitationView is Json { id: Text, name: Text, role: Role }
+data CoupleView is Json { id: Text, people: List<PersonView>, invitations: List<InvitationView> }
 data CoupleList is Json { couples: List<CoupleView> }
 
 fn view(couple_id: Str, couple: Couple) -> CoupleView {
@@ -23,13 +31,23 @@ fn view(couple_id: Str, couple: Couple) -> CoupleView {
     PersonView { id, name: person.name, role: person.role(), hours: person.hours }
   })
 
-  CoupleView { id: couple_id, people }
+  invitations = couple.invitations.map((id, invitation) => {
+    InvitationView { id, name: invitation.name, role: invitation.role }
+  })
+
+  CoupleView { id: couple_id, people, invitations }
 }
 
 fn list(caller: SignedIn<Text>, request: Request) -> CoupleList {
   database.read(request, state => {
     rows = state.couples.all_with_key(it => it.member, caller.id)
     CoupleList { couples: rows.map(row => view(row.key(), row.value())) }
+  })
+}
+
+fn show(caller: SignedIn<Text>, request: Request, couple_id: Str) -> CoupleView {
+  database.read(request, state => {
+    view(couple_id, access.member(state, couple_id, caller.id).couple(state))
   })
 }
 
@@ -51,5 +69,68 @@ fn create(caller: SignedIn<Text>, request: Request, new: NewCouple) -> Response 
     couple = Couple { people: Map.of_pairs([(tx.user_id, founder)]) }
     state.couples.insert(id, couple)
     Created(view(id, couple)).respond()
+  })
+}
+
+data NewInvitation is Json { name: Text, role: Role }
+
+// Inviting someone again replaces their invitation, so nobody has a spare.
+fn invite(
+  caller: SignedIn<Text>,
+  request: Request,
+  couple_id: Str,
+  new: NewInvitation,
+) -> Response {
+  database.write(request, caller, (state, tx) => {
+    var couple = access.partner(state, couple_id, tx.user_id).couple(state)
+    invitee = tx.members.by_name(new.name) else fail error.bad_request(code: "unknown_member")
+    if couple.people.has(invitee.id) { fail error.conflict(code: "already_joined") }
+    couple.remove(invitee.id)
+    if new.role == :partner and not couple.has_room_for_partner() {
+      fail error.conflict(code: "two_partners_already")
+    }
+
+    if couple.people.size + couple.invitations.size >= max_people {
+      fail error.conflict(code: "too_many_people")
+    }
+
+    couple.invitations[invitee.id] = Invitation {
+      name: invitee.name,
+      role: new.role,
+      invited_by: tx.user_id,
+    }
+
+    state.couples.put(couple_id, couple)
+    Created(InvitationView { id: invitee.id, name: invitee.name, role: new.role }).respond()
+  })
+}
+
+data Acceptance is Json { hours: Hours? }
+
+fn accept(caller: SignedIn<Text>, request: Request, couple_id: Str, sent: Acceptance) -> Response {
+  if sent.hours is some(hours) { check_zone(hours) }
+  database.write(request, caller, (state, tx) => {
+    var couple = error.found(state.couples.get(couple_id))
+    invitation = error.found(couple.invitations.get(tx.user_id))
+    person = Person { name: invitation.name, hours: sent.hours }
+    error.check(person.role() == invitation.role, "a partner sends hours, and a relative doesn't")
+    couple.remove(tx.user_id)
+    couple.people[tx.user_id] = person
+    state.couples.put(couple_id, couple)
+    http.json_of(200, view(couple_id, couple))
+  })
+}
+
+fn remove(caller: SignedIn<Text>, request: Request, couple_id: Str, member_id: Str) -> Response {
+  database.write(request, caller, (state, tx) => {
+    viewer = access.member(state, couple_id, tx.user_id)
+    couple = viewer.couple(state)
+    if not viewer.may_remove(couple, member_id) { fail error.forbidden(code: "not_allowed") }
+    if not (couple.people.has(member_id) or couple.invitations.has(member_id)) {
+      fail error.not_found()
+    }
+
+    state.remove_person(couple_id, member_id)
+    http.empty(204)
   })
 }

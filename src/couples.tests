@@ -1,5 +1,6 @@
-import server/scenarios { kill, start }
-import ./helpers { hours_in, sign_up, with_server }
+import tasks
+import server/scenarios { becomes_true, kill, start }
+import ./helpers { hours_in, send_invitation, new_home, sign_up, with_server }
 
 with scenarios
 
@@ -36,5 +37,66 @@ test "a member is in at most 50 couples" {
     ann = sign_up("ann")
     for _ in 0..50 { expect ann.post("/couples", hours_in("UTC")).status() == 201 }
     expect ann.post("/couples", hours_in("UTC")).status() == 409
+  })
+}
+
+test "only an invited member can join, and only in the role that they were offered" {
+  with_server(() => {
+    (home, cy) = (new_home(), sign_up("cy"))
+    expect cy.post("{home.path}/accept", `{}`).status() == 404
+    expect send_invitation(home.bo.client, home.path, "cy", "partner").status() == 409
+    expect send_invitation(home.bo.client, home.path, "ann", "relative").status() == 409
+    expect send_invitation(home.bo.client, home.path, "nobody", "relative").status() == 400
+    expect send_invitation(home.bo.client, home.path, "cy", "relative").status() == 201
+    expect cy.get(home.path).status() == 404
+    expect cy.post("{home.path}/accept", hours_in("UTC")).status() == 400
+    expect cy.post("{home.path}/accept", `{}`).text_at("people.2.role") == "relative"
+  })
+}
+
+test "two invitations at once can't make three partners" {
+  with_server(() => {
+    (ann, _, _) = (sign_up("ann"), sign_up("guest0"), sign_up("guest1"))
+    path = "/couples/{ann.post("/couples", hours_in("UTC")).text_at("id")}"
+    statuses = simulate(only: [], () => {
+      tasks.map_index(2, i => send_invitation(ann, path, "guest{i}", "partner").status())
+    })
+
+    expect statuses.has(201) and statuses.has(409)
+  })
+}
+
+test "a partner can remove a relative, who can't come back, but not the other partner" {
+  with_server(() => {
+    home = new_home()
+    (aunt, uncle) = (home.add_relative("aunt"), home.add_relative("uncle"))
+    expect home.remove(by: home.ann, whom: home.bo) == 403
+    expect home.remove(by: aunt, whom: uncle) == 403
+    expect home.remove(by: uncle, whom: uncle) == 204
+    expect home.remove(by: home.bo, whom: aunt) == 204
+    expect aunt.client.post("{home.path}/accept", `{}`).status() == 404
+    expect home.ann.client.get(home.path).int_at("people.size") == 2
+  })
+}
+
+test "an invitation ends when its sender leaves, and a couple when its last partner does" {
+  with_server(() => {
+    (home, cy) = (new_home(), sign_up("cy"))
+    aunt = home.add_relative("aunt")
+    expect send_invitation(home.bo.client, home.path, "cy", "relative").status() == 201
+    expect home.remove(by: home.bo, whom: home.bo) == 204
+    expect cy.post("{home.path}/accept", `{}`).status() == 404
+
+    expect home.ann.client.delete("/me").status() == 204
+    expect becomes_true(10s, () => aunt.client.get(home.path).status() == 404)
+  })
+}
+
+test "a deleted account's invitations are withdrawn" {
+  with_server(() => {
+    (home, cy) = (new_home(), sign_up("cy"))
+    expect send_invitation(home.ann.client, home.path, "cy", "relative").status() == 201
+    expect cy.delete("/me").status() == 204
+    expect becomes_true(10s, () => home.ann.client.get(home.path).int_at("invitations.size") == 0)
   })
 }

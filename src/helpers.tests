@@ -1,18 +1,13 @@
 // What the scenes share. A scene runs the real server on a simulated network, disk and clock, and
 // starts on Monday 2027-03-01, just after 09:00 UTC.
 import json
-import server/scenarios { TestClient, anonymous, as_user }
+import server/scenarios { Reply, TestClient, anonymous, as_user }
 import ./main
 
 pub fn with_server(scene: fn()) { scenarios.run(main.main, scene) }
 
 pub fn sign_up(name: Str) -> TestClient {
   as_user(name).with_login(anonymous().post("/join", "name={name}&password={name}+password", :form))
-}
-
-pub fn log_in(name: Str) -> TestClient {
-  as_user(name)
-    .with_login(anonymous().post("/login", "name={name}&password={name}+password", :form))
 }
 
 // A request's body that gives a partner's hours.
@@ -22,4 +17,38 @@ pub fn hours_in(time_zone: Str, quiet_from: Str = "23:00", quiet_until: Str = "0
     .put("quiet_from", quiet_from)
     .put("quiet_until", quiet_until)
   json.object().object("hours", hours).finish()
+}
+
+pub fn send_invitation(by: TestClient, couple_path: Str, name: Str, role: Str) -> Reply {
+  by.post("{couple_path}/invitations", json.object().put("name", name).put("role", role).finish())
+}
+
+pub data Member { id: Text, client: TestClient }
+
+// A couple. Ann lives in London and Bo in Tokyo, and both are quiet from 23:00 to 07:00. So in UTC,
+// until London's clocks change on March 28, Ann is awake from 07:00 to 23:00 and Bo from 22:00 to
+// 14:00.
+pub data Home { path: Text, ann: Member, bo: Member }
+
+fn join(by: TestClient, couple_path: Str, name: Str, role: Str, body: Str) -> Member {
+  client = sign_up(name)
+  id = send_invitation(by, couple_path, name, role).text_at("id")
+  expect client.post("{couple_path}/accept", body).status() == 200
+  Member { id, client }
+}
+
+pub fn new_home(name_prefix: Str = "") -> Home {
+  client = sign_up("{name_prefix}ann")
+  created = client.post("/couples", hours_in("Europe/London"))
+  path = "/couples/{created.text_at("id")}"
+  bo = join(client, path, "{name_prefix}bo", "partner", hours_in("Asia/Tokyo"))
+  Home { path, ann: Member { id: created.text_at("people.0.id"), client }, bo }
+}
+
+pub fn Home.add_relative(self, name: Str) -> Member {
+  join(@ann.client, @path, name, "relative", "\{}")
+}
+
+pub fn Home.remove(self, by: Member, whom: Member) -> Int {
+  by.client.delete("{@path}/people/{whom.id}").status()
 }

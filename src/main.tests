@@ -2,17 +2,27 @@
 import server/access_test { Customer }
 import server/request_search
 import server/scenarios { day, wait }
-import ./helpers { hours_in, log_in, sign_up, with_server }
+import ./helpers { new_home, sign_up, with_server }
 
 fn set_up_customer(name: Str) -> Customer {
-  (owner, spare) = (sign_up(name), log_in(name))
-  _ = owner.post("/couples", hours_in("Europe/London"))
-  Customer { people: [owner], leavers: [(spare, spare.new_request("POST", "/logout", ""))] }
+  home = new_home("{name}-")
+  (aunt, former) = (home.add_relative("{name}-aunt"), home.add_relative("{name}-former"))
+  Customer {
+    people: [home.ann.client, home.bo.client, aunt.client],
+    refused: [(aunt.client, "POST /couples/:couple_id/invitations")],
+    leavers: [
+      (former.client, home.ann.client.new_request("DELETE", "{home.path}/people/{former.id}", "")),
+    ],
+  }
 }
 
 test "each route keeps couples apart" with scenarios {
   set_time_limit(5m)
-  access_test.run(with_server, set_up_customer)
+
+  // Any member may be invited, by the name that they signed up with.
+  access_test.run(with_server, set_up_customer, [
+    :shared_input("POST /couples/:couple_id/invitations", "name"),
+  ])
 }
 
 // This fails if a generated request breaks a rule in state.stet, causes a panic or gets a 500.

@@ -5,11 +5,12 @@ import ./couple { Couple }
 
 pub const max_couples_per_member = 50
 
-pub data CoupleIndexes { member: store.Index<Text> }
+pub data CoupleIndexes { member: store.Index<Text>, invitee: store.Index<Text> }
 
 pub CoupleIndexes is store.Indexes<Text, Couple> {
   fn add_keys(edit self, _id: Text, couple: Couple) {
     for member_id, _ in couple.people { @member.add(member_id) }
+    for member_id, _ in couple.invitations { @invitee.add(member_id) }
   }
 }
 
@@ -21,10 +22,25 @@ pub State is store.Tables
 
 pub const database = saved_state.Database<State>.new()
 
-// Deletes a removed member's rows. The library calls it as that member.
-pub fn State.remove_member(edit self, edit tx: Tx, _member_id: Str) {
+// Takes someone out of a couple. When its last partner goes, so does the couple.
+pub fn State.remove_person(edit self, couple_id: Str, member_id: Str) {
   State { couples: _ } = self  // A new table won't compile until it's listed here.
-  for id in @couples.all_with_key(it => it.member, tx.user_id).keys() { @couples.remove(id) }
+  var couple = @couples.get(couple_id) else panic("the caller has found this couple")
+  couple.remove(member_id)
+  if couple.partner_count() > 0 {
+    @couples.put(couple_id, couple)
+  } else {
+    @couples.remove(couple_id)
+  }
+}
+
+// Takes a deleted account out of one couple, and returns false once it's in none. The library calls
+// this as that member.
+pub fn State.leave_next_couple(edit self, edit tx: Tx, _member_id: Str) -> Bool {
+  couple_ids = @couples.all_with_key(it => it.member, tx.user_id).limit(1).keys()
+    + @couples.all_with_key(it => it.invitee, tx.user_id).limit(1).keys()
+  @remove_person(couple_ids.first() else return false, tx.user_id)
+  true
 }
 
 pub State is saved_state.Stored {
@@ -33,8 +49,14 @@ pub State is saved_state.Stored {
   fn rules(before: State, after: State, edit tx: Tx) {
     State { couples } = after  // A new table won't compile until it's listed here.
 
-    only_its_people = couples.all_old_rows(before.couples, couple => couple.people.has(tx.user_id))
-    tx.guard_rule("only its own people change a couple", only_its_people)
+    only_its_people = couples.all_old_rows(before.couples, couple => {
+      couple.people.has(tx.user_id) or couple.invitations.has(tx.user_id)
+    })
+
+    tx.guard_rule("only its own people and invitees change a couple", only_its_people)
+
+    one_or_two = couples.all_new_values(before.couples, it => it.partner_count(), n => 1 <= n <= 2)
+    tx.guard_rule("a couple has one or two partners", one_or_two)
 
     tx.guard_rule(
       "a member is in at most 50 couples",

@@ -1,0 +1,41 @@
+// Who is asking, and what they may do. Handlers don't test the caller themselves.
+import error
+import ./couple { Couple }
+import ./state { State }
+
+pub type Standing = partner | relative
+
+// Someone who belongs to a couple. Only this module can make one.
+pub check Viewer {
+  pub readonly couple_id: Text,
+  pub readonly member_id: Text,
+  pub readonly standing: Standing,
+}
+
+// Someone else's couple gets 404, as if it didn't exist.
+pub fn member(state: State, couple_id: Str, member_id: Str) -> Viewer {
+  couple = error.found(state.couples.get(couple_id))
+  standing: Standing = match error.found(couple.people.get(member_id)).role() {
+    :partner => :partner
+    :relative => :relative
+  }
+
+  Viewer { couple_id, member_id, standing }
+}
+
+pub fn partner(state: State, couple_id: Str, member_id: Str) -> Viewer {
+  viewer = member(state, couple_id, member_id)
+  if viewer.standing != :partner { fail error.forbidden(code: "partners_only") }
+  viewer
+}
+
+pub fn Viewer.couple(self, state: State) -> Couple {
+  state.couples.get(@couple_id) else panic("a viewer's couple exists")
+}
+
+// Anyone may leave, and a partner may remove a relative or an invitation, but not the other
+// partner.
+pub fn Viewer.may_remove(self, couple: Couple, member_id: Str) -> Bool {
+  member_id == @member_id
+    or (@standing == :partner and couple.people.get(member_id)?.role() != :partner)
+}
