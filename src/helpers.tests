@@ -52,3 +52,16 @@ pub fn Home.add_relative(self, name: Str) -> Member {
 pub fn Home.remove(self, by: Member, whom: Member) -> Int {
   by.client.delete("{@path}/people/{whom.id}").status()
 }
+
+// The server looks only at a file's first bytes.
+pub fn png() -> List<u8> { concat([[0x89], "PNG\r\n", [0x1a], "\npretend pixels"]) }
+
+// Adds a picture to the collection, and returns its id.
+pub fn Home.upload(self, sender: Member, query: Str = "") -> Text {
+  sender.client.call_with_bytes("POST", "{@path}/pictures?{query}", png()).text_at("id")
+}
+
+pub fn Home.listed_for(self, member: Member) -> List<Text> {
+  reply = member.client.get("{@path}/pictures")
+  List.filled_by(reply.int_at("pictures.size"), i => reply.text_at("pictures.{i}.id"))
+}

@@ -7,6 +7,7 @@ import ./helpers { new_home, sign_up, with_server }
 fn set_up_customer(name: Str) -> Customer {
   home = new_home("{name}-")
   (aunt, former) = (home.add_relative("{name}-aunt"), home.add_relative("{name}-former"))
+  for sender in [home.ann, aunt, former] { _ = home.upload(sender, "caption={name}+at+home") }
   Customer {
     people: [home.ann.client, home.bo.client, aunt.client],
     refused: [(aunt.client, "POST /couples/:couple_id/invitations")],

@@ -1,6 +1,8 @@
 // The stored data, and the rules that every change has to follow.
+import server/attachments
 import server/saved_state { Tx }
 import server/store
+import ./album { Album }
 import ./couple { Couple }
 
 pub const max_couples_per_member = 50
@@ -16,21 +18,27 @@ pub CoupleIndexes is store.Indexes<Text, Couple> {
 
 pub type State {
   pub couples: store.Table<Text, Couple, store.InMemory, CoupleIndexes> = store.Table(),
+  pub album: Album = Album(),
 }
 
 pub State is store.Tables
 
 pub const database = saved_state.Database<State>.new()
 
+pub const store_options: saved_state.Options = saved_state.Options {
+  files: attachments.Options { max_bytes_per_owner: 10 << 30 },
+}
+
 // Takes someone out of a couple. When its last partner goes, so does the couple.
 pub fn State.remove_person(edit self, couple_id: Str, member_id: Str) {
-  State { couples: _ } = self  // A new table won't compile until it's listed here.
+  State { couples: _, album: _ } = self  // A new table won't compile until it's listed here.
   var couple = @couples.get(couple_id) else panic("the caller has found this couple")
   couple.remove(member_id)
   if couple.partner_count() > 0 {
     @couples.put(couple_id, couple)
   } else {
     @couples.remove(couple_id)
+    @album.remove_couple(couple_id)
   }
 }
 
@@ -45,9 +53,10 @@ pub fn State.leave_next_couple(edit self, edit tx: Tx, _member_id: Str) -> Bool 
 
 pub State is saved_state.Stored {
   keeps_members = true
+  keeps_files = true
 
   fn rules(before: State, after: State, edit tx: Tx) {
-    State { couples } = after  // A new table won't compile until it's listed here.
+    State { couples, album } = after  // A new table won't compile until it's listed here.
 
     only_its_people = couples.all_old_rows(before.couples, couple => {
       couple.people.has(tx.user_id) or couple.invitations.has(tx.user_id)
@@ -57,6 +66,12 @@ pub State is saved_state.Stored {
 
     one_or_two = couples.all_new_values(before.couples, it => it.partner_count(), n => 1 <= n <= 2)
     tx.guard_rule("a couple has one or two partners", one_or_two)
+
+    only_own_album = album.changes_only_couples(before.album, couple_id => {
+      before.couples.get(couple_id) is some(couple) and couple.people.has(tx.user_id)
+    })
+
+    tx.guard_rule("only a couple's own people change its pictures", only_own_album)
 
     tx.guard_rule(
       "a member is in at most 50 couples",

@@ -1,0 +1,122 @@
+// The routes for sending, listing and fetching pictures.
+import codec
+import error
+import json { Json }
+import server/attachments
+import server/http { Created, Reply, Request, Response, SignedIn }
+import server/rules
+import server/verbs { Verbs }
+import ./access { Viewer }
+import ./album { Caption, Details, Picture }
+import ./state { State, database }
+
+const max_picture_bytes = 20 << 20
+
+pub fn add_routes(edit router: http.Router<Text>) {
+  router.read("GET /couples/:couple_id/pictures", list)
+  router.stream("GET /couples/:couple_id/pictures/:picture_id/file", download)
+  router.write("PATCH /couples/:couple_id/pictures/:picture_id", describe)
+  router.write("DELETE /couples/:couple_id/pictures/:picture_id", delete)
+  router.with(http.Options { max_body: max_picture_bytes, stream_body: true }, group => {
+    group.write_stream("POST /couples/:couple_id/pictures", add_picture)
+  })
+}
+
+data PictureView is Json { id: Text, sender_id: Text, added_at: Moment, caption: Text }
+data PictureList is Json { pictures: List<PictureView> }
+
+fn view(id: Str, picture: Picture) -> PictureView {
+  PictureView {
+    id,
+    sender_id: picture.sender_id,
+    added_at: picture.added_at,
+    caption: picture.details.caption,
+  }
+}
+
+fn list(caller: SignedIn<Text>, request: Request, couple_id: Str) -> PictureList {
+  database.read(request, state => {
+    viewer = access.member(state, couple_id, caller.id)
+    PictureList { pictures: state.album.list(viewer).map(((id, picture)) => view(id, picture)) }
+  })
+}
+
+fn download(
+  caller: SignedIn<Text>,
+  edit out: http.Stream,
+  request: Request,
+  couple_id: Str,
+  picture_id: Str,
+) {
+  picture = database.read(request, state => {
+    error.found(state.album.find(access.member(state, couple_id, caller.id), picture_id))
+  })
+
+  attachments.show(request, database.upload_folder(), picture.file, picture.media_type, edit out)
+}
+
+data NewPicture is http.Query { caption: Caption = "" }
+
+fn add_picture(
+  caller: SignedIn<Text>,
+  edit out: http.Stream,
+  request: Request,
+  couple_id: Str,
+  new: NewPicture,
+) {
+  // An id from `tx.new_id()` has a counter in it, whose gaps would show what others have added.
+  id = codec.hex(Random.bytes(16))
+  attachments.receive_only(
+    [:jpeg, :png, :webp, :gif],
+    request,
+    rules.caller(caller),
+    database.upload_folder(),
+    max_picture_bytes,
+    edit out,
+    database,
+    (state, tx) => {
+      viewer = access.member(state, couple_id, tx.user_id)
+      if not state.album.has_room(viewer) { fail error.conflict(code: "too_many_pictures") }
+
+      // Each sender has their own quota of bytes in each couple.
+      "{couple_id}/{viewer.member_id}"
+    },
+    (state, tx, file, file_type) => {
+      viewer = access.member(state, couple_id, tx.user_id)
+      picture = Picture {
+        file,
+        media_type: file_type.media_type,
+        sender_id: viewer.member_id,
+        added_at: tx.now,
+        details: Details { caption: new.caption },
+      }
+
+      state.album.add(viewer, id, picture)
+      Created(view(id, picture)).respond()
+    },
+  )
+}
+
+fn describe(
+  caller: SignedIn<Text>,
+  request: Request,
+  couple_id: Str,
+  picture_id: Str,
+  patch: http.Patch<Details>,
+) -> Response {
+  database.write(request, caller, (state, tx) => {
+    viewer = access.member(state, couple_id, tx.user_id)
+    picture = error.found(state.album.find(viewer, picture_id))
+    state.album.set_details(viewer, picture_id, patch.applied_to(picture.details))
+    http.empty(204)
+  })
+}
+
+fn delete(caller: SignedIn<Text>, request: Request, couple_id: Str, picture_id: Str) -> Response {
+  database.write(request, caller, (state, tx) => {
+    viewer = access.member(state, couple_id, tx.user_id)
+    _ = error.found(state.album.find(viewer, picture_id))
+    state.album.remove(viewer, picture_id)
+    http.empty(204)
+  })
+}

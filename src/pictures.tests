@@ -1,0 +1,79 @@
+import tasks
+import server/scenarios { becomes_true, count_files_containing, power_loss, start }
+import ./helpers { new_home, png, with_server }
+
+with scenarios
+
+test "a picture comes back byte for byte after a power failure" {
+  with_server(() => {
+    home = new_home()
+    id = home.upload(home.ann, "caption=At+the+lake")
+    power_loss()
+    start([])
+
+    expect home.bo.client.get("{home.path}/pictures").text_at("pictures.0.caption") == "At the lake"
+    fetched = home.bo.client.get("{home.path}/pictures/{id}/file")
+    expect fetched.bytes() == png() and fetched.header("content-type") == "image/png"
+  })
+}
+
+test "a file that isn't a picture is refused" {
+  with_server(() => {
+    home = new_home()
+    expect home.ann.client.post("{home.path}/pictures", "<svg></svg>", :text).status() == 415
+  })
+}
+
+test "a relative sees and changes only what they sent, and partners see it all" {
+  with_server(() => {
+    home = new_home()
+    aunt = home.add_relative("aunt")
+    (ours, hers) = (home.upload(home.ann), home.upload(aunt))
+    expect home.listed_for(aunt) == [hers]
+    expect home.listed_for(home.bo) == [ours, hers]
+
+    path = "{home.path}/pictures/{ours}"
+    expect aunt.client.get("{path}/file").status() == 404
+    expect aunt.client.patch(path, `{"caption":"Mine"}`).status() == 404
+    expect aunt.client.delete(path).status() == 404
+
+    expect home.bo.client.patch(path, `{"caption":"Ours"}`).status() == 204
+    expect home.ann.client.get("{home.path}/pictures").text_at("pictures.0.caption") == "Ours"
+    expect home.bo.client.delete(path).status() == 204
+    expect home.listed_for(home.ann) == [hers]
+  })
+}
+
+test "pictures stay when their sender leaves, and go with the last partner" {
+  with_server(() => {
+    home = new_home()
+    id = home.upload(home.bo)
+    expect home.remove(by: home.bo, whom: home.bo) == 204
+    expect home.listed_for(home.ann) == [id] and count_files_containing("pretend pixels") == 1
+
+    expect home.remove(by: home.ann, whom: home.ann) == 204
+    expect becomes_true(5m, () => count_files_containing("pretend pixels") == 0)
+  })
+}
+
+test "whatever fails, an acknowledged picture is kept and a retry doesn't save it twice" {
+  set_time_limit(5m)
+  with_server(() => {
+    home = new_home()
+    replies = simulate(() => tasks.map_index(2, i => upload_with_key(home, i)))
+    for reply in replies {
+      if reply.end is :status(201) {
+        file = home.bo.client.get("{home.path}/pictures/{reply.text_at("id")}/file")
+        expect file.bytes() == png()
+      }
+    }
+
+    for i in 0..2 { expect upload_with_key(home, i).status() == 201 }
+    expect home.listed_for(home.ann).size == 2
+  })
+}
+
+fn upload_with_key(home: helpers.Home, key: Int) -> scenarios.Reply {
+  client = home.ann.client.with_header("idempotency-key", "key-{key}")
+  client.call_with_bytes("POST", "{home.path}/pictures", png())
+}
