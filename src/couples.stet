@@ -16,6 +16,7 @@ pub fn add_routes(edit router: http.Router<Text>) {
   router.read("GET /couples/:couple_id", show)
   router.write("POST /couples/:couple_id/invitations", invite)
   router.write("POST /couples/:couple_id/accept", accept)
+  router.write("PUT /couples/:couple_id/hours", set_hours)
   router.write("DELETE /couples/:couple_id/people/:member_id", remove)
 }
 
@@ -59,9 +60,9 @@ fn caller_name(tx: Tx) -> Text {
   tx.members.get(tx.user_id)?.name else panic("whoever is signed in is a member")
 }
 
-data NewCouple is Json { hours: Hours }
+data NewHours is Json { hours: Hours }
 
-fn create(caller: SignedIn<Text>, request: Request, new: NewCouple) -> Response {
+fn create(caller: SignedIn<Text>, request: Request, new: NewHours) -> Response {
   check_zone(new.hours)
   id = codec.hex(Random.bytes(16))
   database.write(request, caller, (state, tx) => {
@@ -69,6 +70,16 @@ fn create(caller: SignedIn<Text>, request: Request, new: NewCouple) -> Response 
     couple = Couple { people: Map.of_pairs([(tx.user_id, founder)]) }
     state.couples.insert(id, couple)
     Created(view(id, couple)).respond()
+  })
+}
+
+fn set_hours(caller: SignedIn<Text>, request: Request, couple_id: Str, new: NewHours) -> Response {
+  check_zone(new.hours)
+  database.write(request, caller, (state, tx) => {
+    var couple = access.partner(state, couple_id, tx.user_id).couple(state)
+    couple.people[tx.user_id] = Person { name: caller_name(tx), hours: new.hours }
+    state.couples.put(couple_id, couple)
+    http.empty(204)
   })
 }
 

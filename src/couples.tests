@@ -100,3 +100,17 @@ test "a deleted account's invitations are withdrawn" {
     expect becomes_true(10s, () => home.ann.client.get(home.path).int_at("invitations.size") == 0)
   })
 }
+
+test "a partner changes their own hours, and a relative has none to change" {
+  with_server(() => {
+    home = new_home()
+    aunt = home.add_relative("aunt")
+    expect aunt.client.put("{home.path}/hours", hours_in("UTC")).status() == 403
+    expect home.bo.client.put("{home.path}/hours", hours_in("Mars/Olympus")).status() == 400
+    expect home.bo.client.put("{home.path}/hours", hours_in("Asia/Seoul")).status() == 204
+
+    shown = aunt.client.get(home.path)
+    expect shown.text_at("people.0.hours.time_zone") == "Europe/London"
+    expect shown.text_at("people.1.hours.time_zone") == "Asia/Seoul"
+  })
+}

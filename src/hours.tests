@@ -1,0 +1,47 @@
+pub fn utc(text: Str) -> Minute {
+  minute_of(time.parse("{text}:00Z") else panic("that's a time"))
+}
+
+pub fn routine_in(
+  time_zone: Str,
+  quiet_from: Str = "23:00",
+  quiet_until: Str = "07:00",
+) -> Routine {
+  Hours {
+    time_zone,
+    quiet_from: clock_time(quiet_from),
+    quiet_until: clock_time(quiet_until),
+  }.routine()
+}
+
+fn clock_time(text: Str) -> ClockTime { time.TimeOfDay.parse(text) else panic("that's a time") }
+
+test "quiet hours include their start and not their end" {
+  kathmandu = routine_in("Asia/Kathmandu")  // 5:45 ahead of UTC
+  expect not kathmandu.is_quiet(utc("2027-03-01T17:14"))
+  expect kathmandu.is_quiet(utc("2027-03-01T17:15"))
+  expect kathmandu.is_quiet(utc("2027-03-02T01:14"))
+  expect not kathmandu.is_quiet(utc("2027-03-02T01:15"))
+}
+
+test "a night worker is quiet by day" {
+  nurse = routine_in("UTC", "08:00", "15:00")
+  expect nurse.is_quiet(utc("2027-03-01T12:00")) and not nurse.is_quiet(utc("2027-03-01T02:00"))
+  expect nurse.next_waking(utc("2027-03-01T02:00")) == utc("2027-03-01T15:00")
+}
+
+test "a few quiet minutes are noticed in the middle of a stretch" {
+  napper = routine_in("UTC", "12:05", "12:07")
+  expect not napper.is_awake_throughout(utc("2027-03-01T12:00"), utc("2027-03-01T12:15"))
+  expect napper.is_awake_throughout(utc("2027-03-01T11:50"), utc("2027-03-01T12:05"))
+}
+
+test "waking follows the clock when it changes" {
+  london = routine_in("Europe/London")
+  expect london.next_waking(utc("2027-03-27T06:59")) == utc("2027-03-27T07:00")
+  expect london.next_waking(utc("2027-03-27T07:00")) == utc("2027-03-28T06:00")
+
+  // London's clocks skip these quiet hours on March 28.
+  skipped = routine_in("Europe/London", "01:10", "01:50")
+  expect skipped.next_waking(utc("2027-03-27T12:00")) == utc("2027-03-29T00:50")
+}
