@@ -3,9 +3,10 @@ import error
 import ./couple { Couple }
 import ./state { State }
 
-pub type Standing = partner | relative
+pub type Standing = partner | relative | frame
 
-// Someone who belongs to a couple. Only this module can make one.
+// Someone who belongs to a couple, or a partner's frame, whose `member_id` is that partner's. Only
+// this module can make one.
 pub check Viewer {
   pub readonly couple_id: Text,
   pub readonly member_id: Text,
@@ -28,6 +29,13 @@ pub fn partner(state: State, couple_id: Str, member_id: Str) -> Viewer {
   if viewer.standing != :partner { fail error.forbidden(code: "partners_only") }
   viewer
 }
+
+pub fn frame(state: State, caller_id: Str) -> Viewer {
+  ((couple_id, member_id), _) = error.found(state.frames.find(it => it.caller, caller_id))
+  Viewer { couple_id, member_id, standing: :frame }
+}
+
+pub fn Viewer.frame_key(self) -> (Text, Text) { (@couple_id, @member_id) }
 
 pub fn Viewer.couple(self, state: State) -> Couple {
   state.couples.get(@couple_id) else panic("a viewer's couple exists")

@@ -19,10 +19,10 @@ pub data Picture {
   details: Details,
 }
 
-// Whoever can see a picture may also edit or delete it.
+// A person who can see a picture may also edit or delete it.
 fn Picture.is_visible_to(self, viewer: Viewer) -> Bool {
   match viewer.standing {
-    :partner => true
+    :partner | :frame => true
     :relative => @sender_id == viewer.member_id
   }
 }

@@ -141,7 +141,8 @@ fn remove(caller: SignedIn<Text>, request: Request, couple_id: Str, member_id: S
       fail error.not_found()
     }
 
-    state.remove_person(couple_id, member_id)
+    state.remove_person(edit tx, couple_id, member_id)
+    tx.withhold_stored_responses(member_id)
     http.empty(204)
   })
 }

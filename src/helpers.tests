@@ -65,3 +65,9 @@ pub fn Home.listed_for(self, member: Member) -> List<Text> {
   reply = member.client.get("{@path}/pictures")
   List.filled_by(reply.int_at("pictures.size"), i => reply.text_at("pictures.{i}.id"))
 }
+
+// Returns a client that signs in as the partner's new frame.
+pub fn Home.pair(self, partner: Member) -> TestClient {
+  key = partner.client.post("{@path}/frame", "").text_at("key")
+  as_user("{partner.client.name}-frame").with_header("authorization", "Bearer {key}")
+}

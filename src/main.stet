@@ -11,6 +11,7 @@ import server/members
 import server/saved_state
 import ./accounts
 import ./couples
+import ./frames
 import ./pictures
 import ./state { database, store_options }
 
@@ -18,6 +19,7 @@ fn add_routes(edit router: http.Router<Text>) {
   accounts.add_routes(edit router)
   couples.add_routes(edit router)
   pictures.add_routes(edit router)
+  frames.add_routes(edit router)
   router.health("/healthz", () => true)
 }
 

@@ -8,8 +8,10 @@ fn set_up_customer(name: Str) -> Customer {
   home = new_home("{name}-")
   (aunt, former) = (home.add_relative("{name}-aunt"), home.add_relative("{name}-former"))
   for sender in [home.ann, aunt, former] { _ = home.upload(sender, "caption={name}+at+home") }
+  frame = home.pair(home.bo)
+  _ = frame.post("/frame/check-in", `{"held":[]}`)
   Customer {
-    people: [home.ann.client, home.bo.client, aunt.client],
+    people: [home.ann.client, home.bo.client, aunt.client, frame],
     refused: [(aunt.client, "POST /couples/:couple_id/invitations")],
     leavers: [
       (former.client, home.ann.client.new_request("DELETE", "{home.path}/people/{former.id}", "")),

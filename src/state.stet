@@ -1,9 +1,11 @@
 // The stored data, and the rules that every change has to follow.
+import server/api_keys
 import server/attachments
 import server/saved_state { Tx }
 import server/store
 import ./album { Album }
 import ./couple { Couple }
+import ./frame { Frame }
 
 pub const max_couples_per_member = 50
 
@@ -16,9 +18,17 @@ pub CoupleIndexes is store.Indexes<Text, Couple> {
   }
 }
 
+pub data FrameIndexes { caller: store.Index<Text> }
+
+pub FrameIndexes is store.Indexes<(Text, Text), Frame> {
+  fn add_keys(edit self, _key: (Text, Text), frame: Frame) { @caller.add_unique(frame.caller_id) }
+}
+
+// Frames are keyed by their couple's id and their partner's.
 pub type State {
   pub couples: store.Table<Text, Couple, store.InMemory, CoupleIndexes> = store.Table(),
   pub album: Album = Album(),
+  pub frames: store.Table<(Text, Text), Frame, store.InMemory, FrameIndexes> = store.Table(),
 }
 
 pub State is store.Tables
@@ -29,11 +39,21 @@ pub const store_options: saved_state.Options = saved_state.Options {
   files: attachments.Options { max_bytes_per_owner: 10 << 30 },
 }
 
+// The "team" that server/api_keys keeps a frame's key under.
+pub fn key_owner(couple_id: Str, member_id: Str) -> Text { "{couple_id}/{member_id}" }
+
+pub fn State.remove_frame(edit self, edit tx: Tx, couple_id: Str, member_id: Str) {
+  @frames.remove((couple_id, member_id))
+  api_keys.revoke_team_keys(edit tx, key_owner(couple_id, member_id))
+}
+
 // Takes someone out of a couple. When its last partner goes, so does the couple.
-pub fn State.remove_person(edit self, couple_id: Str, member_id: Str) {
-  State { couples: _, album: _ } = self  // A new table won't compile until it's listed here.
+pub fn State.remove_person(edit self, edit tx: Tx, couple_id: Str, member_id: Str) {
+  // A new table won't compile until it's listed here.
+  State { couples: _, album: _, frames: _ } = self
   var couple = @couples.get(couple_id) else panic("the caller has found this couple")
   couple.remove(member_id)
+  @remove_frame(edit tx, couple_id, member_id)
   if couple.partner_count() > 0 {
     @couples.put(couple_id, couple)
   } else {
@@ -44,10 +64,10 @@ pub fn State.remove_person(edit self, couple_id: Str, member_id: Str) {
 
 // Takes a deleted account out of one couple, and returns false once it's in none. The library calls
 // this as that member.
-pub fn State.leave_next_couple(edit self, edit tx: Tx, _member_id: Str) -> Bool {
-  couple_ids = @couples.all_with_key(it => it.member, tx.user_id).limit(1).keys()
-    + @couples.all_with_key(it => it.invitee, tx.user_id).limit(1).keys()
-  @remove_person(couple_ids.first() else return false, tx.user_id)
+pub fn State.leave_next_couple(edit self, edit tx: Tx, member_id: Str) -> Bool {
+  couple_ids = @couples.all_with_key(it => it.member, member_id).limit(1).keys()
+    + @couples.all_with_key(it => it.invitee, member_id).limit(1).keys()
+  @remove_person(edit tx, couple_ids.first() else return false, member_id)
   true
 }
 
@@ -56,7 +76,7 @@ pub State is saved_state.Stored {
   keeps_files = true
 
   fn rules(before: State, after: State, edit tx: Tx) {
-    State { couples, album } = after  // A new table won't compile until it's listed here.
+    State { couples, album, frames } = after  // A new table won't compile until it's listed here.
 
     only_its_people = couples.all_old_rows(before.couples, couple => {
       couple.people.has(tx.user_id) or couple.invitations.has(tx.user_id)
@@ -72,6 +92,12 @@ pub State is saved_state.Stored {
     })
 
     tx.guard_rule("only a couple's own people change its pictures", only_own_album)
+
+    only_own_frame = frames.all_changes(before.frames, ((_, member_id), old_frame, _) => {
+      tx.user_id == member_id or tx.user_id == old_frame?.caller_id
+    })
+
+    tx.guard_rule("only a frame and its partner change it", only_own_frame)
 
     tx.guard_rule(
       "a member is in at most 50 couples",

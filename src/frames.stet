@@ -1,0 +1,95 @@
+// The routes for giving a frame its key, and those that a frame calls with it.
+import error
+import json { Json }
+import server/account
+import server/api_keys
+import server/attachments
+import server/http { Request, Response, SignedIn }
+import server/members
+import server/verbs { Verbs }
+import ./access
+import ./album { Picture }
+import ./frame { Frame }
+import ./state { database, key_owner }
+
+pub fn add_routes(edit router: http.Router<Text>) {
+  router.with(members.slow, group => group.write("POST /couples/:couple_id/frame", pair))
+  router.write("DELETE /couples/:couple_id/frame", unpair)
+  router.with(http.Options { caller_kinds: ["team_key"], max_body: 2 << 20 }, group => {
+    group.write("POST /frame/check-in", check_in)
+    group.stream("GET /frame/pictures/:picture_id", download)
+  })
+}
+
+// Replaces the caller's frame with a new one, and adds its key to the response. A key outlasts the
+// session, so ten minutes after logging in this takes the password.
+fn pair(caller: SignedIn<Text>, request: Request, couple_id: Str) -> Response {
+  api_keys.create(
+    request,
+    caller,
+    account.password_if_sent(request),
+    "photo frame",
+    database,
+    password_grace: 600s,
+    (state, tx, key) => {
+      viewer = access.partner(state, couple_id, tx.user_id)
+      for other in api_keys.list(tx.members, :team(key_owner(couple_id, tx.user_id))) {
+        if other.id != key.id {
+          api_keys.revoke(edit tx, :team(key_owner(couple_id, tx.user_id)), other.id)
+        }
+      }
+
+      state.frames.put(viewer.frame_key(), Frame { caller_id: "key:{key.id}" })
+      http.json(201, json.object().finish())
+    },
+    rights: :team(key_owner(couple_id, caller.id)),
+    prefix: "frame_",
+  )
+}
+
+fn unpair(caller: SignedIn<Text>, request: Request, couple_id: Str) -> Response {
+  database.write(request, caller, (state, tx) => {
+    viewer = access.partner(state, couple_id, tx.user_id)
+    state.remove_frame(edit tx, couple_id, viewer.member_id)
+    http.empty(204)
+  })
+}
+
+// `held` is every picture that the frame has, and not just the new ones.
+data Report is Json { held: List<Text> }
+
+data Download is Json { id: Text, media_type: Text, size: Int, sha256: Text }
+data Instructions is Json { download: List<Download>, discard: List<Text> }
+
+fn download_of(id: Str, picture: Picture) -> Download {
+  Download {
+    id,
+    media_type: picture.media_type,
+    size: picture.file.blob.size,
+    sha256: picture.file.sha256,
+  }
+}
+
+fn check_in(caller: SignedIn<Text>, request: Request, report: Report) -> Response {
+  database.write(request, caller, (state, tx) => {
+    viewer = access.frame(state, tx.user_id)
+    pictures = state.album.list(viewer)
+    visible = Set.of(pictures.map(((id, _)) => id))
+    held = Set.of(report.held).intersection(visible)
+    state.frames.put(viewer.frame_key(), Frame { caller_id: tx.user_id, held })
+    http.json_of(200, Instructions {
+      download: pictures
+        .filter(((id, _)) => not held.has(id))
+        .map(((id, picture)) => download_of(id, picture)),
+      discard: report.held.filter(id => not visible.has(id)),
+    })
+  })
+}
+
+fn download(caller: SignedIn<Text>, edit out: http.Stream, request: Request, picture_id: Str) {
+  picture = database.read(request, state => {
+    error.found(state.album.find(access.frame(state, caller.id), picture_id))
+  })
+
+  attachments.show(request, database.upload_folder(), picture.file, picture.media_type, edit out)
+}

@@ -1,0 +1,60 @@
+import codec
+import sha256
+import server/scenarios { Reply, TestClient, day, wait }
+import ./helpers { new_home, png, with_server }
+
+with scenarios
+
+fn report_held(frame: TestClient, held: List<Text>) -> Reply {
+  frame.post("/frame/check-in", json.object().put("held", held).finish())
+}
+
+test "a frame is told what to download and what to discard" {
+  with_server(() => {
+    home = new_home()
+    (frame, id) = (home.pair(home.ann), home.upload(home.bo))
+    first = report_held(frame, [])
+    expect first.text_at("download.0.id") == id and first.int_at("download.0.size") == png().size
+    expect first.text_at("download.0.sha256") == codec.hex(sha256.sha256(png()))
+    expect frame.get("/frame/pictures/{id}").bytes() == png()
+
+    second = report_held(frame, [id])
+    expect second.int_at("download.size") == 0 and second.int_at("discard.size") == 0
+
+    expect home.bo.client.delete("{home.path}/pictures/{id}").status() == 204
+    expect report_held(frame, [id]).text_at("discard.0") == id
+  })
+}
+
+test "a frame's key opens only the frame's routes, and nothing else opens those" {
+  with_server(() => {
+    home = new_home()
+    frame = home.pair(home.ann)
+    expect frame.get("{home.path}/pictures").status() == 401
+    expect report_held(home.ann.client, []).status() == 401
+    expect home.add_relative("aunt").client.post("{home.path}/frame", "").status() == 403
+  })
+}
+
+test "a key ends when its frame is replaced or unpaired, or its partner leaves" {
+  with_server(() => {
+    home = new_home()
+    (replaced, anns, bos) = (home.pair(home.ann), home.pair(home.ann), home.pair(home.bo))
+    expect report_held(replaced, []).status() == 401 and report_held(anns, []).status() == 200
+
+    expect home.ann.client.delete("{home.path}/frame").status() == 204
+    expect report_held(anns, []).status() == 401 and report_held(bos, []).status() == 200
+
+    expect home.remove(by: home.bo, whom: home.bo) == 204
+    expect report_held(bos, []).status() == 401
+  })
+}
+
+test "an old session needs the password to pair a frame" {
+  with_server(() => {
+    home = new_home()
+    wait(day)
+    expect home.ann.client.post("{home.path}/frame", "").status() == 403
+    expect home.ann.client.post("{home.path}/frame", `{"password":"ann password"}`).status() == 201
+  })
+}
