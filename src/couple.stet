@@ -1,5 +1,5 @@
 // A couple, and the people who belong to it.
-import ./hours { Hours }
+import ./hours { Hours, Routine }
 
 pub type Role = partner | relative
 
@@ -16,6 +16,11 @@ pub data Invitation { name: Text, role: Role, invited_by: Text }
 pub data Couple { people: Map<Text, Person>, invitations: Map<Text, Invitation> = Map() }
 
 pub fn Couple.partner_count(self) -> Int { @people.count((_, person) => person.role() == :partner) }
+
+pub fn Couple.routine_of(self, partner_id: Str) -> Routine {
+  hours = @people.get(partner_id)?.hours else panic("the caller knows that they're a partner")
+  hours.routine()
+}
 
 // An open invitation holds a partner's place, so that accepting one never makes a third partner.
 pub fn Couple.has_room_for_partner(self) -> Bool {

@@ -1,6 +1,31 @@
 // What the service remembers about a frame.
+import json { Json }
+import ./hours { Minute, minute_of }
+import ./playlist { Playlist, never_shown }
 
 pub data Frame {
-  caller_id: Text,          // who the frame's key signs in as
-  held: Set<Text> = Set(),  // the pictures that it had at its last check-in
+  caller_id: Text,                        // who the frame's key signs in as
+  held: Set<Text> = Set(),                // the pictures that it had at its last check-in
+  last_shown: Map<Text, Minute> = Map(),  // by picture id
+  playlist: Playlist = Playlist {},       // the last one that it was given
+}
+
+pub fn Frame.when_last_shown(self, picture_id: Str) -> Minute {
+  @last_shown.get(picture_id) else never_shown
+}
+
+pub data PastShowing { picture_id: Text, at: Moment }
+pub PastShowing is Json
+
+// Notes what the frame holds and has shown, and forgets any picture that isn't `known`. A showing
+// may be reported twice, or out of order.
+pub fn Frame.record(edit self, held: [Text], shown: [PastShowing], known: Set<Text>, now: Moment) {
+  @held = Set.of(held.filter(id => known.has(id)))
+  for showing in shown {
+    // A frame whose clock is years ahead would otherwise put a picture out of rotation for as long.
+    minute = minute_of(min(showing.at, now))
+    @last_shown[showing.picture_id] = max(@when_last_shown(showing.picture_id), minute)
+  }
+
+  @last_shown.retain((id, _) => known.has(id))
 }

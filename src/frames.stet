@@ -1,6 +1,6 @@
 // The routes for giving a frame its key, and those that a frame calls with it.
 import error
-import json { Json }
+import json
 import server/account
 import server/api_keys
 import server/attachments
@@ -8,7 +8,7 @@ import server/http { Request, Response, SignedIn }
 import server/members
 import server/verbs { Verbs }
 import ./access
-import ./album { Picture }
+import ./check_ins { Report }
 import ./frame { Frame }
 import ./state { database, key_owner }
 
@@ -55,34 +55,10 @@ fn unpair(caller: SignedIn<Text>, request: Request, couple_id: Str) -> Response 
   })
 }
 
-// `held` is every picture that the frame has, and not just the new ones.
-data Report is Json { held: List<Text> }
-
-data Download is Json { id: Text, media_type: Text, size: Int, sha256: Text }
-data Instructions is Json { download: List<Download>, discard: List<Text> }
-
-fn download_of(id: Str, picture: Picture) -> Download {
-  Download {
-    id,
-    media_type: picture.media_type,
-    size: picture.file.blob.size,
-    sha256: picture.file.sha256,
-  }
-}
-
 fn check_in(caller: SignedIn<Text>, request: Request, report: Report) -> Response {
   database.write(request, caller, (state, tx) => {
     viewer = access.frame(state, tx.user_id)
-    pictures = state.album.list(viewer)
-    visible = Set.of(pictures.map(((id, _)) => id))
-    held = Set.of(report.held).intersection(visible)
-    state.frames.put(viewer.frame_key(), Frame { caller_id: tx.user_id, held })
-    http.json_of(200, Instructions {
-      download: pictures
-        .filter(((id, _)) => not held.has(id))
-        .map(((id, picture)) => download_of(id, picture)),
-      discard: report.held.filter(id => not visible.has(id)),
-    })
+    http.json_of(200, check_ins.check_in(edit state, viewer, report, tx.now))
   })
 }
 

@@ -2,6 +2,7 @@
 // starts on Monday 2027-03-01, just after 09:00 UTC.
 import json
 import server/scenarios { Reply, TestClient, anonymous, as_user }
+import ./check_ins { Instructions, Report, ShowingView }
 import ./main
 
 pub fn with_server(scene: fn()) { scenarios.run(main.main, scene) }
@@ -70,4 +71,14 @@ pub fn Home.listed_for(self, member: Member) -> List<Text> {
 pub fn Home.pair(self, partner: Member) -> TestClient {
   key = partner.client.post("{@path}/frame", "").text_at("key")
   as_user("{partner.client.name}-frame").with_header("authorization", "Bearer {key}")
+}
+
+pub fn send_report(frame: TestClient, report: Report) -> Instructions {
+  json.decode<Instructions>(frame.post("/frame/check-in", json.encode(report)).body)
+}
+
+// Checks in as a frame that downloads all that it's offered, and returns its playlist.
+pub fn sync(frame: TestClient) -> List<ShowingView> {
+  held = send_report(frame, Report { held: [] }).download.map(download => download.id)
+  send_report(frame, Report { held }).playlist
 }

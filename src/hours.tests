@@ -1,20 +1,4 @@
-pub fn utc(text: Str) -> Minute {
-  minute_of(time.parse("{text}:00Z") else panic("that's a time"))
-}
-
-pub fn routine_in(
-  time_zone: Str,
-  quiet_from: Str = "23:00",
-  quiet_until: Str = "07:00",
-) -> Routine {
-  Hours {
-    time_zone,
-    quiet_from: clock_time(quiet_from),
-    quiet_until: clock_time(quiet_until),
-  }.routine()
-}
-
-fn clock_time(text: Str) -> ClockTime { time.TimeOfDay.parse(text) else panic("that's a time") }
+import ./hours_helpers { routine_in, utc }
 
 test "quiet hours include their start and not their end" {
   kathmandu = routine_in("Asia/Kathmandu")  // 5:45 ahead of UTC

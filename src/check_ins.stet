@@ -1,0 +1,89 @@
+// A check-in, from what a frame reports to what it's told.
+import json { Json }
+import ./access { Viewer }
+import ./album { Picture }
+import ./frame { Frame, PastShowing }
+import ./hours { minute_of, moment_of }
+import ./playlist { Candidate, Showing, Situation }
+import ./state { State }
+
+// `held` is every picture that the frame has, and not just the new ones.
+pub data Report { held: List<Text>, shown: List<PastShowing> = [] }
+pub Report is Json
+
+pub data Download { id: Text, media_type: Text, size: Int, sha256: Text }
+pub data ShowingView { starts_at: Moment, ends_at: Moment, picture_id: Text, caption: Text }
+
+// `now` lets a frame correct its clock.
+pub data Instructions {
+  now: Moment,
+  download: List<Download>,
+  discard: List<Text>,
+  playlist: List<ShowingView>,
+  playlist_ends_at: Moment,
+}
+
+pub Instructions is Json
+
+pub fn check_in(edit state: State, viewer: Viewer, report: Report, now: Moment) -> Instructions {
+  pictures = Map.of_pairs(state.album.list(viewer))
+  var frame = state.frames.get(viewer.frame_key()) else panic("this frame has just signed in")
+  frame.record(report.held, report.shown, Set.of(pictures.keys()), now)
+  frame.playlist = situation_of(state, viewer, frame, pictures, now).plan()
+  state.frames.put(viewer.frame_key(), frame)
+
+  Instructions {
+    now,
+    download: downloads_for(frame, pictures),
+    discard: report.held.filter(id => not pictures.has(id)),
+    playlist: frame.playlist.showings.map(showing => view(showing, pictures)),
+    playlist_ends_at: moment_of(frame.playlist.until),
+  }
+}
+
+fn situation_of(
+  state: State,
+  viewer: Viewer,
+  frame: Frame,
+  pictures: Map<Text, Picture>,
+  now: Moment,
+) -> Situation {
+  var candidates = List<Candidate>()
+  for id, _ in pictures {
+    if frame.held.has(id) {
+      candidates.push(Candidate { id, last_shown: frame.when_last_shown(id) })
+    }
+  }
+
+  Situation {
+    now: minute_of(now),
+    routine: viewer.couple(state).routine_of(viewer.member_id),
+    candidates,
+    previous: frame.playlist,
+  }
+}
+
+fn downloads_for(frame: Frame, pictures: Map<Text, Picture>) -> List<Download> {
+  var downloads = List<Download>()
+  for id, picture in pictures {
+    if frame.held.has(id) { continue }
+    downloads.push(Download {
+      id,
+      media_type: picture.media_type,
+      size: picture.file.blob.size,
+      sha256: picture.file.sha256,
+    })
+  }
+
+  downloads
+}
+
+fn view(showing: Showing, pictures: Map<Text, Picture>) -> ShowingView {
+  picture = pictures.get(showing.picture_id) else panic("only a candidate is shown")
+  ShowingView {
+    starts_at: moment_of(showing.start),
+    ends_at: moment_of(showing.end),
+    picture_id: showing.picture_id,
+    caption: picture.details.caption,
+  }
+}

@@ -1,0 +1,60 @@
+import server/scenarios { day, kill, start, wait }
+import ./helpers { hours_in, new_home, send_report, sync, with_server }
+import ./hours_helpers { utc }
+
+with scenarios
+
+fn at(text: Str) -> Moment { moment_of(utc(text)) }
+
+test "a frame's playlist has only pictures that it holds" {
+  with_server(() => {
+    home = new_home()
+    (frame, lake, _) =
+      (home.pair(home.ann), home.upload(home.bo, "caption=Lake"), home.upload(home.bo))
+    told = send_report(frame, Report { held: [lake, "someone else's"] })
+    expect told.playlist.size == 65 and told.playlist.all(showing => showing.picture_id == lake)
+    expect told.playlist[0].starts_at == at("2027-03-01T09:00")
+      and told.playlist[0].caption == "Lake"
+    expect told.playlist_ends_at == at("2027-03-02T09:15")
+
+    expect home.bo.client.delete("{home.path}/pictures/{lake}").status() == 204
+    expect send_report(frame, Report { held: [lake] }).playlist.is_empty()
+  })
+}
+
+test "showings are remembered across a crash, whatever order they come in" {
+  with_server(() => {
+    home = new_home()
+    (frame, a, b) = (home.pair(home.ann), home.upload(home.bo), home.upload(home.bo))
+    shown: List<PastShowing> = [
+      PastShowing { picture_id: a, at: at("2027-03-01T08:00") },
+      PastShowing { picture_id: b, at: at("2027-03-01T07:00") },
+      PastShowing { picture_id: a, at: at("2027-02-01T08:00") },
+    ]
+
+    _ = send_report(frame, Report { held: [], shown })
+    kill()
+    start([])
+    expect sync(frame)[0].picture_id == b
+  })
+}
+
+test "a showing that's dated years ahead doesn't keep its picture out of rotation" {
+  with_server(() => {
+    home = new_home()
+    (frame, a, _) = (home.pair(home.ann), home.upload(home.bo), home.upload(home.bo))
+    shown: List<PastShowing> = [PastShowing { picture_id: a, at: at("9999-01-01T00:00") }]
+    _ = send_report(frame, Report { held: [], shown })
+    expect sync(frame).first_items(3).any(showing => showing.picture_id == a)
+  })
+}
+
+test "new quiet hours apply from the next check-in" {
+  with_server(() => {
+    home = new_home()
+    (frame, id) = (home.pair(home.ann), home.upload(home.bo))
+    expect sync(frame)[0].starts_at == at("2027-03-01T09:00")
+    expect home.ann.client.put("{home.path}/hours", hours_in("America/New_York")).status() == 204
+    expect send_report(frame, Report { held: [id] }).playlist[0].starts_at == at("2027-03-01T12:00")
+  })
+}
