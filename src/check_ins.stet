@@ -3,8 +3,8 @@ import json { Json }
 import ./access { Viewer }
 import ./album { Picture }
 import ./frame { Frame, PastShowing }
-import ./hours { minute_of, moment_of }
-import ./playlist { Candidate, Showing, Situation }
+import ./hours { Minute, Routine, minute_of, moment_of }
+import ./playlist { Candidate, OtherFrame, Showing, Situation }
 import ./state { State }
 
 // `held` is every picture that the frame has, and not just the new ones.
@@ -12,7 +12,14 @@ pub data Report { held: List<Text>, shown: List<PastShowing> = [] }
 pub Report is Json
 
 pub data Download { id: Text, media_type: Text, size: Int, sha256: Text }
-pub data ShowingView { starts_at: Moment, ends_at: Moment, picture_id: Text, caption: Text }
+
+pub data ShowingView {
+  starts_at: Moment,
+  ends_at: Moment,
+  picture_id: Text,
+  caption: Text,
+  shared: Bool,
+}
 
 // `now` lets a frame correct its clock.
 pub data Instructions {
@@ -29,7 +36,7 @@ pub fn check_in(edit state: State, viewer: Viewer, report: Report, now: Moment) 
   pictures = Map.of_pairs(state.album.list(viewer))
   var frame = state.frames.get(viewer.frame_key()) else panic("this frame has just signed in")
   frame.record(report.held, report.shown, Set.of(pictures.keys()), now)
-  frame.playlist = situation_of(state, viewer, frame, pictures, now).plan()
+  frame.playlist = situation_of(state, viewer, frame, pictures, minute_of(now)).plan()
   state.frames.put(viewer.frame_key(), frame)
 
   Instructions {
@@ -46,21 +53,36 @@ fn situation_of(
   viewer: Viewer,
   frame: Frame,
   pictures: Map<Text, Picture>,
-  now: Moment,
+  now: Minute,
 ) -> Situation {
+  other = other_frame(state, viewer, now)
   var candidates = List<Candidate>()
   for id, _ in pictures {
-    if frame.held.has(id) {
-      candidates.push(Candidate { id, last_shown: frame.when_last_shown(id) })
+    if not frame.held.has(id) { continue }
+    var candidate = Candidate { id, last_shown: frame.when_last_shown(id) }
+    if other is some((theirs, _)) {
+      candidate.is_on_other_frame = theirs.held.has(id)
+      candidate.last_shown_on_other_frame = theirs.when_last_shown(id)
     }
+
+    candidates.push(candidate)
   }
 
   Situation {
-    now: minute_of(now),
+    now,
     routine: viewer.couple(state).routine_of(viewer.member_id),
     candidates,
     previous: frame.playlist,
+    other: other.map(((theirs, routine)) => OtherFrame { routine, playlist: theirs.playlist }),
   }
+}
+
+// The other partner's frame and routine, if there's a frame to keep in step with.
+fn other_frame(state: State, viewer: Viewer, now: Minute) -> (Frame, Routine)? {
+  couple = viewer.couple(state)
+  [partner_id] = couple.partners_other_than(viewer.member_id) else return none
+  frame = try state.frames.get((viewer.couple_id, partner_id))
+  if frame.is_in_touch(now) { (frame, couple.routine_of(partner_id)) } else { none }
 }
 
 fn downloads_for(frame: Frame, pictures: Map<Text, Picture>) -> List<Download> {
@@ -85,5 +107,6 @@ fn view(showing: Showing, pictures: Map<Text, Picture>) -> ShowingView {
     ends_at: moment_of(showing.end),
     picture_id: showing.picture_id,
     caption: picture.details.caption,
+    shared: showing.is_shared,
   }
 }

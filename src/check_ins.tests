@@ -1,3 +1,4 @@
+import tasks
 import server/scenarios { day, kill, start, wait }
 import ./helpers { hours_in, new_home, send_report, sync, with_server }
 import ./hours_helpers { utc }
@@ -56,5 +57,42 @@ test "new quiet hours apply from the next check-in" {
     expect sync(frame)[0].starts_at == at("2027-03-01T09:00")
     expect home.ann.client.put("{home.path}/hours", hours_in("America/New_York")).status() == 204
     expect send_report(frame, Report { held: [id] }).playlist[0].starts_at == at("2027-03-01T12:00")
+  })
+}
+
+fn shared_in(playlist: [ShowingView]) -> List<ShowingView> { playlist.filter(it => it.shared) }
+
+test "frames that check in at the same time get the same shared showings" {
+  with_server(() => {
+    home = new_home()
+    frames = [home.pair(home.ann), home.pair(home.bo)]
+    held = List.filled_by(3, _ => home.upload(home.ann))
+    for frame in frames { _ = send_report(frame, Report { held: [] }) }
+
+    // Each frame has neglected a different picture, so on its own each would choose differently.
+    playlists = simulate(only: [], () => tasks.map_index(2, i => {
+      shown: List<PastShowing> = [PastShowing { picture_id: held[i], at: at("2027-03-01T08:00") }]
+      send_report(frames[i], Report { held, shown }).playlist
+    }))
+
+    // Whichever came second found that the first held the pictures, and followed it.
+    second =
+      playlists.find_where(playlist => not shared_in(playlist).is_empty()) else panic("none shared")
+    expect shared_in(playlists[second]).size == 33
+    for showing in shared_in(playlists[second]) {
+      expect playlists[1 - second].has(ShowingView { ..showing, shared: false })
+    }
+  })
+}
+
+test "a frame stops waiting for one that has been silent for two days" {
+  with_server(() => {
+    home = new_home()
+    (anns, bos, _) = (home.pair(home.ann), home.pair(home.bo), home.upload(home.ann))
+    _ = sync(bos)
+    wait(47h)
+    expect not shared_in(sync(anns)).is_empty()
+    wait(2h)
+    expect shared_in(sync(anns)).is_empty()
   })
 }

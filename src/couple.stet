@@ -17,6 +17,14 @@ pub data Couple { people: Map<Text, Person>, invitations: Map<Text, Invitation> 
 
 pub fn Couple.partner_count(self) -> Int { @people.count((_, person) => person.role() == :partner) }
 
+pub fn Couple.partners_other_than(self, member_id: Str) -> List<Text> {
+  @people.filter_map((id, person) => if id != member_id and person.role() == :partner {
+    id
+  } else {
+    none
+  })
+}
+
 pub fn Couple.routine_of(self, partner_id: Str) -> Routine {
   hours = @people.get(partner_id)?.hours else panic("the caller knows that they're a partner")
   hours.routine()

@@ -14,6 +14,10 @@ pub fn Frame.when_last_shown(self, picture_id: Str) -> Minute {
   @last_shown.get(picture_id) else never_shown
 }
 
+// A frame whose playlist ran out over a day ago is taken to be unplugged. The other frame would
+// otherwise be limited to its old pictures for good.
+pub fn Frame.is_in_touch(self, now: Minute) -> Bool { now < @playlist.until + 24 * 60 }
+
 pub data PastShowing { picture_id: Text, at: Moment }
 pub PastShowing is Json
 

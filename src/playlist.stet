@@ -2,16 +2,19 @@
 //
 // Time is cut into turns, which are the same everywhere in the world, and the planner fills them in
 // order. A frame is dark in any turn that touches its partner's quiet hours.
+//
+// The two frames check in at different times, and a playlist can't be recalled once it's collected.
+// So whichever frame first reaches a shared turn chooses its picture, and the other follows.
 import ./hours { Minute, Routine }
 
 pub const turn_minutes = 15
 
 // The turn that's under way, and then a full day.
-const playlist_minutes = turn_minutes + 24 * 60
+const playlist_turns = 1 + 24 * 60 / turn_minutes
 
 pub const never_shown: Minute = Int.min_value()
 
-pub data Showing { start: Minute, end: Minute, picture_id: Text }
+pub data Showing { start: Minute, end: Minute, picture_id: Text, is_shared: Bool = false }
 
 // A playlist says what a frame does up to `until`, and that's nothing where it has no showing.
 pub data Playlist { until: Minute = 0, showings: List<Showing> = [] }
@@ -20,8 +23,18 @@ fn Playlist.picture_starting_at(self, start: Minute) -> Text? {
   @showings.first_where(showing => showing.start == start)?.picture_id
 }
 
-// A picture that the frame holds and may show.
-pub data Candidate { id: Text, last_shown: Minute = never_shown }
+// A picture that this frame holds and may show.
+pub data Candidate {
+  id: Text,
+  last_shown: Minute = never_shown,
+  is_on_other_frame: Bool = false,
+  last_shown_on_other_frame: Minute = never_shown,
+}
+
+fn Candidate.can_be_shared(self) -> Bool { @is_on_other_frame }
+
+// The other partner's frame, with the last playlist that it collected.
+pub data OtherFrame { routine: Routine, playlist: Playlist = Playlist {} }
 
 // All that a playlist depends on. Earlier candidates win ties.
 pub data Situation {
@@ -29,37 +42,113 @@ pub data Situation {
   routine: Routine,
   candidates: List<Candidate>,
   previous: Playlist = Playlist {},
+  other: OtherFrame? = none,
 }
 
-// When each candidate will last have been shown, as the plan goes forward.
-type Rotation { here: List<Minute> }
-
-// Returns the position of the candidate that has gone longest without being shown.
-fn Rotation.most_neglected(self) -> Size? { @here.find_min_by(minute => minute) }
-
-pub fn Situation.plan(self) -> Playlist {
-  claim every showing in result.showings { @respects_quiet_hours(showing) }
-
-  first = @now - @now.floor_mod(turn_minutes)
-  until = first + playlist_minutes
-  var rotation = Rotation { here: @candidates.map(candidate => candidate.last_shown) }
-  var showings = List<Showing>()
-  for start in first..until by turn_minutes { showings.append(@plan_turn(start, edit rotation)) }
-
-  Playlist { until, showings }
-}
+// ## What a playlist promises
 
 spec fn Situation.respects_quiet_hours(self, showing: Showing) -> Bool {
   every minute in showing.start..showing.end { not @routine.is_quiet(minute) }
 }
 
+spec fn Situation.is_held(self, showing: Showing) -> Bool {
+  any candidate in @candidates { candidate.id == showing.picture_id }
+}
+
+// Both frames hold the picture and both partners are awake. The other frame starts it at the same
+// instant, unless its playlist doesn't reach that far yet.
+spec fn Situation.is_in_step(self, showing: Showing) -> Bool {
+  @other is some(other)
+    and @both_hold(showing.picture_id)
+    and (every minute in showing.start..showing.end { not other.routine.is_quiet(minute) })
+    and (showing.start >= other.playlist.until or any theirs in other.playlist.showings {
+      theirs.start == showing.start and theirs.picture_id == showing.picture_id
+    })
+}
+
+spec fn Situation.both_hold(self, picture_id: Str) -> Bool {
+  any candidate in @candidates { candidate.id == picture_id and candidate.is_on_other_frame }
+}
+
+// If both partners are awake for the turn at `start`, and the other frame then shows a picture that
+// both hold, these showings join it.
+spec fn Situation.follows_other_frame(self, start: Minute, showings: [Showing]) -> Bool {
+  if @other is some(other)
+      and other.playlist.picture_starting_at(start) is some(id)
+      and @both_hold(id)
+      and every minute in start..start + turn_minutes {
+        not @routine.is_quiet(minute) and not other.routine.is_quiet(minute)
+      } {
+    any showing in showings {
+      showing.start == start and showing.picture_id == id and showing.is_shared
+    }
+  }
+}
+
+// ## Planning
+
+fn Situation.turn_start(self, turn: Int) -> Minute {
+  (@now.floor_div(turn_minutes) + turn) * turn_minutes
+}
+
+pub fn Situation.plan(self) -> Playlist {
+  claim every showing in result.showings { @respects_quiet_hours(showing) and @is_held(showing) }
+  claim every showing in result.showings {
+    if showing.is_shared { @is_in_step(showing) }
+  }
+
+  claim every turn in 0..playlist_turns { @follows_other_frame(@turn_start(turn), result.showings) }
+
+  var rotation = @rotation(), showings = List<Showing>()
+  for turn in 0..playlist_turns {
+    showings.append(@plan_turn(@turn_start(turn), edit rotation))
+  }
+
+  Playlist { until: @turn_start(playlist_turns), showings }
+}
+
 fn Situation.plan_turn(self, start: Minute, edit rotation: Rotation) -> List<Showing> {
-  claim every showing in result { @respects_quiet_hours(showing) }
+  claim every showing in result { @respects_quiet_hours(showing) and @is_held(showing) }
+  claim every showing in result {
+    if showing.is_shared { @is_in_step(showing) }
+  }
+
+  claim @follows_other_frame(start, result)
 
   end = start + turn_minutes
   if not @routine.is_awake_throughout(start, end) { return [] }
-  chosen = @on_screen(start) else rotation.most_neglected() else return []
+  if @other is some(other)
+      and other.routine.is_awake_throughout(start, end)
+      and @choose_together(other, start, rotation) is some((chosen, is_shared)) {
+    rotation.there[chosen] = max(rotation.there[chosen], start)
+    return [Showing { ..@show(chosen, start, end, edit rotation), is_shared }]
+  }
+
+  chosen = @on_screen(start) else @most_neglected(i => rotation.here[i], _ => true) else return []
   [@show(chosen, start, end, edit rotation)]
+}
+
+// Chooses a picture that both frames hold, and says whether the other frame will show it too. It
+// won't if it has already been told something else for this turn, until it next checks in.
+fn Situation.choose_together(
+  self,
+  other: OtherFrame,
+  start: Minute,
+  rotation: Rotation,
+) -> (Size, Bool)? {
+  if @shareable_in(other.playlist, start) is some(theirs) { return (theirs, true) }
+
+  // If the reply to this check-in is lost, the frame goes on with its previous playlist, while the
+  // other frame follows this one. So the two have to agree.
+  chosen = try (@shareable_in(@previous, start)
+    else @most_neglected(i => min(rotation.here[i], rotation.there[i]), it => it.can_be_shared()))
+  (chosen, start >= other.playlist.until)
+}
+
+// The candidate that `playlist` starts at `start`, if it can be shared.
+fn Situation.shareable_in(self, playlist: Playlist, start: Minute) -> Size? {
+  id = try playlist.picture_starting_at(start)
+  @candidates.find_where(candidate => candidate.id == id and candidate.can_be_shared())
 }
 
 // The candidate that the frame has already begun to show from `start`. Keeping it means that a
@@ -79,4 +168,42 @@ fn Situation.show(
 ) -> Showing {
   rotation.here[chosen] = start
   Showing { start, end, picture_id: @candidates[chosen].id }
+}
+
+// ## Neglect
+
+// When each candidate will last have been shown on this frame and on the other, as the plan goes
+// forward. The lists are in the order of the candidates.
+type Rotation { here: List<Minute>, there: List<Minute> }
+
+// What the other frame has been told to show counts as shown there, since it may not report that
+// for a day.
+fn Situation.rotation(self) -> Rotation {
+  var planned = Map<Text, Minute>()
+  if @other is some(other) {
+    for showing in other.playlist.showings { planned[showing.picture_id] = showing.start }
+  }
+
+  Rotation {
+    here: @candidates.map(it => it.last_shown),
+    there: @candidates.map(
+      it => max(it.last_shown_on_other_frame, planned.get(it.id) else never_shown)
+    ),
+  }
+}
+
+// Returns the position of the eligible candidate that has gone longest without being shown.
+fn Situation.most_neglected(
+  self,
+  last_shown: fn(Size) -> Minute,
+  is_eligible: fn(Candidate) -> Bool,
+) -> Size? {
+  var best: Size? = none
+  for i, candidate in @candidates {
+    if not is_eligible(candidate) { continue }
+    if best is some(other) and last_shown(other) <= last_shown(i) { continue }
+    best = i
+  }
+
+  best
 }

@@ -50,3 +50,70 @@ test "a check-in doesn't change the picture on the screen" {
   later = Situation { ..in_london("2027-03-01T09:05", held(["new", "a"])), previous }
   expect later.plan().first_ids(2) == ["a", "new"]
 }
+
+// ## Two frames
+// In UTC, London and Tokyo are both awake from 07:00 to 14:00 and from 22:00 to 23:00.
+
+fn on_both(ids: [Str]) -> List<Candidate> {
+  ids.map(id => Candidate { id, is_on_other_frame: true })
+}
+
+fn Situation.with_tokyo(self, playlist: Playlist = Playlist {}) -> Situation {
+  Situation { ..self, other: OtherFrame { routine: routine_in("Asia/Tokyo"), playlist } }
+}
+
+fn tokyo_after(london: Playlist, now: Str, candidates: List<Candidate>) -> Situation {
+  other = OtherFrame { routine: routine_in("Europe/London"), playlist: london }
+  Situation { now: utc(now), routine: routine_in("Asia/Tokyo"), candidates, other }
+}
+
+fn Playlist.shared(self) -> List<Showing> { @showings.filter(showing => showing.is_shared) }
+
+test "shared turns use only what both frames hold, and the second frame follows the first" {
+  london = in_london("2027-03-01T00:00", held(["mine"]) + on_both(["a", "b"])).with_tokyo().plan()
+  expect london.shared().size == 8 * 4 and london.shared().all(it => it.picture_id != "mine")
+  expect london.showings.any(it => it.picture_id == "mine")
+
+  tokyo = tokyo_after(london, "2027-03-01T03:20", on_both(["b", "a"])).plan()
+  expect tokyo.shared() == london.shared()
+}
+
+test "frames with no picture in common show their own" {
+  london = in_london("2027-03-01T09:00", held(["mine"])).with_tokyo().plan()
+  expect london.showings.size == 65 and london.shared().is_empty()
+}
+
+test "a turn isn't called shared while the other frame has been told something else" {
+  first = in_london("2027-03-01T00:00", held(["old"])).plan()
+  tokyo = tokyo_after(first, "2027-03-01T00:01", on_both(["new"])).plan()
+  expect tokyo.shared().is_empty()
+
+  second = in_london("2027-03-01T00:02", held(["old"]) + on_both(["new"])).with_tokyo(tokyo).plan()
+  expect second.shared().size == 8 * 4
+}
+
+test "a frame keeps its shared choices, in case it never gets its new playlist" {
+  previous = in_london("2027-03-01T00:00", on_both(["a", "b"])).with_tokyo().plan()
+  later = Situation { ..in_london("2027-03-01T00:05", on_both(["new", "b", "a"])), previous }
+  expect later.with_tokyo().plan().shared() == previous.shared()
+}
+
+test "a shared turn goes to a picture that either frame has neglected" {
+  (lately, long_ago) = (utc("2027-03-01T08:00"), utc("2026-03-01T08:00"))
+  candidates: List<Candidate> = [
+    Candidate {
+      id: "seen",
+      is_on_other_frame: true,
+      last_shown: lately - 60,
+      last_shown_on_other_frame: lately,
+    },
+    Candidate {
+      id: "missed",
+      is_on_other_frame: true,
+      last_shown: lately,
+      last_shown_on_other_frame: long_ago,
+    },
+  ]
+
+  expect in_london("2027-03-01T09:00", candidates).with_tokyo().plan().first_ids(1) == ["missed"]
+}
