@@ -1,6 +1,7 @@
 // Every couple's pictures. The table is private, so other modules get a picture only by saying who
 // is asking.
 import json { Json }
+import time
 import server/attachments
 import server/store
 import ./access { Standing, Viewer }
@@ -8,7 +9,7 @@ import ./access { Standing, Viewer }
 pub type Caption = Text where it.char_count() <= 200, "must be at most 200 characters"
 
 // What people may say about a picture, and change later.
-pub data Details { caption: Caption = "" }
+pub data Details { caption: Caption = "", anniversary: time.Date? = none }
 pub Details is Json
 
 pub data Picture {

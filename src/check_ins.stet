@@ -4,7 +4,7 @@ import ./access { Viewer }
 import ./album { Picture }
 import ./frame { Frame, PastShowing }
 import ./hours { Minute, Routine, minute_of, moment_of }
-import ./playlist { Candidate, OtherFrame, Showing, Situation }
+import ./playlist { Candidate, OtherFrame, Reason, Showing, Situation }
 import ./state { State }
 
 // `held` is every picture that the frame has, and not just the new ones.
@@ -18,6 +18,7 @@ pub data ShowingView {
   ends_at: Moment,
   picture_id: Text,
   caption: Text,
+  reason: Reason,
   shared: Bool,
 }
 
@@ -57,9 +58,14 @@ fn situation_of(
 ) -> Situation {
   other = other_frame(state, viewer, now)
   var candidates = List<Candidate>()
-  for id, _ in pictures {
+  for id, picture in pictures {
     if not frame.held.has(id) { continue }
-    var candidate = Candidate { id, last_shown: frame.when_last_shown(id) }
+    var candidate = Candidate {
+      id,
+      anniversary: picture.details.anniversary,
+      last_shown: frame.when_last_shown(id),
+    }
+
     if other is some((theirs, _)) {
       candidate.is_on_other_frame = theirs.held.has(id)
       candidate.last_shown_on_other_frame = theirs.when_last_shown(id)
@@ -107,6 +113,7 @@ fn view(showing: Showing, pictures: Map<Text, Picture>) -> ShowingView {
     ends_at: moment_of(showing.end),
     picture_id: showing.picture_id,
     caption: picture.details.caption,
+    reason: showing.reason,
     shared: showing.is_shared,
   }
 }

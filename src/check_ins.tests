@@ -96,3 +96,20 @@ test "a frame stops waiting for one that has been silent for two days" {
     expect shared_in(sync(anns)).is_empty()
   })
 }
+
+test "an anniversary can be set on upload, moved and cleared" {
+  with_server(() => {
+    home = new_home()
+    (frame, id) = (home.pair(home.ann), home.upload(home.bo, "anniversary=2019-03-01"))
+    path = "{home.path}/pictures/{id}"
+    expect sync(frame)[0].reason == :anniversary
+
+    expect home.ann.client.patch(path, `{"anniversary":"2019-02-30"}`).status() == 400
+    expect home.ann.client.patch(path, `{"anniversary":"2019-03-02"}`).status() == 204
+    expect sync(frame).first_where(it => it.reason == :anniversary)?.starts_at
+      == at("2027-03-02T07:00")
+
+    expect home.ann.client.patch(path, `{"anniversary":null}`).status() == 204
+    expect sync(frame).all(it => it.reason == :rotation)
+  })
+}

@@ -2,6 +2,7 @@
 import codec
 import error
 import json { Json }
+import time
 import server/attachments
 import server/http { Created, Reply, Request, Response, SignedIn }
 import server/rules
@@ -22,7 +23,14 @@ pub fn add_routes(edit router: http.Router<Text>) {
   })
 }
 
-data PictureView is Json { id: Text, sender_id: Text, added_at: Moment, caption: Text }
+data PictureView is Json {
+  id: Text,
+  sender_id: Text,
+  added_at: Moment,
+  caption: Text,
+  anniversary: time.Date?,
+}
+
 data PictureList is Json { pictures: List<PictureView> }
 
 fn view(id: Str, picture: Picture) -> PictureView {
@@ -31,6 +39,7 @@ fn view(id: Str, picture: Picture) -> PictureView {
     sender_id: picture.sender_id,
     added_at: picture.added_at,
     caption: picture.details.caption,
+    anniversary: picture.details.anniversary,
   }
 }
 
@@ -55,7 +64,7 @@ fn download(
   attachments.show(request, database.upload_folder(), picture.file, picture.media_type, edit out)
 }
 
-data NewPicture is http.Query { caption: Caption = "" }
+data NewPicture is http.Query { caption: Caption = "", anniversary: time.Date? = none }
 
 fn add_picture(
   caller: SignedIn<Text>,
@@ -88,7 +97,7 @@ fn add_picture(
         media_type: file_type.media_type,
         sender_id: viewer.member_id,
         added_at: tx.now,
-        details: Details { caption: new.caption },
+        details: Details { caption: new.caption, anniversary: new.anniversary },
       }
 
       state.album.add(viewer, id, picture)

@@ -5,33 +5,57 @@
 //
 // The two frames check in at different times, and a playlist can't be recalled once it's collected.
 // So whichever frame first reaches a shared turn chooses its picture, and the other follows.
+import time
+import ./anniversary
 import ./hours { Minute, Routine }
 
 pub const turn_minutes = 15
+
+// A picture that's meant for just one frame can't replace a shared showing, so it gets the last few
+// minutes of the turn.
+const aside_minutes = 5
 
 // The turn that's under way, and then a full day.
 const playlist_turns = 1 + 24 * 60 / turn_minutes
 
 pub const never_shown: Minute = Int.min_value()
 
-pub data Showing { start: Minute, end: Minute, picture_id: Text, is_shared: Bool = false }
+pub type Reason = rotation | anniversary
+
+pub data Showing {
+  start: Minute,
+  end: Minute,
+  picture_id: Text,
+  reason: Reason,
+  is_shared: Bool = false,
+}
 
 // A playlist says what a frame does up to `until`, and that's nothing where it has no showing.
 pub data Playlist { until: Minute = 0, showings: List<Showing> = [] }
 
 fn Playlist.picture_starting_at(self, start: Minute) -> Text? {
+  claim (result is none) == every showing in @showings { showing.start != start }
+  claim if result is some(id) {
+    any showing in @showings { showing.start == start and showing.picture_id == id }
+  }
+
   @showings.first_where(showing => showing.start == start)?.picture_id
 }
 
 // A picture that this frame holds and may show.
 pub data Candidate {
   id: Text,
+  anniversary: time.Date? = none,
   last_shown: Minute = never_shown,
   is_on_other_frame: Bool = false,
   last_shown_on_other_frame: Minute = never_shown,
 }
 
 fn Candidate.can_be_shared(self) -> Bool { @is_on_other_frame }
+
+fn Candidate.has_anniversary(self, today: time.Date) -> Bool {
+  @anniversary is some(first) and anniversary.falls_on(first, today)
+}
 
 // The other partner's frame, with the last playlist that it collected.
 pub data OtherFrame { routine: Routine, playlist: Playlist = Playlist {} }
@@ -121,11 +145,37 @@ fn Situation.plan_turn(self, start: Minute, edit rotation: Rotation) -> List<Sho
       and other.routine.is_awake_throughout(start, end)
       and @choose_together(other, start, rotation) is some((chosen, is_shared)) {
     rotation.there[chosen] = max(rotation.there[chosen], start)
-    return [Showing { ..@show(chosen, start, end, edit rotation), is_shared }]
+    joint = Showing { ..@show(chosen, start, end, edit rotation), is_shared }
+    cut = end - aside_minutes
+    aside = @featured(start, rotation) else @on_screen(cut) else return [joint]
+    return [Showing { ..joint, end: cut }, @show(aside, cut, end, edit rotation)]
   }
 
-  chosen = @on_screen(start) else @most_neglected(i => rotation.here[i], _ => true) else return []
+  chosen = @on_screen(start)
+    else @featured(start, rotation)
+    else @most_neglected(i => rotation.here[i], _ => true)
+    else return []
   [@show(chosen, start, end, edit rotation)]
+}
+
+// The picture that's owed a place in the turn at `start`, ahead of the ordinary rotation.
+fn Situation.featured(self, start: Minute, rotation: Rotation) -> Size? {
+  today = @routine.clock_at(start).date
+  @due_among(start, rotation, it => it.has_anniversary(today))
+}
+
+// A group of featured pictures gets every other turn, so that the rest aren't crowded out.
+fn Situation.due_among(
+  self,
+  start: Minute,
+  rotation: Rotation,
+  is_in_group: pure fn(Candidate) -> Bool,
+) -> Size? {
+  for i, candidate in @candidates {
+    if rotation.here[i] >= start - turn_minutes and is_in_group(candidate) { return none }
+  }
+
+  @most_neglected(i => rotation.here[i], is_in_group)
 }
 
 // Chooses a picture that both frames hold, and says whether the other frame will show it too. It
@@ -138,9 +188,14 @@ fn Situation.choose_together(
 ) -> (Size, Bool)? {
   if @shareable_in(other.playlist, start) is some(theirs) { return (theirs, true) }
 
+  (our_date, their_date) = (@routine.clock_at(start).date, other.routine.clock_at(start).date)
+
   // If the reply to this check-in is lost, the frame goes on with its previous playlist, while the
   // other frame follows this one. So the two have to agree.
   chosen = try (@shareable_in(@previous, start)
+    else @due_among(start, rotation, it => {
+      it.can_be_shared() and it.has_anniversary(our_date) and it.has_anniversary(their_date)
+    })
     else @most_neglected(i => min(rotation.here[i], rotation.there[i]), it => it.can_be_shared()))
   (chosen, start >= other.playlist.until)
 }
@@ -167,7 +222,14 @@ fn Situation.show(
   edit rotation: Rotation,
 ) -> Showing {
   rotation.here[chosen] = start
-  Showing { start, end, picture_id: @candidates[chosen].id }
+  candidate = @candidates[chosen]
+  reason: Reason = if candidate.has_anniversary(@routine.clock_at(start).date) {
+    :anniversary
+  } else {
+    :rotation
+  }
+
+  Showing { start, end, picture_id: candidate.id, reason }
 }
 
 // ## Neglect
@@ -195,9 +257,20 @@ fn Situation.rotation(self) -> Rotation {
 // Returns the position of the eligible candidate that has gone longest without being shown.
 fn Situation.most_neglected(
   self,
-  last_shown: fn(Size) -> Minute,
-  is_eligible: fn(Candidate) -> Bool,
+  last_shown: pure fn(Size) -> Minute,
+  is_eligible: pure fn(Candidate) -> Bool,
 ) -> Size? {
+  claim (result is none) == every candidate in @candidates { not is_eligible(candidate) }
+  claim if result is some(chosen) {
+    chosen < @candidates.size and is_eligible(@candidates[chosen])
+  }
+
+  claim if result is some(chosen) {
+    every i, candidate in @candidates {
+      if is_eligible(candidate) { last_shown(chosen) <= last_shown(i) }
+    }
+  }
+
   var best: Size? = none
   for i, candidate in @candidates {
     if not is_eligible(candidate) { continue }

@@ -117,3 +117,46 @@ test "a shared turn goes to a picture that either frame has neglected" {
 
   expect in_london("2027-03-01T09:00", candidates).with_tokyo().plan().first_ids(1) == ["missed"]
 }
+
+// ## Anniversaries
+
+fn wedding_on(date: Str) -> Candidate {
+  Candidate { id: "wedding", anniversary: time.Date.parse(date), is_on_other_frame: true }
+}
+
+// So many that the ordinary rotation doesn't reach a picture behind them in a day.
+fn many_on_both() -> List<Candidate> {
+  List.filled_by(200, i => Candidate { id: "{i}", is_on_other_frame: true })
+}
+
+fn Playlist.for_reason(self, reason: Reason) -> List<Showing> {
+  @showings.filter(it => it.reason == reason)
+}
+
+test "an anniversary gets every other turn of its local day, and no more" {
+  candidates = held(["a", "b", "c"]) + [wedding_on("2019-03-02")]
+  routine = routine_in("Asia/Tokyo", "02:00", "07:00")
+  playlist = Situation { now: utc("2027-03-01T14:00"), routine, candidates }.plan()
+
+  // March 2 begins in Tokyo at 15:00 UTC.
+  featured = playlist.for_reason(:anniversary)
+  expect featured.size == 4 + 33 and featured.all(it => it.picture_id == "wedding")
+  expect featured[0].start == utc("2027-03-01T15:15")
+}
+
+test "an anniversary is shared while it's that date for both, and is an aside while it isn't" {
+  candidates = many_on_both() + [wedding_on("2019-03-02")]
+  london = in_london("2027-03-01T21:00", candidates).with_tokyo().plan()
+  tokyo = tokyo_after(london, "2027-03-01T21:00", candidates).plan()
+
+  // At 22:00 UTC it's still March 1 in London.
+  first = tokyo.for_reason(:anniversary)[0]
+  expect (first.start, first.end, first.is_shared)
+    == (utc("2027-03-01T22:10"), utc("2027-03-01T22:15"), false)
+  expect london.for_reason(:anniversary)[0].start == utc("2027-03-02T07:00")
+
+  together = london.shared().filter(it => it.reason == :anniversary)
+  expect together.size == 14 and together.all(it => tokyo.showings.has(it))
+  expect tokyo.shared().map(it => (it.start, it.picture_id))
+    == london.shared().map(it => (it.start, it.picture_id))
+}
