@@ -11,28 +11,29 @@ pub check Viewer {
   pub readonly couple_id: Text,
   pub readonly member_id: Text,
   pub readonly standing: Standing,
+  pub readonly now: Moment,
 }
 
 // Someone else's couple gets 404, as if it didn't exist.
-pub fn member(state: State, couple_id: Str, member_id: Str) -> Viewer {
+pub fn member(state: State, couple_id: Str, member_id: Str, now: Moment) -> Viewer {
   couple = error.found(state.couples.get(couple_id))
   standing: Standing = match error.found(couple.people.get(member_id)).role() {
     :partner => :partner
     :relative => :relative
   }
 
-  Viewer { couple_id, member_id, standing }
+  Viewer { couple_id, member_id, standing, now }
 }
 
-pub fn partner(state: State, couple_id: Str, member_id: Str) -> Viewer {
-  viewer = member(state, couple_id, member_id)
+pub fn partner(state: State, couple_id: Str, member_id: Str, now: Moment) -> Viewer {
+  viewer = member(state, couple_id, member_id, now)
   if viewer.standing != :partner { fail error.forbidden(code: "partners_only") }
   viewer
 }
 
-pub fn frame(state: State, caller_id: Str) -> Viewer {
+pub fn frame(state: State, caller_id: Str, now: Moment) -> Viewer {
   ((couple_id, member_id), _) = error.found(state.frames.find(it => it.caller, caller_id))
-  Viewer { couple_id, member_id, standing: :frame }
+  Viewer { couple_id, member_id, standing: :frame, now }
 }
 
 pub fn Viewer.frame_key(self) -> (Text, Text) { (@couple_id, @member_id) }

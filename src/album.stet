@@ -4,7 +4,9 @@ import json { Json }
 import time
 import server/attachments
 import server/store
-import ./access { Standing, Viewer }
+import ./access { Viewer }
+import ./hours { Routine }
+import ./surprise { Surprise }
 
 pub type Caption = Text where it.char_count() <= 200, "must be at most 200 characters"
 
@@ -12,36 +14,69 @@ pub type Caption = Text where it.char_count() <= 200, "must be at most 200 chara
 pub data Details { caption: Caption = "", anniversary: time.Date? = none }
 pub Details is Json
 
+// A picture is in the couple's collection unless it's a surprise that hasn't been tapped.
 pub data Picture {
   file: attachments.File,
   media_type: Text,
   sender_id: Text,
   added_at: Moment,
   details: Details,
+  surprise: Surprise? = none,
 }
 
 // A person who can see a picture may also edit or delete it.
 fn Picture.is_visible_to(self, viewer: Viewer) -> Bool {
-  match viewer.standing {
-    :partner | :frame => true
-    :relative => @sender_id == viewer.member_id
+  is_sender = viewer.standing != :frame and viewer.member_id == @sender_id
+  surprise = @surprise else return is_sender or viewer.standing != :relative
+  if viewer.member_id == surprise.recipient_id {
+    surprise.is_revealed(viewer.now)
+  } else {
+    is_sender
+  }
+}
+
+spec fn Picture.would_spoil_surprise(self, viewer: Viewer) -> Bool {
+  @surprise is some(surprise)
+    and surprise.recipient_id == viewer.member_id
+    and viewer.now < surprise.reveal_at
+}
+
+// Surprises are counted apart from the collection, and by sender, so that a limit can't give one
+// away.
+data PictureIndexes { collection: store.Index<Text>, surprises_from: store.Index<(Text, Text)> }
+
+PictureIndexes is store.Indexes<(Text, Text), Picture> {
+  fn add_keys(edit self, key: (Text, Text), picture: Picture) {
+    (couple_id, _) = key
+    if picture.surprise is none {
+      @collection.add(couple_id)
+    } else {
+      @surprises_from.add((couple_id, picture.sender_id))
+    }
   }
 }
 
 // Pictures are keyed by their couple and their own id.
-pub type Album { pictures: store.Table<(Text, Text), Picture> = store.Table() }
+pub type Album {
+  pictures: store.Table<(Text, Text), Picture, store.InMemory, PictureIndexes> = store.Table(),
+}
+
 pub Album is store.Tables
 
 pub fn Album.new() -> Album { Album {} }
 
 // Returns none both if there's no such picture and if the viewer may not see it.
 pub fn Album.find(self, viewer: Viewer, id: Str) -> Picture? {
+  claim if result is some(picture) { not picture.would_spoil_surprise(viewer) }
+
   picture = try @pictures.get((viewer.couple_id, id))
   if picture.is_visible_to(viewer) { picture } else { none }
 }
 
 // The pictures that the viewer may see, with their ids, oldest first.
 pub fn Album.list(self, viewer: Viewer) -> List<(Text, Picture)> {
+  claim every entry in result { not entry.1.would_spoil_surprise(viewer) }
+
   var visible = List<(Text, Picture)>()
   for ((_, id), picture) in @pictures.all().under(viewer.couple_id).to_list() {
     if picture.is_visible_to(viewer) { visible.push((id, picture)) }
@@ -52,9 +87,14 @@ pub fn Album.list(self, viewer: Viewer) -> List<(Text, Picture)> {
 }
 
 pub const max_pictures = 5_000  // in one couple's collection
+pub const max_surprises = 50    // from one sender, waiting to be tapped
 
 pub fn Album.has_room(self, viewer: Viewer) -> Bool {
-  @pictures.count_under(viewer.couple_id) < max_pictures
+  @pictures.count_by(it => it.collection, viewer.couple_id) < max_pictures
+}
+
+pub fn Album.has_room_for_surprise(self, viewer: Viewer) -> Bool {
+  @pictures.count_by(it => it.surprises_from, (viewer.couple_id, viewer.member_id)) < max_surprises
 }
 
 pub fn Album.add(edit self, viewer: Viewer, id: Str, take picture: Picture) {
@@ -69,6 +109,25 @@ pub fn Album.set_details(edit self, viewer: Viewer, id: Str, details: Details) {
 
 pub fn Album.remove(edit self, viewer: Viewer, id: Str) {
   if @find(viewer, id) is not none { @pictures.remove((viewer.couple_id, id)) }
+}
+
+// Moves the viewer's surprises to their new time zone.
+pub fn Album.follow_recipient(edit self, viewer: Viewer, routine: Routine) {
+  for (key, picture) in @pictures.all().under(viewer.couple_id).to_list() {
+    var surprise = picture.surprise else continue
+    if surprise.recipient_id != viewer.member_id { continue }
+    surprise.follow_recipient(routine, viewer.now)
+    @pictures.put(key, Picture { ..picture, surprise })
+  }
+}
+
+// When someone leaves, the surprises for them go, and so do any from them that are still hidden.
+pub fn Album.withdraw_surprises(edit self, couple_id: Str, member_id: Str, now: Moment) {
+  for (key, picture) in @pictures.all().under(couple_id).to_list() {
+    surprise = picture.surprise else continue
+    is_hidden_gift = picture.sender_id == member_id and not surprise.is_revealed(now)
+    if is_hidden_gift or surprise.recipient_id == member_id { @pictures.remove(key) }
+  }
 }
 
 pub fn Album.remove_couple(edit self, couple_id: Str) {

@@ -3,7 +3,7 @@ import json { Json }
 import ./access { Viewer }
 import ./album { Picture }
 import ./frame { Frame, PastShowing }
-import ./hours { Minute, Routine, minute_of, moment_of }
+import ./hours { Routine, minute_of, moment_of }
 import ./playlist { Candidate, OtherFrame, Reason, Showing, Situation }
 import ./state { State }
 
@@ -33,15 +33,15 @@ pub data Instructions {
 
 pub Instructions is Json
 
-pub fn check_in(edit state: State, viewer: Viewer, report: Report, now: Moment) -> Instructions {
+pub fn check_in(edit state: State, viewer: Viewer, report: Report) -> Instructions {
   pictures = Map.of_pairs(state.album.list(viewer))
   var frame = state.frames.get(viewer.frame_key()) else panic("this frame has just signed in")
-  frame.record(report.held, report.shown, Set.of(pictures.keys()), now)
-  frame.playlist = situation_of(state, viewer, frame, pictures, minute_of(now)).plan()
+  frame.record(report.held, report.shown, Set.of(pictures.keys()), viewer.now)
+  frame.playlist = situation_of(state, viewer, frame, pictures).plan()
   state.frames.put(viewer.frame_key(), frame)
 
   Instructions {
-    now,
+    now: viewer.now,
     download: downloads_for(frame, pictures),
     discard: report.held.filter(id => not pictures.has(id)),
     playlist: frame.playlist.showings.map(showing => view(showing, pictures)),
@@ -54,9 +54,8 @@ fn situation_of(
   viewer: Viewer,
   frame: Frame,
   pictures: Map<Text, Picture>,
-  now: Minute,
 ) -> Situation {
-  other = other_frame(state, viewer, now)
+  other = other_frame(state, viewer)
   var candidates = List<Candidate>()
   for id, picture in pictures {
     if not frame.held.has(id) { continue }
@@ -75,7 +74,7 @@ fn situation_of(
   }
 
   Situation {
-    now,
+    now: minute_of(viewer.now),
     routine: viewer.couple(state).routine_of(viewer.member_id),
     candidates,
     previous: frame.playlist,
@@ -84,11 +83,15 @@ fn situation_of(
 }
 
 // The other partner's frame and routine, if there's a frame to keep in step with.
-fn other_frame(state: State, viewer: Viewer, now: Minute) -> (Frame, Routine)? {
+fn other_frame(state: State, viewer: Viewer) -> (Frame, Routine)? {
   couple = viewer.couple(state)
   [partner_id] = couple.partners_other_than(viewer.member_id) else return none
   frame = try state.frames.get((viewer.couple_id, partner_id))
-  if frame.is_in_touch(now) { (frame, couple.routine_of(partner_id)) } else { none }
+  if frame.is_in_touch(minute_of(viewer.now)) {
+    (frame, couple.routine_of(partner_id))
+  } else {
+    none
+  }
 }
 
 fn downloads_for(frame: Frame, pictures: Map<Text, Picture>) -> List<Download> {

@@ -47,8 +47,9 @@ fn list(caller: SignedIn<Text>, request: Request) -> CoupleList {
 }
 
 fn show(caller: SignedIn<Text>, request: Request, couple_id: Str) -> CoupleView {
+  now = Clock.now()
   database.read(request, state => {
-    view(couple_id, access.member(state, couple_id, caller.id).couple(state))
+    view(couple_id, access.member(state, couple_id, caller.id, now).couple(state))
   })
 }
 
@@ -76,9 +77,11 @@ fn create(caller: SignedIn<Text>, request: Request, new: NewHours) -> Response {
 fn set_hours(caller: SignedIn<Text>, request: Request, couple_id: Str, new: NewHours) -> Response {
   check_zone(new.hours)
   database.write(request, caller, (state, tx) => {
-    var couple = access.partner(state, couple_id, tx.user_id).couple(state)
+    viewer = access.partner(state, couple_id, tx.user_id, tx.now)
+    var couple = viewer.couple(state)
     couple.people[tx.user_id] = Person { name: caller_name(tx), hours: new.hours }
     state.couples.put(couple_id, couple)
+    state.album.follow_recipient(viewer, new.hours.routine())
     http.empty(204)
   })
 }
@@ -93,7 +96,7 @@ fn invite(
   new: NewInvitation,
 ) -> Response {
   database.write(request, caller, (state, tx) => {
-    var couple = access.partner(state, couple_id, tx.user_id).couple(state)
+    var couple = access.partner(state, couple_id, tx.user_id, tx.now).couple(state)
     invitee = tx.members.by_name(new.name) else fail error.bad_request(code: "unknown_member")
     if couple.people.has(invitee.id) { fail error.conflict(code: "already_joined") }
     couple.remove(invitee.id)
@@ -134,7 +137,7 @@ fn accept(caller: SignedIn<Text>, request: Request, couple_id: Str, sent: Accept
 
 fn remove(caller: SignedIn<Text>, request: Request, couple_id: Str, member_id: Str) -> Response {
   database.write(request, caller, (state, tx) => {
-    viewer = access.member(state, couple_id, tx.user_id)
+    viewer = access.member(state, couple_id, tx.user_id, tx.now)
     couple = viewer.couple(state)
     if not viewer.may_remove(couple, member_id) { fail error.forbidden(code: "not_allowed") }
     if not (couple.people.has(member_id) or couple.invitations.has(member_id)) {

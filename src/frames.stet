@@ -32,7 +32,7 @@ fn pair(caller: SignedIn<Text>, request: Request, couple_id: Str) -> Response {
     database,
     password_grace: 600s,
     (state, tx, key) => {
-      viewer = access.partner(state, couple_id, tx.user_id)
+      viewer = access.partner(state, couple_id, tx.user_id, tx.now)
       for other in api_keys.list(tx.members, :team(key_owner(couple_id, tx.user_id))) {
         if other.id != key.id {
           api_keys.revoke(edit tx, :team(key_owner(couple_id, tx.user_id)), other.id)
@@ -49,7 +49,7 @@ fn pair(caller: SignedIn<Text>, request: Request, couple_id: Str) -> Response {
 
 fn unpair(caller: SignedIn<Text>, request: Request, couple_id: Str) -> Response {
   database.write(request, caller, (state, tx) => {
-    viewer = access.partner(state, couple_id, tx.user_id)
+    viewer = access.partner(state, couple_id, tx.user_id, tx.now)
     state.remove_frame(edit tx, couple_id, viewer.member_id)
     http.empty(204)
   })
@@ -57,14 +57,15 @@ fn unpair(caller: SignedIn<Text>, request: Request, couple_id: Str) -> Response 
 
 fn check_in(caller: SignedIn<Text>, request: Request, report: Report) -> Response {
   database.write(request, caller, (state, tx) => {
-    viewer = access.frame(state, tx.user_id)
-    http.json_of(200, check_ins.check_in(edit state, viewer, report, tx.now))
+    viewer = access.frame(state, tx.user_id, tx.now)
+    http.json_of(200, check_ins.check_in(edit state, viewer, report))
   })
 }
 
 fn download(caller: SignedIn<Text>, edit out: http.Stream, request: Request, picture_id: Str) {
+  now = Clock.now()
   picture = database.read(request, state => {
-    error.found(state.album.find(access.frame(state, caller.id), picture_id))
+    error.found(state.album.find(access.frame(state, caller.id, now), picture_id))
   })
 
   attachments.show(request, database.upload_folder(), picture.file, picture.media_type, edit out)

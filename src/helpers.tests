@@ -82,3 +82,7 @@ pub fn sync(frame: TestClient) -> List<ShowingView> {
   held = send_report(frame, Report { held: [] }).download.map(download => download.id)
   send_report(frame, Report { held }).playlist
 }
+
+pub fn Home.leave_surprise(self, sender: Member, query: Str = "") -> Reply {
+  sender.client.call_with_bytes("POST", "{@path}/surprises?{query}", png())
+}

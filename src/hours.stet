@@ -38,6 +38,14 @@ pub fn Routine.clock_at(self, minute: Minute) -> zone.LocalTime {
   @zone.to_local(moment_of(minute))
 }
 
+// When this person's clock first shows a time. If the clocks jump over it, it's as late as it would
+// have been without the jump.
+pub fn Routine.moment_at(self, clock: zone.LocalTime) -> Moment {
+  match @zone.to_moment(clock) {
+    :unique(moment) | :ambiguous(moment, _) | :skipped(_, moment) => moment
+  }
+}
+
 pub fn Routine.is_quiet(self, minute: Minute) -> Bool {
   is_between(
     @clock_at(minute).time.ms_since_midnight(),

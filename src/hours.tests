@@ -29,3 +29,11 @@ test "waking follows the clock when it changes" {
   skipped = routine_in("Europe/London", "01:10", "01:50")
   expect skipped.next_waking(utc("2027-03-27T12:00")) == utc("2027-03-29T00:50")
 }
+
+test "a skipped time comes late, and a repeated time comes the first time" {
+  london = routine_in("Europe/London")
+  (spring, fall) =
+    (zone.LocalTime.read("2027-03-28T01:30"), zone.LocalTime.read("2027-10-31T01:30"))
+  expect spring.map(it => minute_of(london.moment_at(it))) == utc("2027-03-28T01:30")
+  expect fall.map(it => minute_of(london.moment_at(it))) == utc("2027-10-31T00:30")
+}

@@ -3,6 +3,7 @@ import codec
 import error
 import json { Json }
 import time
+import zone
 import server/attachments
 import server/http { Created, Reply, Request, Response, SignedIn }
 import server/rules
@@ -10,6 +11,7 @@ import server/verbs { Verbs }
 import ./access { Viewer }
 import ./album { Caption, Details, Picture }
 import ./state { State, database }
+import ./surprise { Surprise, Wish }
 
 const max_picture_bytes = 20 << 20
 
@@ -20,8 +22,11 @@ pub fn add_routes(edit router: http.Router<Text>) {
   router.write("DELETE /couples/:couple_id/pictures/:picture_id", delete)
   router.with(http.Options { max_body: max_picture_bytes, stream_body: true }, group => {
     group.write_stream("POST /couples/:couple_id/pictures", add_picture)
+    group.write_stream("POST /couples/:couple_id/surprises", add_surprise)
   })
 }
+
+data SurpriseView is Json { recipient_id: Text, local_time: zone.LocalTime, reveal_at: Moment }
 
 data PictureView is Json {
   id: Text,
@@ -29,6 +34,7 @@ data PictureView is Json {
   added_at: Moment,
   caption: Text,
   anniversary: time.Date?,
+  surprise: SurpriseView?,
 }
 
 data PictureList is Json { pictures: List<PictureView> }
@@ -40,12 +46,20 @@ fn view(id: Str, picture: Picture) -> PictureView {
     added_at: picture.added_at,
     caption: picture.details.caption,
     anniversary: picture.details.anniversary,
+    surprise: picture.surprise.map(it => {
+      SurpriseView {
+        recipient_id: it.recipient_id,
+        local_time: it.local_time,
+        reveal_at: it.reveal_at,
+      }
+    }),
   }
 }
 
 fn list(caller: SignedIn<Text>, request: Request, couple_id: Str) -> PictureList {
+  now = Clock.now()
   database.read(request, state => {
-    viewer = access.member(state, couple_id, caller.id)
+    viewer = access.member(state, couple_id, caller.id, now)
     PictureList { pictures: state.album.list(viewer).map(((id, picture)) => view(id, picture)) }
   })
 }
@@ -57,8 +71,9 @@ fn download(
   couple_id: Str,
   picture_id: Str,
 ) {
+  now = Clock.now()
   picture = database.read(request, state => {
-    error.found(state.album.find(access.member(state, couple_id, caller.id), picture_id))
+    error.found(state.album.find(access.member(state, couple_id, caller.id, now), picture_id))
   })
 
   attachments.show(request, database.upload_folder(), picture.file, picture.media_type, edit out)
@@ -73,7 +88,49 @@ fn add_picture(
   couple_id: Str,
   new: NewPicture,
 ) {
-  // An id from `tx.new_id()` has a counter in it, whose gaps would show what others have added.
+  details = Details { caption: new.caption, anniversary: new.anniversary }
+  receive(caller, edit out, request, couple_id, details, wish: none)
+}
+
+data NewSurprise is http.Query {
+  caption: Caption = "",
+  anniversary: time.Date? = none,
+  recipient_id: Text? = none,
+  local_time: zone.LocalTime? = none,
+}
+
+fn add_surprise(
+  caller: SignedIn<Text>,
+  edit out: http.Stream,
+  request: Request,
+  couple_id: Str,
+  new: NewSurprise,
+) {
+  details = Details { caption: new.caption, anniversary: new.anniversary }
+  wish = Wish { recipient_id: new.recipient_id, local_time: new.local_time }
+  receive(caller, edit out, request, couple_id, details, wish)
+}
+
+// Fails unless the sender may add this picture, and returns the surprise that it's to be, if any.
+fn admit(state: State, sender: Viewer, wish: Wish?) -> Surprise? {
+  if not state.album.has_room(sender) { fail error.conflict(code: "too_many_pictures") }
+  wanted = try wish
+  if not state.album.has_room_for_surprise(sender) {
+    fail error.conflict(code: "too_many_surprises")
+  }
+
+  wanted.surprise(sender.couple(state), sender.member_id, sender.now)
+}
+
+fn receive(
+  caller: SignedIn<Text>,
+  edit out: http.Stream,
+  request: Request,
+  couple_id: Str,
+  details: Details,
+  wish: Wish?,
+) {
+  // An id from `tx.new_id()` has a counter in it, whose gaps would give a surprise away.
   id = codec.hex(Random.bytes(16))
   attachments.receive_only(
     [:jpeg, :png, :webp, :gif],
@@ -84,20 +141,21 @@ fn add_picture(
     edit out,
     database,
     (state, tx) => {
-      viewer = access.member(state, couple_id, tx.user_id)
-      if not state.album.has_room(viewer) { fail error.conflict(code: "too_many_pictures") }
+      viewer = access.member(state, couple_id, tx.user_id, tx.now)
+      _ = admit(state, viewer, wish)
 
-      // Each sender has their own quota of bytes in each couple.
+      // Each sender has their own quota of bytes, since a shared one could give a surprise away.
       "{couple_id}/{viewer.member_id}"
     },
     (state, tx, file, file_type) => {
-      viewer = access.member(state, couple_id, tx.user_id)
+      viewer = access.member(state, couple_id, tx.user_id, tx.now)
       picture = Picture {
         file,
         media_type: file_type.media_type,
         sender_id: viewer.member_id,
         added_at: tx.now,
-        details: Details { caption: new.caption, anniversary: new.anniversary },
+        details,
+        surprise: admit(state, viewer, wish),
       }
 
       state.album.add(viewer, id, picture)
@@ -114,7 +172,7 @@ fn describe(
   patch: http.Patch<Details>,
 ) -> Response {
   database.write(request, caller, (state, tx) => {
-    viewer = access.member(state, couple_id, tx.user_id)
+    viewer = access.member(state, couple_id, tx.user_id, tx.now)
     picture = error.found(state.album.find(viewer, picture_id))
     state.album.set_details(viewer, picture_id, patch.applied_to(picture.details))
     http.empty(204)
@@ -123,7 +181,7 @@ fn describe(
 
 fn delete(caller: SignedIn<Text>, request: Request, couple_id: Str, picture_id: Str) -> Response {
   database.write(request, caller, (state, tx) => {
-    viewer = access.member(state, couple_id, tx.user_id)
+    viewer = access.member(state, couple_id, tx.user_id, tx.now)
     _ = error.found(state.album.find(viewer, picture_id))
     state.album.remove(viewer, picture_id)
     http.empty(204)

@@ -54,6 +54,7 @@ pub fn State.remove_person(edit self, edit tx: Tx, couple_id: Str, member_id: St
   var couple = @couples.get(couple_id) else panic("the caller has found this couple")
   couple.remove(member_id)
   @remove_frame(edit tx, couple_id, member_id)
+  @album.withdraw_surprises(couple_id, member_id, tx.now)
   if couple.partner_count() > 0 {
     @couples.put(couple_id, couple)
   } else {
