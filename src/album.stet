@@ -111,6 +111,32 @@ pub fn Album.remove(edit self, viewer: Viewer, id: Str) {
   if @find(viewer, id) is not none { @pictures.remove((viewer.couple_id, id)) }
 }
 
+// A tap on the recipient's frame moves a revealed surprise to the collection. Any other tap is
+// ignored, so it's safe to report one twice, and guessing at ids tells a frame nothing.
+pub fn Album.tap(edit self, viewer: Viewer, id: Str) {
+  spec key = (viewer.couple_id, id)
+  claim @pictures.differs_only_at(old @pictures, key)
+  claim if (old @pictures).row(key) is some(was) {
+    @pictures.row(key) is some(now_is)
+      and identical(
+        now_is,
+        if was.is_opened_by(viewer) { Picture { ..was, surprise: none } } else { was },
+      )
+  }
+
+  picture = @find(viewer, id) else return
+  if viewer.standing == :frame and picture.surprise is not none {
+    @pictures.put((viewer.couple_id, id), Picture { ..picture, surprise: none })
+  }
+}
+
+spec fn Picture.is_opened_by(self, tapper: Viewer) -> Bool {
+  tapper.standing == :frame
+    and @surprise is some(surprise)
+    and surprise.recipient_id == tapper.member_id
+    and tapper.now >= surprise.reveal_at
+}
+
 // Moves the viewer's surprises to their new time zone.
 pub fn Album.follow_recipient(edit self, viewer: Viewer, routine: Routine) {
   for (key, picture) in @pictures.all().under(viewer.couple_id).to_list() {
@@ -137,4 +163,17 @@ pub fn Album.remove_couple(edit self, couple_id: Str) {
 // Whether every couple whose pictures have changed since `before` passes the test.
 pub fn Album.changes_only_couples(self, before: Album, is_allowed: fn(Str) -> Bool) -> Bool {
   @pictures.all_changes(before.pictures, ((couple_id, _), _, _) => is_allowed(couple_id))
+}
+
+// Whether every surprise that has joined a collection since `before` passes the test, which is
+// given its couple's id.
+pub fn Album.opens_only(self, before: Album, is_allowed: fn(Str, Surprise) -> Bool) -> Bool {
+  @pictures.all_changes(before.pictures, ((couple_id, _), old_picture, new_picture) => {
+    surprise = old_picture?.surprise else return true
+    if new_picture is some(picture) and picture.surprise is none {
+      is_allowed(couple_id, surprise)
+    } else {
+      true
+    }
+  })
 }

@@ -8,7 +8,7 @@ import ./playlist { Candidate, OtherFrame, Reason, Showing, Situation }
 import ./state { State }
 
 // `held` is every picture that the frame has, and not just the new ones.
-pub data Report { held: List<Text>, shown: List<PastShowing> = [] }
+pub data Report { held: List<Text>, shown: List<PastShowing> = [], tapped: List<Text> = [] }
 pub Report is Json
 
 pub data Download { id: Text, media_type: Text, size: Int, sha256: Text }
@@ -34,6 +34,7 @@ pub data Instructions {
 pub Instructions is Json
 
 pub fn check_in(edit state: State, viewer: Viewer, report: Report) -> Instructions {
+  for id in report.tapped { state.album.tap(viewer, id) }
   pictures = Map.of_pairs(state.album.list(viewer))
   var frame = state.frames.get(viewer.frame_key()) else panic("this frame has just signed in")
   frame.record(report.held, report.shown, Set.of(pictures.keys()), viewer.now)
@@ -61,6 +62,7 @@ fn situation_of(
     if not frame.held.has(id) { continue }
     var candidate = Candidate {
       id,
+      is_surprise: picture.surprise is not none,
       anniversary: picture.details.anniversary,
       last_shown: frame.when_last_shown(id),
     }
@@ -94,6 +96,7 @@ fn other_frame(state: State, viewer: Viewer) -> (Frame, Routine)? {
   }
 }
 
+// Surprises come first, since someone is waiting for them.
 fn downloads_for(frame: Frame, pictures: Map<Text, Picture>) -> List<Download> {
   var downloads = List<Download>()
   for id, picture in pictures {
@@ -106,7 +109,7 @@ fn downloads_for(frame: Frame, pictures: Map<Text, Picture>) -> List<Download> {
     })
   }
 
-  downloads
+  downloads.sorted_by(download => pictures.get(download.id)?.surprise is none)
 }
 
 fn view(showing: Showing, pictures: Map<Text, Picture>) -> ShowingView {

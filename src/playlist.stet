@@ -20,7 +20,7 @@ const playlist_turns = 1 + 24 * 60 / turn_minutes
 
 pub const never_shown: Minute = Int.min_value()
 
-pub type Reason = rotation | anniversary
+pub type Reason = rotation | anniversary | surprise
 
 pub data Showing {
   start: Minute,
@@ -45,16 +45,21 @@ fn Playlist.picture_starting_at(self, start: Minute) -> Text? {
 // A picture that this frame holds and may show.
 pub data Candidate {
   id: Text,
+  is_surprise: Bool = false,  // revealed, and not yet tapped
   anniversary: time.Date? = none,
   last_shown: Minute = never_shown,
   is_on_other_frame: Bool = false,
   last_shown_on_other_frame: Minute = never_shown,
 }
 
-fn Candidate.can_be_shared(self) -> Bool { @is_on_other_frame }
+fn Candidate.can_be_shared(self) -> Bool { @is_on_other_frame and not @is_surprise }
 
 fn Candidate.has_anniversary(self, today: time.Date) -> Bool {
   @anniversary is some(first) and anniversary.falls_on(first, today)
+}
+
+fn Candidate.reason(self, today: time.Date) -> Reason {
+  if @is_surprise { :surprise } else if @has_anniversary(today) { :anniversary } else { :rotation }
 }
 
 // The other partner's frame, with the last playlist that it collected.
@@ -90,8 +95,11 @@ spec fn Situation.is_in_step(self, showing: Showing) -> Bool {
     })
 }
 
+// A surprise isn't shared until it's tapped.
 spec fn Situation.both_hold(self, picture_id: Str) -> Bool {
-  any candidate in @candidates { candidate.id == picture_id and candidate.is_on_other_frame }
+  any candidate in @candidates {
+    candidate.id == picture_id and candidate.is_on_other_frame and not candidate.is_surprise
+  }
 }
 
 // If both partners are awake for the turn at `start`, and the other frame then shows a picture that
@@ -147,21 +155,30 @@ fn Situation.plan_turn(self, start: Minute, edit rotation: Rotation) -> List<Sho
     rotation.there[chosen] = max(rotation.there[chosen], start)
     joint = Showing { ..@show(chosen, start, end, edit rotation), is_shared }
     cut = end - aside_minutes
-    aside = @featured(start, rotation) else @on_screen(cut) else return [joint]
+    aside = @on_screen(cut) else @featured(start, rotation) else return [joint]
     return [Showing { ..joint, end: cut }, @show(aside, cut, end, edit rotation)]
   }
 
-  chosen = @on_screen(start)
-    else @featured(start, rotation)
-    else @most_neglected(i => rotation.here[i], _ => true)
-    else return []
+  chosen = @choose_alone(start, rotation) else return []
   [@show(chosen, start, end, edit rotation)]
+}
+
+// A featured picture may interrupt an ordinary one, so that a surprise needn't wait once it's
+// downloaded. Otherwise a check-in doesn't change the picture in the middle of a turn.
+fn Situation.choose_alone(self, start: Minute, rotation: Rotation) -> Size? {
+  current = @on_screen(start)
+  if current is some(i) and @candidates[i].reason(@routine.clock_at(start).date) != :rotation {
+    return current
+  }
+
+  @featured(start, rotation) else current else @most_neglected(i => rotation.here[i], _ => true)
 }
 
 // The picture that's owed a place in the turn at `start`, ahead of the ordinary rotation.
 fn Situation.featured(self, start: Minute, rotation: Rotation) -> Size? {
   today = @routine.clock_at(start).date
-  @due_among(start, rotation, it => it.has_anniversary(today))
+  @due_among(start, rotation, it => it.is_surprise)
+    else @due_among(start, rotation, it => it.has_anniversary(today))
 }
 
 // A group of featured pictures gets every other turn, so that the rest aren't crowded out.
@@ -206,8 +223,7 @@ fn Situation.shareable_in(self, playlist: Playlist, start: Minute) -> Size? {
   @candidates.find_where(candidate => candidate.id == id and candidate.can_be_shared())
 }
 
-// The candidate that the frame has already begun to show from `start`. Keeping it means that a
-// check-in doesn't change the picture in the middle of a turn.
+// The candidate that the frame has already begun to show from `start`.
 fn Situation.on_screen(self, start: Minute) -> Size? {
   if start > @now { return none }
   id = try @previous.picture_starting_at(start)
@@ -223,12 +239,7 @@ fn Situation.show(
 ) -> Showing {
   rotation.here[chosen] = start
   candidate = @candidates[chosen]
-  reason: Reason = if candidate.has_anniversary(@routine.clock_at(start).date) {
-    :anniversary
-  } else {
-    :rotation
-  }
-
+  reason = candidate.reason(@routine.clock_at(start).date)
   Showing { start, end, picture_id: candidate.id, reason }
 }
 

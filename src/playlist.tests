@@ -160,3 +160,50 @@ test "an anniversary is shared while it's that date for both, and is an aside wh
   expect tokyo.shared().map(it => (it.start, it.picture_id))
     == london.shared().map(it => (it.start, it.picture_id))
 }
+
+// ## Surprises
+
+fn surprise(id: Str) -> Candidate { Candidate { id, is_surprise: true } }
+
+test "surprises greet their recipient, and then take every other turn between them" {
+  candidates = held(["a", "b", "c"]) + [surprise("x"), surprise("y")]
+  expect in_london("2027-03-01T03:00", candidates).plan().first_ids(6)
+    == ["x", "a", "y", "b", "x", "c"]
+}
+
+test "a surprise that has just arrived doesn't wait for the next turn" {
+  previous = in_london("2027-03-01T07:00", held(["a"])).plan()
+  later = Situation { ..in_london("2027-03-01T07:01", held(["a"]) + [surprise("x")]), previous }
+  expect later.plan().first_ids(2) == ["x", "a"]
+}
+
+test "a couple who are always awake together still get surprises, and stay in step" {
+  other = OtherFrame { routine: routine_in("Europe/Lisbon") }
+  plain = Situation { ..in_london("2027-03-01T00:00", on_both(["a", "b"])), other }
+  playlist = Situation { ..plain, candidates: plain.candidates + [surprise("x")] }.plan()
+  expect playlist.for_reason(:surprise).size == 32
+  expect playlist.for_reason(:surprise).all(it => it.end - it.start == 5 and not it.is_shared)
+  expect playlist.shared().map(it => (it.start, it.picture_id))
+    == plain.plan().shared().map(it => (it.start, it.picture_id))
+}
+
+test "a check-in during an aside doesn't cut it short" {
+  previous = in_london("2027-03-01T09:00", on_both(["a"]) + [surprise("x")]).with_tokyo().plan()
+  reported = Candidate { ..surprise("x"), last_shown: utc("2027-03-01T09:10") }
+  later = Situation { ..in_london("2027-03-01T09:12", on_both(["a"]) + [reported]), previous }
+  expect later.with_tokyo().plan().first_ids(2) == ["a", "x"]
+}
+
+test "a surprise doesn't crowd out an anniversary" {
+  candidates = many_on_both() + [wedding_on("2019-03-01"), surprise("x")]
+  expect in_london("2027-03-01T09:00", candidates).plan().first_ids(4)
+    == ["x", "wedding", "x", "wedding"]
+}
+
+test "an anniversary doesn't interrupt a surprise that the frame has just reported" {
+  wedding = wedding_on("2019-03-01")
+  previous = in_london("2027-03-01T09:00", [wedding, surprise("x")]).plan()
+  reported = Candidate { ..surprise("x"), last_shown: utc("2027-03-01T09:00") }
+  later = Situation { ..in_london("2027-03-01T09:01", [wedding, reported]), previous }
+  expect later.plan().first_ids(2) == ["x", "wedding"]
+}

@@ -88,11 +88,21 @@ pub State is saved_state.Stored {
     one_or_two = couples.all_new_values(before.couples, it => it.partner_count(), n => 1 <= n <= 2)
     tx.guard_rule("a couple has one or two partners", one_or_two)
 
+    calling_frame = before.frames.find(it => it.caller, tx.user_id).map(((key, _)) => key)
     only_own_album = album.changes_only_couples(before.album, couple_id => {
-      before.couples.get(couple_id) is some(couple) and couple.people.has(tx.user_id)
+      before.couples.get(couple_id)?.people.has(tx.user_id) == true or calling_frame?.0 == couple_id
     })
 
-    tx.guard_rule("only a couple's own people change its pictures", only_own_album)
+    tx.guard_rule("only a couple's own people and frames change its pictures", only_own_album)
+
+    only_recipient_opens = album.opens_only(before.album, (couple_id, surprise) => {
+      calling_frame == (couple_id, surprise.recipient_id) and tx.now >= surprise.reveal_at
+    })
+
+    tx.guard_rule(
+      "only its recipient's frame opens a surprise, once it's revealed",
+      only_recipient_opens,
+    )
 
     only_own_frame = frames.all_changes(before.frames, ((_, member_id), old_frame, _) => {
       tx.user_id == member_id or tx.user_id == old_frame?.caller_id

@@ -1,4 +1,4 @@
-import server/scenarios { wait }
+import server/scenarios { day, wait }
 import server/two_worlds
 import ./check_ins { Report }
 import ./helpers { hours_in, new_home, send_report, sync, with_server }
@@ -116,5 +116,30 @@ test "one sender's waiting surprises use up nobody else's room" {
     for _ in 0..50 { expect home.leave_surprise(home.ann).status() == 201 }
     expect home.leave_surprise(home.ann).text_at("error") == "too_many_surprises"
     expect home.leave_surprise(home.bo).status() == 201
+  })
+}
+
+test "a surprise stays in rotation until its recipient taps it, and then is shared" {
+  with_server(() => {
+    home = new_home()
+    (anns, bos, lake) = (home.pair(home.ann), home.pair(home.bo), home.upload(home.ann))
+    id = home.leave_surprise(home.ann).text_at("id")
+    tap = Report { held: [lake, id], tapped: [id] }
+
+    // A tap before the reveal does nothing, and nor does one on the sender's frame.
+    _ = send_report(bos, tap)
+    wait(day * 30)
+    _ = send_report(anns, tap)
+    expect send_report(bos, Report { held: [] }).download.map(it => it.id) == [id, lake]
+    expect sync(bos).count(it => it.picture_id == id and it.reason == :surprise) >= 32
+    expect sync(anns).all(it => it.picture_id == lake)
+
+    for _ in 0..2 {
+      expect send_report(bos, tap).playlist.all(it => it.reason == :rotation)
+    }
+
+    expect not home.bo.client.get("{home.path}/pictures").contains("surprise")
+    wait(day)
+    expect sync(anns).any(it => it.picture_id == id and it.shared)
   })
 }
