@@ -114,3 +114,18 @@ test "a partner changes their own hours, and a relative has none to change" {
     expect shown.text_at("people.1.hours.time_zone") == "Asia/Seoul"
   })
 }
+
+test "only a partner invites, and an invitation is good for nobody else" {
+  with_server(() => {
+    (home, other, cy) = (new_home(), new_home("other-"), sign_up("cy"))
+    aunt = home.add_relative("aunt")
+    expect send_invitation(aunt.client, home.path, "cy", "relative").status() == 403
+    expect send_invitation(other.ann.client, home.path, "cy", "relative").status() == 404
+
+    id = send_invitation(home.ann.client, home.path, "cy", "relative").text_at("id")
+    expect other.ann.client.post("{home.path}/accept", `{}`).status() == 404
+    expect cy.post("{other.path}/accept", `{}`).status() == 404
+    expect home.bo.client.delete("{home.path}/people/{id}").status() == 204
+    expect cy.post("{home.path}/accept", `{}`).status() == 404
+  })
+}

@@ -74,7 +74,8 @@ pub fn Home.pair(self, partner: Member) -> TestClient {
 }
 
 pub fn send_report(frame: TestClient, report: Report) -> Instructions {
-  json.decode<Instructions>(frame.post("/frame/check-in", json.encode(report)).body)
+  reply = frame.post("/frame/check-in", json.encode(report))
+  json.try_decode<Instructions>(reply.body) else panic("the check-in got {reply.status()}")
 }
 
 // Checks in as a frame that downloads all that it's offered, and returns its playlist.

@@ -2,23 +2,29 @@
 import server/access_test { Customer }
 import server/request_search
 import server/scenarios { day, wait }
-import ./helpers { new_home, sign_up, with_server }
+import ./helpers { new_home, sign_up, sync, with_server }
 
 fn set_up_customer(name: Str) -> Customer {
   home = new_home("{name}-")
   (aunt, former) = (home.add_relative("{name}-aunt"), home.add_relative("{name}-former"))
   for sender in [home.ann, aunt, former] { _ = home.upload(sender, "caption={name}+at+home") }
+  _ = home.leave_surprise(home.ann, "caption={name}+in+secret")
   frame = home.pair(home.bo)
-  _ = frame.post("/frame/check-in", `{"held":[]}`)
+  _ = sync(frame)
   Customer {
     people: [home.ann.client, home.bo.client, aunt.client, frame],
-    refused: [(aunt.client, "POST /couples/:couple_id/invitations")],
+    refused: [
+      (aunt.client, "POST /couples/:couple_id/invitations"),
+      (aunt.client, "PUT /couples/:couple_id/hours"),
+      (aunt.client, "POST DELETE /couples/:couple_id/frame"),
+    ],
     leavers: [
       (former.client, home.ann.client.new_request("DELETE", "{home.path}/people/{former.id}", "")),
     ],
   }
 }
 
+// An invitation works only once, so this can't try all of its cases. couples.tests has the rest.
 test "each route keeps couples apart" with scenarios {
   set_time_limit(5m)
 

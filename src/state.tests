@@ -1,0 +1,95 @@
+// These break each rule in `State.rules` on purpose. The routes never do, so nothing else would
+// notice if a rule were weakened.
+import error
+import time
+import ./access
+import ./album { Details, Picture }
+import ./couple { Person }
+import ./hours { Hours }
+import ./surprise { Wish }
+
+const midnight = Moment.epoch()
+const morning = midnight + 7h
+
+fn partner(name: Str) -> Person {
+  hours = Hours {
+    time_zone: "UTC",
+    quiet_from: time.time_of_day(midnight),
+    quiet_until: time.time_of_day(morning),
+  }
+
+  Person { name, hours }
+}
+
+fn add_picture(edit state: State, id: Str, wish: Wish? = none) {
+  ann = access.partner(state, "us", "ann", midnight)
+  state.album.add(ann, id, Picture {
+    file: attachments.fake_file(),
+    media_type: "image/png",
+    sender_id: "ann",
+    added_at: midnight,
+    details: Details {},
+    surprise: wish.map(it => it.surprise(ann.couple(state), "ann", midnight)),
+  })
+}
+
+// Whether the rules let this caller make an edit. Ann has left Bo a surprise for the morning.
+fn is_allowed(user_id: Str, now: Moment, make_edit: fn(edit State) fails error.Error) -> Bool {
+  var before = State {}
+  before.couples.insert("us", Couple {
+    people: Map.of(["ann", "bo"], name => (copy name, partner(name))),
+  })
+
+  for name in ["ann", "bo"] {
+    before.frames.insert(("us", name), Frame { caller_id: "{name}'s frame" })
+  }
+
+  add_picture(edit before, "gift", Wish {})
+
+  var after = copy before, tx = saved_state.fake_tx(user_id, now)
+  make_edit(edit after)
+  saved_state.run_rules(before, after, edit tx)
+  tx.broken_rule is none
+}
+
+test "a stranger changes neither a couple nor its pictures" {
+  user_id = each("ann", "cy")
+  expect is_allowed(user_id, morning, state => state.couples.remove("us")) == (user_id == "ann")
+  expect is_allowed(user_id, morning, state => add_picture(edit state, "new")) == (user_id == "ann")
+}
+
+test "a couple has one or two partners" {
+  expect not is_allowed("ann", morning, state => {
+    _ = state.couples.update("us", couple => couple.people["cy"] = partner("cy"))
+  })
+
+  expect not is_allowed("ann", morning, state => state.couples.put("us", Couple { people: Map() }))
+}
+
+test "only a frame and its partner change it" {
+  user_id = each("bo", "bo's frame", "ann", "ann's frame")
+  expect is_allowed(user_id, morning, state => state.frames.remove(("us", "bo")))
+    == user_id.starts_with("bo")
+}
+
+fn open_gift(edit state: State) {
+  state.album.tap(access.frame(state, "bo's frame", morning), "gift")
+}
+
+test "only its recipient's frame opens a surprise, once it's revealed" {
+  expect is_allowed("bo's frame", morning, open_gift)
+  expect not is_allowed("bo's frame", morning - 1ms, open_gift)
+  expect not is_allowed(each("ann", "bo", "ann's frame"), morning, open_gift)
+}
+
+test "a full collection has no room, and hidden surprises don't count toward it" {
+  _ = is_allowed("ann", morning, state => {
+    bo = access.partner(state, "us", "bo", midnight)
+    for n in 0..5_000 {
+      expect state.album.has_room(bo)
+      add_picture(edit state, "{n}")
+    }
+
+    expect not state.album.has_room(bo)
+  })
+}
