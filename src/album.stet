@@ -156,8 +156,10 @@ pub fn Album.withdraw_surprises(edit self, couple_id: Str, member_id: Str, now: 
   }
 }
 
-pub fn Album.remove_couple(edit self, couple_id: Str) {
-  _ = @pictures.remove_range(:under(couple_id))
+// Removes up to `limit` of a couple's pictures, and returns whether that was all of them.
+pub fn Album.remove_some(edit self, couple_id: Str, limit: Int) -> Bool {
+  _ = @pictures.remove_range(:under(couple_id), limit)
+  @pictures.count_under(couple_id) == 0
 }
 
 // Whether every couple whose pictures have changed since `before` passes the test.

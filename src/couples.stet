@@ -3,12 +3,13 @@ import codec
 import error
 import json { Json }
 import server/http { Created, Reply, Request, Response, SignedIn }
+import server/jobs
 import server/saved_state { Tx }
 import server/verbs { Verbs }
 import ./access
 import ./couple { Couple, Invitation, Person, Role }
 import ./hours { Hours }
-import ./state { database }
+import ./state { State, database }
 
 pub fn add_routes(edit router: http.Router<Text>) {
   router.read("GET /couples", list)
@@ -18,6 +19,13 @@ pub fn add_routes(edit router: http.Router<Text>) {
   router.write("POST /couples/:couple_id/accept", accept)
   router.write("PUT /couples/:couple_id/hours", set_hours)
   router.write("DELETE /couples/:couple_id/people/:member_id", remove)
+  router.background(() => {
+    jobs.when_due(
+      database,
+      state => state.closed.times(it => it.next_batch),
+      State.delete_closed_pictures,
+    )
+  })
 }
 
 const max_people = 100  // in one couple, counting invitations

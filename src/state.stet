@@ -24,11 +24,19 @@ pub FrameIndexes is store.Indexes<(Text, Text), Frame> {
   fn add_keys(edit self, _key: (Text, Text), frame: Frame) { @caller.add_unique(frame.caller_id) }
 }
 
-// Frames are keyed by their couple's id and their partner's.
+pub data ClosedIndexes { next_batch: store.Due }
+
+pub ClosedIndexes is store.Indexes<Text, Moment> {
+  fn add_keys(edit self, _couple_id: Text, due: Moment) { @next_batch.add(due) }
+}
+
+// Frames are keyed by their couple's id and their partner's. `closed` has the couples that have
+// ended, until their pictures are all deleted.
 pub type State {
   pub couples: store.Table<Text, Couple, store.InMemory, CoupleIndexes> = store.Table(),
   pub album: Album = Album(),
   pub frames: store.Table<(Text, Text), Frame, store.InMemory, FrameIndexes> = store.Table(),
+  pub closed: store.Table<Text, Moment, store.InMemory, ClosedIndexes> = store.Table(),
 }
 
 pub State is store.Tables
@@ -50,7 +58,7 @@ pub fn State.remove_frame(edit self, edit tx: Tx, couple_id: Str, member_id: Str
 // Takes someone out of a couple. When its last partner goes, so does the couple.
 pub fn State.remove_person(edit self, edit tx: Tx, couple_id: Str, member_id: Str) {
   // A new table won't compile until it's listed here.
-  State { couples: _, album: _, frames: _ } = self
+  State { couples: _, album: _, frames: _, closed: _ } = self
   var couple = @couples.get(couple_id) else panic("the caller has found this couple")
   couple.remove(member_id)
   @remove_frame(edit tx, couple_id, member_id)
@@ -59,7 +67,16 @@ pub fn State.remove_person(edit self, edit tx: Tx, couple_id: Str, member_id: St
     @couples.put(couple_id, couple)
   } else {
     @couples.remove(couple_id)
-    @album.remove_couple(couple_id)
+    @closed.insert(couple_id, tx.now)
+  }
+}
+
+// A full album takes too long to delete in one change.
+pub fn State.delete_closed_pictures(edit self, edit tx: Tx, couple_id: Str) {
+  if @album.remove_some(couple_id, limit: 500) {
+    @closed.remove(couple_id)
+  } else {
+    @closed.put(couple_id, tx.now + 1s)
   }
 }
 
@@ -77,7 +94,8 @@ pub State is saved_state.Stored {
   keeps_files = true
 
   fn rules(before: State, after: State, edit tx: Tx) {
-    State { couples, album, frames } = after  // A new table won't compile until it's listed here.
+    // A new table won't compile until it's listed here.
+    State { couples, album, frames, closed: _ } = after
 
     only_its_people = couples.all_old_rows(before.couples, couple => {
       couple.people.has(tx.user_id) or couple.invitations.has(tx.user_id)
@@ -90,10 +108,15 @@ pub State is saved_state.Stored {
 
     calling_frame = before.frames.find(it => it.caller, tx.user_id).map(((key, _)) => key)
     only_own_album = album.changes_only_couples(before.album, couple_id => {
-      before.couples.get(couple_id)?.people.has(tx.user_id) == true or calling_frame?.0 == couple_id
+      before.closed.has(couple_id)
+        or before.couples.get(couple_id)?.people.has(tx.user_id) == true
+        or calling_frame?.0 == couple_id
     })
 
-    tx.guard_rule("only a couple's own people and frames change its pictures", only_own_album)
+    tx.guard_rule(
+      "only a couple's own people and frames change its pictures, until it ends",
+      only_own_album,
+    )
 
     only_recipient_opens = album.opens_only(before.album, (couple_id, surprise) => {
       calling_frame == (couple_id, surprise.recipient_id) and tx.now >= surprise.reveal_at

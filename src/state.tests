@@ -93,3 +93,17 @@ test "a full collection has no room, and hidden surprises don't count toward it"
     expect not state.album.has_room(bo)
   })
 }
+
+test "an ended couple's pictures are deleted in batches" {
+  _ = is_allowed("ann", morning, state => {
+    for n in 0..600 { add_picture(edit state, "{n}") }
+    ann = access.partner(state, "us", "ann", morning)
+    var tx = saved_state.fake_tx("ann", morning)
+    for name in ["bo", "ann"] { state.remove_person(edit tx, "us", name) }
+
+    state.delete_closed_pictures(edit tx, "us")
+    expect state.album.list(ann).size == 100 and state.closed.has("us")
+    state.delete_closed_pictures(edit tx, "us")
+    expect state.album.list(ann).is_empty() and not state.closed.has("us")
+  })
+}
