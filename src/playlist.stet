@@ -117,6 +117,20 @@ spec fn Situation.follows_other_frame(self, start: Minute, showings: [Showing]) 
   }
 }
 
+// The frame isn't dark in the turn at `start` if it has a picture and its partner is awake.
+spec fn Situation.fills_turn(self, start: Minute, showings: [Showing]) -> Bool {
+  if not @candidates.is_empty()
+      and every minute in start..start + turn_minutes { not @routine.is_quiet(minute) } {
+    any showing in showings { showing.start == start }
+  }
+}
+
+// The showings follow one another without overlapping, between `start` and `end`.
+spec fn are_in_order(showings: [Showing], start: Minute, end: Minute) -> Bool {
+  (every showing in showings { start <= showing.start < showing.end <= end })
+    and every i in 1..showings.size { showings[i - 1].end <= showings[i].start }
+}
+
 // ## Planning
 
 fn Situation.turn_start(self, turn: Int) -> Minute {
@@ -130,9 +144,13 @@ pub fn Situation.plan(self) -> Playlist {
   }
 
   claim every turn in 0..playlist_turns { @follows_other_frame(@turn_start(turn), result.showings) }
+  claim every turn in 0..playlist_turns { @fills_turn(@turn_start(turn), result.showings) }
+  claim are_in_order(result.showings, @turn_start(0), result.until)
 
   var rotation = @rotation(), showings = List<Showing>()
   for turn in 0..playlist_turns {
+    invariant are_in_order(showings, @turn_start(0), @turn_start(turn))
+
     showings.append(@plan_turn(@turn_start(turn), edit rotation))
   }
 
@@ -145,7 +163,8 @@ fn Situation.plan_turn(self, start: Minute, edit rotation: Rotation) -> List<Sho
     if showing.is_shared { @is_in_step(showing) }
   }
 
-  claim @follows_other_frame(start, result)
+  claim @follows_other_frame(start, result) and @fills_turn(start, result)
+  claim are_in_order(result, start, start + turn_minutes)
 
   end = start + turn_minutes
   if not @routine.is_awake_throughout(start, end) { return [] }
