@@ -3,12 +3,42 @@
 ## Open questions about the spec
 - **May a frame fetch a surprise ahead of its reveal time?** The spec says it's invisible "even in listings", and a download list is one, so it may not. A frame that checks in only once a day therefore gets a surprise up to a day late.
 - **Which wins while both partners are awake: staying in step, or a surprise?** The spec asks for both. The shared showing still starts on both frames, and the recipient's frame gives its last five minutes to the surprise.
+- **May a shared showing be changed once a frame has collected it?** That frame may not check in again in time, so it's kept unless it has become impossible. A new picture therefore takes up to a day to reach the shared hours, though it reaches the others at once.
 - **Whose "local" is a reveal time if the recipient travels?** It waits for the later of two instants: the one that the sender chose, and that time in the recipient's new zone. So changing zones is no way to peek.
 
 ## Rules that must always hold
-1. When my frame says a showing is shared, both frames hold that picture, and it starts at the same instant on each.
+1. When my frame is told that a showing is shared, both frames hold that picture, and it starts at the same instant on each.
 2. Nothing is scheduled on my frame during my quiet hours.
 3. I can't see a surprise, or tell that there is one, before its reveal time on my clock.
-4. A surprise stays in my rotation until I tap it. Then it joins our collection.
+4. A surprise stays in my rotation until I tap it, unless it's deleted. Then it joins our collection.
 5. An anniversary comes up on my own local date, and no picture is neglected for good.
 6. Nobody outside our couple sees or changes our pictures, apart from a relative and what they sent.
+
+## Other rules
+### Playlists
+- A frame learns of any change, such as new quiet hours, a deleted picture or one that the other frame has lost, at its next check-in.
+- The picture changes every quarter of an hour. A quarter that's partly in quiet hours stays dark.
+- The picture that has gone longest without a showing comes next. In shared hours, that's on either frame. A showing that's reported for the future counts as now.
+- Waiting surprises get every other quarter between them, and so do the day's anniversaries.
+- An anniversary is a shared showing where it's that date for both partners and the quarter is still to be chosen. Otherwise, in shared hours, it gets the last five minutes as a surprise does.
+- An anniversary begins with the year of its date. February 29 falls on the 28th in other years. On other days, the picture is an ordinary one.
+- Frames that have no picture in common each show their own. So does a frame once the other's playlist has been over for a day.
+
+### Surprises
+- Until it's tapped, a surprise is seen only by its sender and, once it's revealed, by its recipient. It never appears on the sender's frame.
+- A reveal time that has passed is refused, and so is one from a relative who doesn't say which of two partners it's for.
+- A reveal time that the clocks skip comes as late as it would have without the jump. One that they repeat comes the first time. A date alone means its midnight.
+- A tap on anything but a revealed surprise does nothing.
+
+### People
+- Quiet hours are one stretch a day, in whole minutes, and can't be empty.
+- A relative sees the couple's people and their hours, but only the pictures that they sent themselves.
+- Whoever can see a picture may edit or delete it.
+- Only partners invite, and neither can remove the other. An invitation ends when its sender leaves.
+- When someone leaves or deletes their account, what they gave to the collection stays, even for a later partner. Their frame's key ends. Surprises for them are deleted, and so are theirs that aren't revealed yet.
+- When the last partner leaves, the couple and all its pictures are deleted.
+
+### Limits
+- A picture may have 20 MiB, and a caption 200 characters. Each sender may store 10 GiB in each couple.
+- A collection takes no more uploads at 5,000 pictures. Each sender may have 50 surprises waiting in a couple.
+- A couple may have 100 people and invitations, and a member may belong to 50 couples.

@@ -1,7 +1,7 @@
 // Works out a day's playlist for one frame.
 //
 // Time is cut into turns, which are the same everywhere in the world, and the planner fills them in
-// order. A frame is dark in any turn that touches its partner's quiet hours.
+// order. A frame is dark in any turn that touches its owner's quiet hours.
 //
 // The two frames check in at different times, and a playlist can't be recalled once it's collected.
 // So whichever frame first reaches a shared turn chooses its picture, and the other follows.
@@ -117,7 +117,7 @@ spec fn Situation.follows_other_frame(self, start: Minute, showings: [Showing]) 
   }
 }
 
-// The frame isn't dark in the turn at `start` if it has a picture and its partner is awake.
+// The frame isn't dark in the turn at `start` if it has a picture and its owner is awake.
 spec fn Situation.fills_turn(self, start: Minute, showings: [Showing]) -> Bool {
   if not @candidates.is_empty()
       and every minute in start..start + turn_minutes { not @routine.is_quiet(minute) } {
