@@ -11,6 +11,11 @@ pub fn sign_up(name: Str) -> TestClient {
   as_user(name).with_login(anonymous().post("/join", "name={name}&password={name}+password", :form))
 }
 
+pub fn log_in(name: Str) -> TestClient {
+  as_user(name)
+    .with_login(anonymous().post("/login", "name={name}&password={name}+password", :form))
+}
+
 // A request's body that gives a partner's hours.
 pub fn hours_in(time_zone: Str, quiet_from: Str = "23:00", quiet_until: Str = "07:00") -> Text {
   hours = json.object()
