@@ -5,7 +5,7 @@ import server/scenarios { TestClient, day, move_clock }
 import ./check_ins { Instructions, Report, ShowingView }
 import ./frame { PastShowing }
 import ./helpers { Home, Member, log_in, new_home, send_report, with_server }
-import ./places { Place, WallClock, instant }
+import ./places { Place, WallClock, instant, start_of_minute }
 
 with scenarios
 
@@ -13,18 +13,23 @@ with scenarios
 
 type Side = Int where 0 <= it <= 1
 
+// A partner, by their side, or the aunt.
+type Who = Int where 0 <= it <= 2
+
+const aunt = 2
+
 // A surprise that hasn't been tapped. `chosen` is the instant that its sender meant.
 type Gift { recipient: Side, clock: WallClock, chosen: Moment, reveal_at: Moment }
 
-type Sent { id: Text, sender: Side, gift: Gift? = none }
+type Sent { id: Text, sender: Who, gift: Gift? = none }
 
 fn Sent.is_for_frame(self, side: Side, now: Moment) -> Bool {
   gift = @gift else return true
   gift.recipient == side and now >= gift.reveal_at
 }
 
-fn Sent.is_listed_for(self, who: Side, now: Moment) -> Bool {
-  @sender == who or @is_for_frame(who, now)
+fn Sent.is_listed_for(self, who: Who, now: Moment) -> Bool {
+  @sender == who or (who != aunt and @is_for_frame(who, now))
 }
 
 type Device {
@@ -49,7 +54,12 @@ type World {
 fn World.new(places: [Place], start: Str) -> World {
   move_clock(instant(start) - Clock.now())
   home = new_home()
-  var world = World { home, people: [home.ann, home.bo], logged_in_at: Clock.now() }
+  var world = World {
+    home,
+    people: [home.ann, home.bo, home.add_relative("aunt")],
+    logged_in_at: Clock.now(),
+  }
+
   for side, place in places {
     world.devices.push(Device { place, client: home.pair(world.people[side]) })
     world.move(side, place)
@@ -58,27 +68,45 @@ fn World.new(places: [Place], start: Str) -> World {
   world
 }
 
-fn World.send(edit self, sender: Side, anniversary: time.Date? = none) {
+fn World.send(edit self, sender: Who, anniversary: time.Date? = none) {
   query = if anniversary is some(date) { "anniversary={date}" } else { "" }
   @album.push(Sent { id: @home.upload(@people[sender], query), sender })
 }
 
-fn World.send_surprise(edit self, sender: Side) {
-  reply = @home.leave_surprise(@people[sender])
+// Returns none if a surprise like this has to be refused.
+fn World.gift_from(self, sender: Who, named: Side?, clock: WallClock?) -> Gift? {
+  now = Clock.now()
+  wakings = @devices.map(it => it.place.next_waking(now))
+  if named == sender or (sender == aunt and named is none and clock is not none) { return none }
+  first_awake = if wakings[0] <= wakings[1] { 0 } else { 1 }
+  recipient = named else if sender == aunt { first_awake } else { 1 - sender }
+
+  place = @devices[recipient].place
+  chosen = if clock is some(asked) { place.moment_at(asked) } else { wakings[recipient] }
+  if chosen <= now { return none }
+  Gift { recipient, clock: clock else place.clock_at(chosen), chosen, reveal_at: chosen }
+}
+
+fn World.send_surprise(edit self, sender: Who, named: Side? = none, clock: WallClock? = none) {
+  var query = List<Text>()
+  if named is some(side) { query.push("recipient_id={@people[side].id}") }
+  if clock is some(asked) { query.push("local_time={asked.date()}T{asked.time()}") }
+  expected = @gift_from(sender, named, clock)
+  reply = @home.leave_surprise(@people[sender], query.join("&"))
   if @album.count(it => it.sender == sender and it.gift is not none) == 50 {
     expect reply.text_at("error") == "too_many_surprises"
     return
   }
 
-  recipient = 1 - sender
-  place = @devices[recipient].place
-  chosen = place.next_waking(Clock.now())
-  gift = Gift { recipient, clock: place.clock_at(chosen), chosen, reveal_at: chosen }
+  expect reply.status() == if expected is none { 400 } else { 201 }
+  gift = expected else return
+  expect reply.text_at("surprise.recipient_id") == @people[gift.recipient].id
+  expect time.parse(reply.text_at("surprise.reveal_at")) == gift.reveal_at
   @album.push(Sent { id: reply.text_at("id"), sender, gift })
 }
 
 // They may try this on a picture that they can't see.
-fn World.delete(edit self, who: Side, choice: Int) {
+fn World.delete(edit self, who: Who, choice: Int) {
   if @album.is_empty() { return }
   position = choice % @album.size
   may_delete = @album[position].is_listed_for(who, Clock.now())
@@ -135,6 +163,19 @@ fn World.check_listings(self) {
   }
 }
 
+// Knowing a picture's id is no help to someone who may not see it.
+fn World.check_files(self, sent: Sent) {
+  for who, person in @people {
+    expect person.client.get("{@home.path}/pictures/{sent.id}/file").status()
+      == if sent.is_listed_for(who, Clock.now()) { 200 } else { 404 }
+  }
+
+  for side, device in @devices {
+    expect device.client.get("/frame/pictures/{sent.id}").status()
+      == if sent.is_for_frame(side, Clock.now()) { 200 } else { 404 }
+  }
+}
+
 fn check_downloads(told: Instructions, device: Device, allowed: List<Text>) {
   expect told.download.map(it => it.id).sorted()
     == allowed.filter(id => not device.held.has(id)).sorted()
@@ -180,10 +221,10 @@ type Step =
   | check_in(Side)
   | tap_everything(Side)
   | lose_a_picture(Side)
-  | send(Side)
-  | send_anniversary(Side)
-  | send_surprise(Side)
-  | delete_a_picture(Side, u8)
+  | send(Who)
+  | send_anniversary(Who)
+  | send_surprise(Who, Side?, Minutes?)
+  | delete_a_picture(Who, u8)
   | move(Side, Place)
 
 // A request takes a few milliseconds, and the record has to agree with the server on which minute
@@ -203,6 +244,7 @@ fn World.wait_until(edit self, moment: Moment) {
 
   skip_end_of_minute()
   @check_listings()
+  for sent in @album.last_items(2) { @check_files(sent) }
   for side in [0, 1, 0] { @check_in(side) }
 }
 
@@ -220,7 +262,11 @@ fn World.take_step(edit self, step: Step) {
     :lose_a_picture(side) => _ = @devices[side].held.pop()
     :send(sender) => @send(sender)
     :send_anniversary(sender) => @send(sender, anniversary: time.date(Clock.now() + 12h))
-    :send_surprise(sender) => @send_surprise(sender)
+    :send_surprise(sender, named, minutes) => {
+      // This is ahead of UTC, so it may have passed for a recipient in the east.
+      clock = minutes.map(it => WallClock { in_utc: start_of_minute(Clock.now()) + it * 1m })
+      @send_surprise(sender, named, clock)
+    }
     :delete_a_picture(who, choice) => @delete(who, choice)
     :move(side, place) => @move(side, place)
   }
@@ -244,6 +290,21 @@ test "every reply keeps the rules, whatever happens between check-ins" (
     }
 
     world.wait_until(Clock.now())
+  })
+}
+
+test "a surprise waits for a time that the clocks skip or repeat, wherever its recipient goes" {
+  set_time_limit(5m)
+  (home, away) = (each(Place.london, Place.lord_howe), each(Place.all))
+  with_server(() => {
+    var world = World([:tokyo, home], "2027-03-27T09:00")
+    for text in ["2027-03-28T01:30", "2027-04-04T01:45"] {
+      world.send_surprise(0, clock: WallClock { in_utc: instant(text) })
+    }
+
+    world.move(1, away)
+    for _ in 0..2 { world.take_step(:wait_for_reveal) }
+    expect world.devices[1].held.size == 2
   })
 }
 

@@ -18,6 +18,16 @@ pub table Place | time_zone: Str | quiet_from: Str | quiet_until: Str | before: 
 // What a wall clock shows, written as the moment at which a clock in UTC shows the same.
 pub data WallClock { in_utc: Moment }
 
+pub fn WallClock.date(self) -> time.Date { time.date(@in_utc) }
+
+// The hour and minute, as in "07:30".
+pub fn WallClock.time(self) -> Text {
+  text = time.format(@in_utc)
+  text[11..16]
+}
+
+pub fn start_of_minute(moment: Moment) -> Moment { Moment.from_ms(moment.ms() / 60_000 * 60_000) }
+
 pub fn instant(text: Str) -> Moment { time.parse("{text}:00Z") else panic("that's a time") }
 
 pub fn Place.clocks_change_at(self) -> Moment {
@@ -38,8 +48,7 @@ pub fn Place.moment_at(self, clock: WallClock) -> Moment {
 }
 
 fn Place.is_awake_at(self, moment: Moment) -> Bool {
-  text = time.format(@clock_at(moment).in_utc)
-  clock = text[11..16]
+  clock = @clock_at(moment).time()
   if @quiet_from < @quiet_until {
     clock < @quiet_from or clock >= @quiet_until
   } else {
@@ -53,7 +62,7 @@ pub fn Place.is_awake_for(self, start: Moment, end: Moment) -> Bool {
 }
 
 pub fn Place.next_waking(self, now: Moment) -> Moment {
-  var moment = Moment.from_ms(now.ms() / 60_000 * 60_000)
+  var moment = start_of_minute(now)
   while @is_awake_at(moment) { moment += 1m }
   while not @is_awake_at(moment) { moment += 1m }
   moment
