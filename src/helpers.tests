@@ -74,7 +74,8 @@ pub fn Home.listed_for(self, member: Member) -> List<Text> {
 
 // Returns a client that signs in as the partner's new frame.
 pub fn Home.pair(self, partner: Member) -> TestClient {
-  key = partner.client.post("{@path}/frame", "").text_at("key")
+  body = json.object().put("password", "{partner.client.name} password").finish()
+  key = partner.client.post("{@path}/frame", body).text_at("key")
   as_user("{partner.client.name}-frame").with_header("authorization", "Bearer {key}")
 }
 

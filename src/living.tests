@@ -1,7 +1,8 @@
 // A couple living with their frames, on the real server. The checks here are written from SPEC.md
 // and NOTES.md, and keep their own record of what was sent and when it's revealed.
+import random
 import time
-import server/scenarios { TestClient, day, move_clock }
+import server/scenarios { TestClient, day, move_clock, power_loss }
 import ./check_ins { Instructions, Report, ShowingView }
 import ./frame { PastShowing }
 import ./helpers { Home, Member, log_in, new_home, send_report, with_server }
@@ -36,9 +37,11 @@ type Device {
   place: Place,
   client: TestClient,
   held: List<Text> = [],
-  told: Instructions? = none,
   reported_held: List<Text> = [],
-  history: List<ShowingView> = [],  // what it has finished showing
+  told: Instructions? = none,           // the last reply that it was sent, even if that was lost
+  to_show: List<ShowingView> = [],      // what's left of the last playlist that reached it
+  history: List<ShowingView> = [],      // what it has finished showing
+  unconfirmed: List<PastShowing> = [],  // It reports these until it gets a reply.
 }
 
 type World {
@@ -125,30 +128,47 @@ fn World.move(edit self, side: Side, place: Place) {
   }
 }
 
-// Reports what has finished since the last check-in, and checks the reply.
-fn World.check_in(edit self, side: Side, tapped: List<Text> = []) {
-  var device = @devices[side], shown = List<PastShowing>()
-  now = Clock.now()
-  if device.told is some(last) {
-    finished = last.playlist.filter(it => last.now < it.ends_at <= now)
-    shown = finished.map(it => PastShowing { picture_id: it.picture_id, at: it.starts_at })
-    device.history.append(finished)
-  }
+fn World.replace_frame(edit self, side: Side) {
+  @devices[side] = Device { place: @devices[side].place, client: @home.pair(@people[side]) }
+}
 
+fn Device.play_until(edit self, now: Moment) {
+  finished = @to_show.filter(it => it.ends_at <= now)
+  @to_show.retain(it => it.ends_at > now)
+  @unconfirmed.append(finished.map(it => PastShowing {
+    picture_id: it.picture_id,
+    at: it.starts_at,
+  }))
+
+  @history.append(finished)
+}
+
+fn Device.obey(edit self, told: Instructions) {
+  @held.retain(id => not told.discard.has(id))
+  @held.append(told.download.map(it => it.id))
+  @to_show = told.playlist
+  @unconfirmed.clear()
+}
+
+// Reports what has finished since the last check-in, and checks the reply.
+fn World.check_in(edit self, side: Side, tapped: List<Text> = [], loses_reply: Bool = false) {
+  var device = @devices[side]
+  now = Clock.now()
+  device.play_until(now)
   for edit sent in @album {
     if tapped.has(sent.id) and sent.is_for_frame(side, now) { sent.gift = none }
   }
 
-  told = send_report(device.client, Report { held: device.held, shown, tapped })
+  told = send_report(device.client, Report { held: device.held, shown: device.unconfirmed, tapped })
   allowed = @album.filter(it => it.is_for_frame(side, now))
   showable = allowed.filter(it => device.held.has(it.id))
   device.reported_held = showable.map(it => it.id)
   check_downloads(told, device, allowed.map(it => it.id))
   check_playlist(told, device, @devices[1 - side])
+  check_quarters(told, device, @devices[1 - side])
   check_surprises(told, showable.filter(it => it.gift is not none).map(it => it.id))
 
-  device.held.retain(id => not told.discard.has(id))
-  device.held.append(told.download.map(it => it.id))
+  if not loses_reply { device.obey(told) }
   device.told = told
   @devices[side] = device
 }
@@ -201,6 +221,26 @@ fn check_playlist(told: Instructions, device: Device, other: Device) {
   }
 }
 
+// When each quarter of an hour begins, if the playlist covers it and this place is awake for it.
+fn waking_quarters(told: Instructions, place: Place) -> List<Moment> {
+  first = Moment.from_seconds(told.now.seconds() / 900 * 900)
+  List.filled_by(97, i => first + i * 15m).filter(start => place.is_awake_for(start, start + 15m))
+}
+
+// No waking quarter is dark, and the frame joins the other wherever it can.
+fn check_quarters(told: Instructions, device: Device, other: Device) {
+  for start in waking_quarters(told, device.place) {
+    ours = told.playlist.first_where(it => it.starts_at == start)
+    expect (ours is none) == device.reported_held.is_empty()
+
+    theirs = other.told?.playlist.first_where(it => it.starts_at == start) else continue
+    if other.place.is_awake_for(start, start + 15m)
+        and [device.reported_held, other.reported_held].all(held => held.has(theirs.picture_id)) {
+      expect ours?.picture_id == theirs.picture_id and ours?.shared == true
+    }
+  }
+}
+
 // `waiting` has the revealed surprises that the frame holds.
 fn check_surprises(told: Instructions, waiting: List<Text>) {
   for showing in told.playlist {
@@ -211,6 +251,21 @@ fn check_surprises(told: Instructions, waiting: List<Text>) {
   expect waiting.count(id => told.playlist.any(it => it.picture_id == id)) >= min(waiting.size, 30)
 }
 
+// What the frames really showed was the same whenever both partners were awake.
+fn World.check_screens_agreed(edit self) {
+  for edit device in @devices { device.play_until(Clock.now()) }
+  for side, device in @devices {
+    other = @devices[1 - side]
+    theirs = Set.of(other.history.map(it => (it.starts_at, it.picture_id)))
+    expect device.history.any(it => it.shared)
+    for showing in device.history {
+      if other.place.is_awake_for(showing.starts_at, showing.ends_at) {
+        expect theirs.has((showing.starts_at, showing.picture_id))
+      }
+    }
+  }
+}
+
 // ## The tests
 
 type Minutes = Int where 0 <= it <= 1_500
@@ -218,14 +273,16 @@ type Minutes = Int where 0 <= it <= 1_500
 type Step =
   | wait(Minutes)
   | wait_for_reveal
-  | check_in(Side)
-  | tap_everything(Side)
+  | check_in(side: Side, loses_reply: Bool)
+  | tap_everything(side: Side, loses_reply: Bool)
+  | tap_newest(Side)
   | lose_a_picture(Side)
   | send(Who)
   | send_anniversary(Who)
   | send_surprise(Who, Side?, Minutes?)
   | delete_a_picture(Who, u8)
   | move(Side, Place)
+  | replace_frame(Side)
 
 // A request takes a few milliseconds, and the record has to agree with the server on which minute
 // it's made in.
@@ -257,8 +314,9 @@ fn World.take_step(edit self, step: Step) {
       @wait_until(next - 5s)
       @wait_until(next)
     }
-    :check_in(side) => @check_in(side)
-    :tap_everything(side) => @check_in(side, @album.map(it => it.id))
+    :check_in(side, loses_reply) => @check_in(side, [], loses_reply)
+    :tap_everything(side, loses_reply) => @check_in(side, @album.map(it => it.id), loses_reply)
+    :tap_newest(side) => @check_in(side, copy @devices[side].held.last_items(1))
     :lose_a_picture(side) => _ = @devices[side].held.pop()
     :send(sender) => @send(sender)
     :send_anniversary(sender) => @send(sender, anniversary: time.date(Clock.now() + 12h))
@@ -269,6 +327,7 @@ fn World.take_step(edit self, step: Step) {
     }
     :delete_a_picture(who, choice) => @delete(who, choice)
     :move(side, place) => @move(side, place)
+    :replace_frame(side) => @replace_frame(side)
   }
 }
 
@@ -322,15 +381,39 @@ test "in a week, each frame shows every picture, and the two agree whenever both
       if hour % hours_between_check_ins == 0 { world.check_in(1) }
     }
 
-    for side, device in world.devices {
+    for device in world.devices {
       expect Set.of(device.history.map(it => it.picture_id)).size == 64
-      other = world.devices[1 - side]
-      theirs = Set.of(other.history.map(it => (it.starts_at, it.picture_id)))
-      for showing in device.history {
-        if other.place.is_awake_for(showing.starts_at, showing.ends_at) {
-          expect theirs.has((showing.starts_at, showing.picture_id))
-        }
+    }
+
+    world.check_screens_agreed()
+  })
+}
+
+test "the screens agree though replies are lost, pictures arrive and the power fails" (
+  place: Place,
+  seed: u64,
+) {
+  set_time_limit(5m)
+  with_server(() => {
+    var world = World([:london, place], "2027-03-27T00:00"), rng = random.new(seed)
+    for _ in 0..3 { world.send(aunt) }
+    for side in [0, 1, 0, 1] { world.check_in(side) }
+
+    for round in 0..12 {
+      move_clock(3h)
+      world.send(aunt)
+
+      // Each frame gets a reply at least twice a day, so its playlist doesn't run out.
+      for side in 0..2 {
+        world.check_in(side, loses_reply: round % 4 != 0 and rng.below(2) == 0)
+      }
+
+      if rng.below(12) == 0 {
+        power_loss()
+        scenarios.start([])
       }
     }
+
+    world.check_screens_agreed()
   })
 }
