@@ -1,5 +1,6 @@
 // A couple living with their frames, on the real server. The checks here are written from SPEC.md
 // and NOTES.md, and keep their own record of what was sent and when it's revealed.
+import json
 import random
 import time
 import server/scenarios { TestClient, day, move_clock, power_loss }
@@ -22,7 +23,7 @@ const aunt = 2
 // A surprise that hasn't been tapped. `chosen` is the instant that its sender meant.
 type Gift { recipient: Side, clock: WallClock, chosen: Moment, reveal_at: Moment }
 
-type Sent { id: Text, sender: Who, gift: Gift? = none }
+type Sent { id: Text, sender: Who, anniversary: time.Date?, gift: Gift? = none }
 
 fn Sent.is_for_frame(self, side: Side, now: Moment) -> Bool {
   gift = @gift else return true
@@ -73,7 +74,7 @@ fn World.new(places: [Place], start: Str) -> World {
 
 fn World.send(edit self, sender: Who, anniversary: time.Date? = none) {
   query = if anniversary is some(date) { "anniversary={date}" } else { "" }
-  @album.push(Sent { id: @home.upload(@people[sender], query), sender })
+  @album.push(Sent { id: @home.upload(@people[sender], query), sender, anniversary })
 }
 
 // Returns none if a surprise like this has to be refused.
@@ -105,7 +106,7 @@ fn World.send_surprise(edit self, sender: Who, named: Side? = none, clock: WallC
   gift = expected else return
   expect reply.text_at("surprise.recipient_id") == @people[gift.recipient].id
   expect time.parse(reply.text_at("surprise.reveal_at")) == gift.reveal_at
-  @album.push(Sent { id: reply.text_at("id"), sender, gift })
+  @album.push(Sent { id: reply.text_at("id"), sender, anniversary: none, gift })
 }
 
 // They may try this on a picture that they can't see.
@@ -116,6 +117,15 @@ fn World.delete(edit self, who: Who, choice: Int) {
   reply = @people[who].client.delete("{@home.path}/pictures/{@album[position].id}")
   expect reply.status() == if may_delete { 204 } else { 404 }
   if may_delete { _ = @album.remove(position) }
+}
+
+fn World.date_newest(edit self, who: Who, anniversary: time.Date) {
+  edit sent = @album.last() else return
+  may_edit = sent.is_listed_for(who, Clock.now())
+  body = json.object().put("anniversary", "{anniversary}").finish()
+  reply = @people[who].client.patch("{@home.path}/pictures/{sent.id}", body)
+  expect reply.status() == if may_edit { 204 } else { 404 }
+  if may_edit { sent.anniversary = anniversary }
 }
 
 fn World.move(edit self, side: Side, place: Place) {
@@ -167,6 +177,7 @@ fn World.check_in(edit self, side: Side, tapped: List<Text> = [], loses_reply: B
   check_playlist(told, device, @devices[1 - side])
   check_quarters(told, device, @devices[1 - side])
   check_surprises(told, showable.filter(it => it.gift is not none).map(it => it.id))
+  check_anniversaries(told, device, showable.filter(it => it.gift is none))
 
   if not loses_reply { device.obey(told) }
   device.told = told
@@ -251,6 +262,25 @@ fn check_surprises(told: Instructions, waiting: List<Text>) {
   expect waiting.count(id => told.playlist.any(it => it.picture_id == id)) >= min(waiting.size, 30)
 }
 
+// `collection` has the pictures that the frame holds, other than surprises. Their dates are all in
+// this year.
+fn check_anniversaries(told: Instructions, device: Device, collection: List<Sent>) {
+  place = device.place
+  for date, quarters in waking_quarters(told, place).group_by(it => place.clock_at(it).date()) {
+    due = Set.of(collection.filter(it => it.anniversary == date).map(it => it.id))
+    planned = told.playlist.filter(it => place.clock_at(it.starts_at).date() == date)
+    for showing in planned {
+      expect (showing.reason == :anniversary) == due.has(showing.picture_id)
+    }
+
+    if due.is_empty() { continue }
+
+    // They get every other quarter, though the first few may be taken, and so may the first after
+    // quiet hours.
+    expect planned.count(it => it.reason == :anniversary) >= quarters.size / 2 - 2
+  }
+}
+
 // What the frames really showed was the same whenever both partners were awake.
 fn World.check_screens_agreed(edit self) {
   for edit device in @devices { device.play_until(Clock.now()) }
@@ -280,6 +310,7 @@ type Step =
   | send(Who)
   | send_anniversary(Who)
   | send_surprise(Who, Side?, Minutes?)
+  | date_newest(Who)
   | delete_a_picture(Who, u8)
   | move(Side, Place)
   | replace_frame(Side)
@@ -325,6 +356,7 @@ fn World.take_step(edit self, step: Step) {
       clock = minutes.map(it => WallClock { in_utc: start_of_minute(Clock.now()) + it * 1m })
       @send_surprise(sender, named, clock)
     }
+    :date_newest(who) => @date_newest(who, time.date(Clock.now() + 12h))
     :delete_a_picture(who, choice) => @delete(who, choice)
     :move(side, place) => @move(side, place)
     :replace_frame(side) => @replace_frame(side)

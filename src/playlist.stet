@@ -54,8 +54,9 @@ pub data Candidate {
 
 fn Candidate.can_be_shared(self) -> Bool { @is_on_other_frame and not @is_surprise }
 
+// A surprise has none until it's tapped, or its showings would use up the anniversaries' turns.
 fn Candidate.has_anniversary(self, today: time.Date) -> Bool {
-  @anniversary is some(first) and anniversary.falls_on(first, today)
+  not @is_surprise and @anniversary is some(first) and anniversary.falls_on(first, today)
 }
 
 fn Candidate.reason(self, today: time.Date) -> Reason {

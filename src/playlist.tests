@@ -207,3 +207,10 @@ test "an anniversary doesn't interrupt a surprise that the frame has just report
   later = Situation { ..in_london("2027-03-01T09:01", [wedding, reported]), previous }
   expect later.plan().first_ids(2) == ["x", "wedding"]
 }
+
+test "a surprise that's dated today doesn't use up the anniversaries' turns" {
+  gift = Candidate { ..surprise("x"), anniversary: time.Date.parse("2019-03-01") }
+  candidates = many_on_both() + [wedding_on("2019-03-01"), gift]
+  expect in_london("2027-03-01T09:00", candidates).plan().first_ids(4)
+    == ["x", "wedding", "x", "wedding"]
+}
