@@ -277,7 +277,13 @@ fn check_anniversaries(told: Instructions, device: Device, collection: List<Sent
 
     // They get every other quarter, though the first few may be taken, and so may the first after
     // quiet hours.
-    expect planned.count(it => it.reason == :anniversary) >= quarters.size / 2 - 2
+    places_owed = quarters.size / 2 - 2
+    expect planned.count(it => it.reason == :anniversary) >= places_owed
+
+    // None of them is left out while another is repeated.
+    earlier = device.history.filter(it => place.clock_at(it.starts_at).date() == date)
+    come_up = Set.of((earlier + planned).map(it => it.picture_id)).intersection(due)
+    expect come_up.size >= min(due.size, places_owed)
   }
 }
 

@@ -175,7 +175,10 @@ fn Situation.plan_turn(self, start: Minute, edit rotation: Rotation) -> List<Sho
     rotation.there[chosen] = max(rotation.there[chosen], start)
     joint = Showing { ..@show(chosen, start, end, edit rotation), is_shared }
     cut = end - aside_minutes
-    aside = @on_screen(cut) else @featured(start, rotation) else return [joint]
+    aside = @on_screen(cut)
+      else @featured(start, rotation)
+      else @missed_anniversary(other, start, rotation)
+      else return [joint]
     return [Showing { ..joint, end: cut }, @show(aside, cut, end, edit rotation)]
   }
 
@@ -235,6 +238,28 @@ fn Situation.choose_together(
     })
     else @most_neglected(i => min(rotation.here[i], rotation.there[i]), it => it.can_be_shared()))
   (chosen, start >= other.playlist.until)
+}
+
+// An anniversary that hasn't come up today and can't be chosen for the next shared turn, as when
+// that's chosen already. The other anniversaries would otherwise keep it from ever being due.
+fn Situation.missed_anniversary(
+  self,
+  other: OtherFrame,
+  start: Minute,
+  rotation: Rotation,
+) -> Size? {
+  (our_date, their_date) = (@routine.clock_at(start).date, other.routine.clock_at(start).date)
+  is_next_turn_open = start + turn_minutes >= max(@previous.until, other.playlist.until)
+  chosen = try @most_neglected(
+    i => rotation.here[i],
+    it => {
+      it.has_anniversary(our_date)
+        and not (is_next_turn_open and it.can_be_shared() and it.has_anniversary(their_date))
+    },
+  )
+
+  shown = rotation.here[chosen]
+  if shown > start - 48 * 60 and @routine.clock_at(shown).date == our_date { none } else { chosen }
 }
 
 // The candidate that `playlist` starts at `start`, if it can be shared.

@@ -161,6 +161,36 @@ test "an anniversary is shared while it's that date for both, and is an aside wh
     == london.shared().map(it => (it.start, it.picture_id))
 }
 
+test "an anniversary that arrives once the day's shared turns are chosen still comes up" {
+  other = OtherFrame { routine: routine_in("Europe/Lisbon") }
+  first = Situation {
+    ..in_london("2027-03-01T00:00", many_on_both() + [wedding_on("2019-03-01")]),
+    other,
+  }
+
+  (previous, cake) = (first.plan(), Candidate { ..wedding_on("2019-03-01"), id: "cake" })
+  later = Situation { ..first, candidates: first.candidates + [cake], previous }.plan()
+  expect later.showings.filter(it => it.picture_id == "cake").map(it => it.start)
+    == [utc("2027-03-01T07:10")]
+  expect later.shared().map(it => (it.start, it.picture_id))
+    == previous.shared().map(it => (it.start, it.picture_id))
+}
+
+test "an anniversary that the other frame lacks still comes up, and the rest are shared" {
+  other = OtherFrame { routine: routine_in("Europe/Lisbon") }
+  wedding = wedding_on("2019-03-01")
+  (cake, mine) = (
+    Candidate { ..wedding, id: "cake" },
+    Candidate { ..wedding, id: "mine", is_on_other_frame: false },
+  )
+  playlist = Situation {
+    ..in_london("2027-03-01T00:00", many_on_both() + [wedding, cake, mine]),
+    other,
+  }.plan()
+
+  expect playlist.first_ids(6) == ["wedding", "mine", "0", "cake", "1", "wedding"]
+}
+
 // ## Surprises
 
 fn surprise(id: Str) -> Candidate { Candidate { id, is_surprise: true } }
