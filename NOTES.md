@@ -5,6 +5,8 @@
 - **Which wins while both partners are awake: staying in step, or a surprise?** The spec asks for both. The shared showing still starts on both frames, and the recipient's frame gives its last five minutes to the surprise.
 - **May a shared showing be changed once a frame has collected it?** That frame may not check in again in time, so it's kept unless it has become impossible. A new picture therefore takes up to a day to reach the shared hours, though it reaches the others at once.
 - **Whose "local" is a reveal time if the recipient travels?** It waits for the later of two instants: the one that the sender chose, and that time in the recipient's new zone. So changing zones is no way to peek.
+- **Which gives way when a surprise and an anniversary leave no time for the other pictures?** With an anniversary on every day, those would never be shown until the surprise was tapped. So while one is waiting, anniversaries give up one quarter in every two hours, outside shared hours.
+- **Is a picture neglected if only one frame holds it, and the partners keep the same hours?** Staying in step wins, so it waits until the other frame has it, except on its anniversary.
 
 ## Rules that must always hold
 1. When my frame is told that a showing is shared, both frames hold that picture, and it starts at the same instant on each.

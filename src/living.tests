@@ -177,7 +177,7 @@ fn World.check_in(edit self, side: Side, tapped: List<Text> = [], loses_reply: B
   check_playlist(told, device, @devices[1 - side])
   check_quarters(told, device, @devices[1 - side])
   check_surprises(told, showable.filter(it => it.gift is not none).map(it => it.id))
-  check_anniversaries(told, device, showable.filter(it => it.gift is none))
+  check_anniversaries(told, device, showable)
 
   if not loses_reply { device.obey(told) }
   device.told = told
@@ -262,12 +262,11 @@ fn check_surprises(told: Instructions, waiting: List<Text>) {
   expect waiting.count(id => told.playlist.any(it => it.picture_id == id)) >= min(waiting.size, 30)
 }
 
-// `collection` has the pictures that the frame holds, other than surprises. Their dates are all in
-// this year.
-fn check_anniversaries(told: Instructions, device: Device, collection: List<Sent>) {
+// `showable` has the pictures that the frame holds and may show. Their dates are all in this year.
+fn check_anniversaries(told: Instructions, device: Device, showable: List<Sent>) {
   place = device.place
   for date, quarters in waking_quarters(told, place).group_by(it => place.clock_at(it).date()) {
-    due = Set.of(collection.filter(it => it.anniversary == date).map(it => it.id))
+    due = Set.of(showable.filter(it => it.gift is none and it.anniversary == date).map(it => it.id))
     planned = told.playlist.filter(it => place.clock_at(it.starts_at).date() == date)
     for showing in planned {
       expect (showing.reason == :anniversary) == due.has(showing.picture_id)
@@ -276,8 +275,12 @@ fn check_anniversaries(told: Instructions, device: Device, collection: List<Sent
     if due.is_empty() { continue }
 
     // They get every other quarter, though the first few may be taken, and so may the first after
-    // quiet hours.
-    places_owed = quarters.size / 2 - 2
+    // quiet hours. While a surprise is waiting, they give up one in every two hours.
+    var places_owed = quarters.size / 2 - 2
+    if showable.any(it => it.gift is not none) {
+      places_owed -= quarters.count(it => it.seconds() % 7_200 == 0)
+    }
+
     expect planned.count(it => it.reason == :anniversary) >= places_owed
 
     // None of them is left out while another is repeated.
@@ -453,5 +456,39 @@ test "the screens agree though replies are lost, pictures arrive and the power f
     }
 
     world.check_screens_agreed()
+  })
+}
+
+// How the second frame behaves. One that's stuck checks in, but never gets a reply.
+type Company = absent | stuck | working(Place)
+
+test "pictures keep coming round, among daily anniversaries and a surprise that's never tapped" {
+  set_time_limit(5m)
+  company = each(Company.absent, Company.stuck, Company.working(:lisbon), Company.working(:tokyo))
+  (between_check_ins, has_surprise) = (each(25m, 24h), each(false, true))
+  with_server(() => {
+    place: Place = if company is :working(there) { there } else { :tokyo }
+    var world = World([:london, place], "2027-03-25T00:00")
+    world.send(0)
+    if company != :absent { world.check_in(1) }
+    for _ in 0..9 { world.send(aunt) }
+    for days in 0..7 {
+      world.send(0, anniversary: time.date(Clock.now() + day * days))
+    }
+
+    if has_surprise { world.send_surprise(1) }
+
+    end = Clock.now() + day * 7
+    while Clock.now() < end {
+      for _ in 0..2 { world.check_in(0) }
+      if company != :absent { world.check_in(1, loses_reply: company == :stuck) }
+      move_clock(between_check_ins)
+    }
+
+    // At worst, the other frame is stuck with one picture. The other 16 then share four quarters a
+    // day, from the eight hours that this one has to itself.
+    world.devices[0].play_until(end)
+    lately = world.devices[0].history.filter(it => it.starts_at > end - day * 4)
+    for sent in world.album { expect lately.any(it => it.picture_id == sent.id) }
   })
 }

@@ -194,7 +194,19 @@ fn Situation.choose_alone(self, start: Minute, rotation: Rotation) -> Size? {
     return current
   }
 
-  @featured(start, rotation) else current else @most_neglected(i => rotation.here[i], _ => true)
+  featured = if @do_anniversaries_give_way(start) {
+    @due_among(start, rotation, it => it.is_surprise)
+  } else {
+    @featured(start, rotation)
+  }
+
+  featured else current else @most_neglected(i => rotation.here[i], _ => true)
+}
+
+// Surprises and anniversaries would take every turn between them. So while a surprise is waiting,
+// anniversaries sit out the first half hour of every two hours.
+fn Situation.do_anniversaries_give_way(self, start: Minute) -> Bool {
+  start.floor_mod(120) < 30 and @candidates.any(it => it.is_surprise)
 }
 
 // The picture that's owed a place in the turn at `start`, ahead of the ordinary rotation.

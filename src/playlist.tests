@@ -51,6 +51,25 @@ test "a check-in doesn't change the picture on the screen" {
   expect later.plan().first_ids(2) == ["a", "new"]
 }
 
+test "a full collection is shown through before any picture is repeated" {
+  set_time_limit(5m)
+  var situation = in_london("2027-03-01T00:00", List.filled_by(5_000, i => Candidate { id: "{i}" }))
+  var order = List<Int>()
+  while order.size <= 5_000 {
+    situation.previous = situation.plan()
+    expect not situation.previous.showings.is_empty()
+    for showing in situation.previous.showings {
+      position = showing.picture_id.to_int() else panic("an id is a position")
+      situation.candidates[position].last_shown = showing.start
+      order.push(position)
+    }
+
+    situation.now += 24 * 60
+  }
+
+  expect Set.of(order[..5_000]).size == 5_000
+}
+
 // ## Two frames
 // In UTC, London and Tokyo are both awake from 07:00 to 14:00 and from 22:00 to 23:00.
 
@@ -243,4 +262,10 @@ test "a surprise that's dated today doesn't use up the anniversaries' turns" {
   candidates = many_on_both() + [wedding_on("2019-03-01"), gift]
   expect in_london("2027-03-01T09:00", candidates).plan().first_ids(4)
     == ["x", "wedding", "x", "wedding"]
+}
+
+test "a surprise and an anniversary together leave one turn in eight for the other pictures" {
+  candidates = many_on_both() + [wedding_on("2019-03-01"), surprise("x")]
+  expect in_london("2027-03-01T00:00", candidates).plan().first_ids(8)
+    == ["x", "wedding", "x", "wedding", "x", "0", "x", "wedding"]
 }
