@@ -29,10 +29,30 @@ fn Picture.is_visible_to(self, viewer: Viewer) -> Bool {
   is_sender = viewer.standing != :frame and viewer.member_id == @sender_id
   surprise = @surprise else return is_sender or viewer.standing != :relative
   if viewer.member_id == surprise.recipient_id {
-    surprise.is_revealed(viewer.now)
+    viewer.standing != :relative and surprise.is_revealed(viewer.now)
   } else {
     is_sender
   }
+}
+
+// Who is entitled to a picture, as NOTES.md has it.
+pub spec fn Picture.is_meant_for(self, viewer: Viewer) -> Bool {
+  match (@surprise, viewer.standing) {
+    (none, :partner | :frame) => true
+    (none, :relative) => viewer.member_id == @sender_id
+    (some(surprise), :partner | :frame) if viewer.member_id == surprise.recipient_id =>
+      viewer.now >= surprise.reveal_at
+    (some(surprise), :partner | :relative) =>
+      viewer.member_id == @sender_id and viewer.member_id != surprise.recipient_id
+    (some(_), :frame) => false
+  }
+}
+
+// The harm that must never be done, whatever the rule above says.
+spec fn Picture.must_be_kept_from(self, viewer: Viewer) -> Bool {
+  @would_spoil_surprise(viewer)
+    or (viewer.standing == :relative and @sender_id != viewer.member_id)
+    or (viewer.standing == :frame and @surprise is some(it) and it.recipient_id != viewer.member_id)
 }
 
 spec fn Picture.would_spoil_surprise(self, viewer: Viewer) -> Bool {
@@ -65,9 +85,20 @@ pub Album is store.Tables
 
 pub fn Album.new() -> Album { Album {} }
 
+pub spec fn Album.stored(self, couple_id: Text, id: Text) -> Picture? {
+  @pictures.row((couple_id, id))
+}
+
+// The picture that has this id in the viewer's own couple, if they're entitled to it.
+pub spec fn Album.meant_for(self, viewer: Viewer, id: Text) -> Picture? {
+  picture = try @stored(viewer.couple_id, id)
+  if picture.is_meant_for(viewer) { picture } else { none }
+}
+
 // Returns none both if there's no such picture and if the viewer may not see it.
 pub fn Album.find(self, viewer: Viewer, id: Str) -> Picture? {
-  claim if result is some(picture) { not picture.would_spoil_surprise(viewer) }
+  claim identical(result, @meant_for(viewer, id))
+  claim if result is some(picture) { not picture.must_be_kept_from(viewer) }
 
   picture = try @pictures.get((viewer.couple_id, id))
   if picture.is_visible_to(viewer) { picture } else { none }
@@ -75,10 +106,34 @@ pub fn Album.find(self, viewer: Viewer, id: Str) -> Picture? {
 
 // The pictures that the viewer may see, with their ids, oldest first.
 pub fn Album.list(self, viewer: Viewer) -> List<(Text, Picture)> {
-  claim every entry in result { not entry.1.would_spoil_surprise(viewer) }
+  claim every entry in result { identical(some(entry.1), @meant_for(viewer, entry.0)) }
+  claim every id: Text {
+    if @meant_for(viewer, id) is not none {
+      any entry in result { entry.0 == id }
+    }
+  }
+
+  claim every entry in result { not entry.1.must_be_kept_from(viewer) }
 
   var visible = List<(Text, Picture)>()
-  for ((_, id), picture) in @pictures.all().under(viewer.couple_id).to_list() {
+  rows = @pictures.all().under(viewer.couple_id).to_list()
+  prove every row in rows { row.0.0 == viewer.couple_id }
+  prove every row in rows { identical(some(row.1), @pictures.row(row.0)) }
+  prove every row in rows { identical(some(row.1), @stored(viewer.couple_id, row.0.1)) }
+  prove every id: Text {
+    if @stored(viewer.couple_id, id) is not none {
+      any row in rows { row.0.1 == id }
+    }
+  }
+
+  for done, ((_, id), picture) in rows {
+    invariant every entry in visible { identical(some(entry.1), @meant_for(viewer, entry.0)) }
+    invariant every i in 0..done {
+      if rows[i].1.is_meant_for(viewer) {
+        any entry in visible { entry.0 == rows[i].0.1 }
+      }
+    }
+
     if picture.is_visible_to(viewer) { visible.push((id, picture)) }
   }
 
