@@ -126,6 +126,26 @@ spec fn Situation.fills_turn(self, start: Minute, showings: [Showing]) -> Bool {
   }
 }
 
+// If the frame holds a surprise, then each waking turn that's still to come shows one, unless the
+// turn before it did.
+spec fn Situation.keeps_surprises_coming(self, start: Minute, showings: [Showing]) -> Bool {
+  if @is_owed_surprise(start) {
+    any candidate in @candidates {
+      candidate.is_surprise
+        and (candidate.last_shown >= start - turn_minutes or any showing in showings {
+          showing.picture_id == candidate.id
+            and start - turn_minutes <= showing.start < start + turn_minutes
+        })
+    }
+  }
+}
+
+spec fn Situation.is_owed_surprise(self, start: Minute) -> Bool {
+  start > @now
+    and (any candidate in @candidates { candidate.is_surprise })
+    and every minute in start..start + turn_minutes { not @routine.is_quiet(minute) }
+}
+
 // The showings follow one another without overlapping, between `start` and `end`.
 spec fn are_in_order(showings: [Showing], start: Minute, end: Minute) -> Bool {
   (every showing in showings { start <= showing.start < showing.end <= end })
@@ -146,11 +166,20 @@ pub fn Situation.plan(self) -> Playlist {
 
   claim every turn in 0..playlist_turns { @follows_other_frame(@turn_start(turn), result.showings) }
   claim every turn in 0..playlist_turns { @fills_turn(@turn_start(turn), result.showings) }
+  claim every turn in 0..playlist_turns {
+    @keeps_surprises_coming(@turn_start(turn), result.showings)
+  }
+
   claim are_in_order(result.showings, @turn_start(0), result.until)
 
   var rotation = @rotation(), showings = List<Showing>()
   for turn in 0..playlist_turns {
     invariant are_in_order(showings, @turn_start(0), @turn_start(turn))
+    invariant every done in 0..turn { @keeps_surprises_coming(@turn_start(done), showings) }
+    invariant @is_tracked_by(rotation)
+    invariant every i, candidate in @candidates {
+      rotation.here[i] == candidate.last_shown or candidate.starts_in(showings, rotation.here[i])
+    }
 
     showings.append(@plan_turn(@turn_start(turn), edit rotation))
   }
@@ -159,6 +188,7 @@ pub fn Situation.plan(self) -> Playlist {
 }
 
 fn Situation.plan_turn(self, start: Minute, edit rotation: Rotation) -> List<Showing> {
+  proved require @is_tracked_by(rotation)
   claim every showing in result { @respects_quiet_hours(showing) and @is_held(showing) }
   claim every showing in result {
     if showing.is_shared { @is_in_step(showing) }
@@ -166,6 +196,18 @@ fn Situation.plan_turn(self, start: Minute, edit rotation: Rotation) -> List<Sho
 
   claim @follows_other_frame(start, result) and @fills_turn(start, result)
   claim are_in_order(result, start, start + turn_minutes)
+  claim @is_tracked_by(rotation)
+  claim every i, candidate in @candidates {
+    rotation.here[i] == (old rotation).here[i] or candidate.starts_in(result, rotation.here[i])
+  }
+
+  claim if @is_owed_surprise(start) {
+    any i, candidate in @candidates {
+      candidate.is_surprise
+        and ((old rotation).here[i] >= start - turn_minutes
+          or any showing in result { showing.picture_id == candidate.id })
+    }
+  }
 
   end = start + turn_minutes
   if not @routine.is_awake_throughout(start, end) { return [] }
@@ -189,6 +231,16 @@ fn Situation.plan_turn(self, start: Minute, edit rotation: Rotation) -> List<Sho
 // A featured picture may interrupt an ordinary one, so that a surprise needn't wait once it's
 // downloaded. Otherwise a check-in doesn't change the picture in the middle of a turn.
 fn Situation.choose_alone(self, start: Minute, rotation: Rotation) -> Size? {
+  proved require @is_tracked_by(rotation)
+
+  // In a turn that's still to come, only a featured picture goes ahead of one that has waited
+  // longer.
+  claim if start > @now and result is some(chosen) {
+    @candidates[chosen].is_surprise
+      or @candidates[chosen].has_anniversary(@routine.clock_at(start).date)
+      or every minute in rotation.here { rotation.here[chosen] <= minute }
+  }
+
   current = @on_screen(start)
   if current is some(i) and @candidates[i].reason(@routine.clock_at(start).date) != :rotation {
     return current
@@ -200,7 +252,7 @@ fn Situation.choose_alone(self, start: Minute, rotation: Rotation) -> Size? {
     @featured(start, rotation)
   }
 
-  featured else current else @most_neglected(i => rotation.here[i], _ => true)
+  featured else current else @most_neglected(rotation, :this_frame, _ => true)
 }
 
 // Surprises and anniversaries would take every turn between them. So while a surprise is waiting,
@@ -211,6 +263,8 @@ fn Situation.do_anniversaries_give_way(self, start: Minute) -> Bool {
 
 // The picture that's owed a place in the turn at `start`, ahead of the ordinary rotation.
 fn Situation.featured(self, start: Minute, rotation: Rotation) -> Size? {
+  proved require @is_tracked_by(rotation)
+
   today = @routine.clock_at(start).date
   @due_among(start, rotation, it => it.is_surprise)
     else @due_among(start, rotation, it => it.has_anniversary(today))
@@ -223,11 +277,13 @@ fn Situation.due_among(
   rotation: Rotation,
   is_in_group: pure fn(Candidate) -> Bool,
 ) -> Size? {
+  proved require @is_tracked_by(rotation)
+
   for i, candidate in @candidates {
     if rotation.here[i] >= start - turn_minutes and is_in_group(candidate) { return none }
   }
 
-  @most_neglected(i => rotation.here[i], is_in_group)
+  @most_neglected(rotation, :this_frame, is_in_group)
 }
 
 // Chooses a picture that both frames hold, and says whether the other frame will show it too. It
@@ -238,6 +294,8 @@ fn Situation.choose_together(
   start: Minute,
   rotation: Rotation,
 ) -> (Size, Bool)? {
+  proved require @is_tracked_by(rotation)
+
   if @shareable_in(other.playlist, start) is some(theirs) { return (theirs, true) }
 
   (our_date, their_date) = (@routine.clock_at(start).date, other.routine.clock_at(start).date)
@@ -248,7 +306,7 @@ fn Situation.choose_together(
     else @due_among(start, rotation, it => {
       it.can_be_shared() and it.has_anniversary(our_date) and it.has_anniversary(their_date)
     })
-    else @most_neglected(i => min(rotation.here[i], rotation.there[i]), it => it.can_be_shared()))
+    else @most_neglected(rotation, :either_frame, it => it.can_be_shared()))
   (chosen, start >= other.playlist.until)
 }
 
@@ -260,15 +318,14 @@ fn Situation.missed_anniversary(
   start: Minute,
   rotation: Rotation,
 ) -> Size? {
+  proved require @is_tracked_by(rotation)
+
   (our_date, their_date) = (@routine.clock_at(start).date, other.routine.clock_at(start).date)
   is_next_turn_open = start + turn_minutes >= max(@previous.until, other.playlist.until)
-  chosen = try @most_neglected(
-    i => rotation.here[i],
-    it => {
-      it.has_anniversary(our_date)
-        and not (is_next_turn_open and it.can_be_shared() and it.has_anniversary(their_date))
-    },
-  )
+  chosen = try @most_neglected(rotation, :this_frame, it => {
+    it.has_anniversary(our_date)
+      and not (is_next_turn_open and it.can_be_shared() and it.has_anniversary(their_date))
+  })
 
   shown = rotation.here[chosen]
   if shown > start - 48 * 60 and @routine.clock_at(shown).date == our_date { none } else { chosen }
@@ -306,6 +363,23 @@ fn Situation.show(
 // forward. The lists are in the order of the candidates.
 type Rotation { here: List<Minute>, there: List<Minute> }
 
+type Screens = this_frame | either_frame
+
+fn Rotation.last_shown(self, position: Size, on: Screens) -> Minute {
+  match on {
+    :this_frame => @here[position]
+    :either_frame => min(@here[position], @there[position])
+  }
+}
+
+spec fn Situation.is_tracked_by(self, rotation: Rotation) -> Bool {
+  rotation.here.size == @candidates.size and rotation.there.size == @candidates.size
+}
+
+spec fn Candidate.starts_in(self, showings: [Showing], start: Minute) -> Bool {
+  any showing in showings { showing.picture_id == @id and showing.start == start }
+}
+
 // What the other frame has been told to show counts as shown there, since it may not report that
 // for a day.
 fn Situation.rotation(self) -> Rotation {
@@ -325,9 +399,11 @@ fn Situation.rotation(self) -> Rotation {
 // Returns the position of the eligible candidate that has gone longest without being shown.
 fn Situation.most_neglected(
   self,
-  last_shown: pure fn(Size) -> Minute,
+  rotation: Rotation,
+  on: Screens,
   is_eligible: pure fn(Candidate) -> Bool,
 ) -> Size? {
+  proved require @is_tracked_by(rotation)
   claim (result is none) == every candidate in @candidates { not is_eligible(candidate) }
   claim if result is some(chosen) {
     chosen < @candidates.size and is_eligible(@candidates[chosen])
@@ -335,14 +411,19 @@ fn Situation.most_neglected(
 
   claim if result is some(chosen) {
     every i, candidate in @candidates {
-      if is_eligible(candidate) { last_shown(chosen) <= last_shown(i) }
+      if is_eligible(candidate) {
+        rotation.last_shown(chosen, on) <= rotation.last_shown(i, on)
+      }
     }
   }
 
   var best: Size? = none
   for i, candidate in @candidates {
     if not is_eligible(candidate) { continue }
-    if best is some(other) and last_shown(other) <= last_shown(i) { continue }
+    if best is some(other) and rotation.last_shown(other, on) <= rotation.last_shown(i, on) {
+      continue
+    }
+
     best = i
   }
 
