@@ -1,10 +1,11 @@
 // A check-in, from what a frame reports to what it's told.
 import json { Json }
 import ./access { Viewer }
-import ./album { Picture }
+import ./album { Album, Picture }
 import ./frame { Frame, PastShowing }
 import ./hours { Routine, minute_of, moment_of }
 import ./playlist { Candidate, OtherFrame, Reason, Showing, Situation }
+import ./promises { hours_of, other_station, station_of }
 import ./state { State }
 
 // `held` is every picture that the frame has, and not just the new ones.
@@ -22,6 +23,14 @@ pub data ShowingView {
   shared: Bool,
 }
 
+spec fn ShowingView.describes(self, showing: Showing) -> Bool {
+  @starts_at.ms() == showing.start * 60_000
+    and @ends_at.ms() == showing.end * 60_000
+    and @picture_id == showing.picture_id
+    and @reason == showing.reason
+    and @shared == showing.is_shared
+}
+
 // `now` lets a frame correct its clock.
 pub data Instructions {
   now: Moment,
@@ -34,8 +43,33 @@ pub data Instructions {
 pub Instructions is Json
 
 pub fn check_in(edit state: State, viewer: Viewer, report: Report) -> Instructions {
+  spec key = (viewer.couple_id, viewer.member_id)
+  claim identical(state.couples, (old state).couples)
+  claim state.frames.differs_only_at((old state).frames, key)
+
+  // The reply has the playlist that's saved for the other frame to follow.
+  claim state.frames.row(key) is some(saved)
+    and result.playlist_ends_at.ms() == saved.playlist.until * 60_000
+    and result.playlist.size == saved.playlist.showings.size
+    and every i, showing in saved.playlist.showings { result.playlist[i].describes(showing) }
+
+  // The frame is taken to hold just what it reported and is entitled to.
+  claim state.frames.row(key) is some(saved) and every id: Text {
+    saved.held.has(id) == (report.held.has(id) and state.album.meant_for(viewer, id) is not none)
+  }
+
+  claim station_of(state, viewer.couple_id, viewer.member_id) is some(ours)
+    and every showing in ours.frame.playlist.showings { ours.can_show(showing) }
+  claim state.frames.row(key) is some(saved) and every showing in saved.playlist.showings {
+    if showing.is_shared {
+      other_station(old state, viewer) is some(theirs)
+        and theirs.can_show(showing)
+        and theirs.agrees_with(showing)
+    }
+  }
+
   for id in report.tapped { state.album.tap(viewer, id) }
-  pictures = Map.of_pairs(state.album.list(viewer))
+  pictures = pictures_for(state.album, viewer)
   var frame = state.frames.get(viewer.frame_key()) else panic("this frame has just signed in")
   frame.record(report.held, report.shown, Set.of(pictures.keys()), viewer.now)
   frame.playlist = situation_of(state, viewer, frame, pictures).plan()
@@ -50,12 +84,36 @@ pub fn check_in(edit state: State, viewer: Viewer, report: Report) -> Instructio
   }
 }
 
+fn pictures_for(album: Album, viewer: Viewer) -> Map<Text, Picture> {
+  claim every id: Text { identical(result.get(id), album.meant_for(viewer, id)) }
+
+  Map.of_pairs(album.list(viewer))
+}
+
 fn situation_of(
   state: State,
   viewer: Viewer,
   frame: Frame,
   pictures: Map<Text, Picture>,
 ) -> Situation {
+  claim result.now == minute_of(viewer.now) and result.previous == frame.playlist
+  claim hours_of(state, viewer.couple_id, viewer.member_id) is some(hours)
+    and identical(result.routine, hours.routine())
+  claim every candidate in result.candidates {
+    frame.held.has(candidate.id)
+      and pictures.get(candidate.id) is some(picture)
+      and candidate.is_surprise == (picture.surprise is not none)
+  }
+
+  claim if result.other is some(other) {
+    other_station(state, viewer) is some(theirs)
+      and identical(other.routine, theirs.hours.routine())
+      and other.playlist == theirs.frame.playlist
+      and every candidate in result.candidates {
+        candidate.is_on_other_frame == theirs.frame.held.has(candidate.id)
+      }
+  }
+
   other = other_frame(state, viewer)
   var candidates = List<Candidate>()
   for id, picture in pictures {
@@ -87,7 +145,7 @@ fn situation_of(
 // The other partner's frame and routine, if there's a frame to keep in step with.
 fn other_frame(state: State, viewer: Viewer) -> (Frame, Routine)? {
   couple = viewer.couple(state)
-  [partner_id] = couple.partners_other_than(viewer.member_id) else return none
+  partner_id = try couple.other_partner(viewer.member_id)
   frame = try state.frames.get((viewer.couple_id, partner_id))
   if frame.is_in_touch(minute_of(viewer.now)) {
     (frame, couple.routine_of(partner_id))

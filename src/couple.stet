@@ -17,12 +17,30 @@ pub data Couple { people: Map<Text, Person>, invitations: Map<Text, Invitation> 
 
 pub fn Couple.partner_count(self) -> Int { @people.count((_, person) => person.role() == :partner) }
 
+pub spec fn Couple.has_partner(self, id: Text) -> Bool { @people.get(id)?.hours is not none }
+
 pub fn Couple.partners_other_than(self, member_id: Str) -> List<Text> {
+  claim every id: Text { result.has(id) == (id != member_id and @has_partner(id)) }
+  claim result.all_distinct(id => id)
+
   @people.filter_map((id, person) => if id != member_id and person.role() == :partner {
     id
   } else {
     none
   })
+}
+
+// Returns none unless there's exactly one.
+pub fn Couple.other_partner(self, member_id: Str) -> Text? {
+  claim if result is some(id) { id != member_id and @has_partner(id) }
+  claim every id: Text {
+    if id != member_id and @has_partner(id) and result != id {
+      any third: Text { third != id and third != member_id and @has_partner(third) }
+    }
+  }
+
+  [id] = @partners_other_than(member_id) else return none
+  id
 }
 
 pub fn Couple.routine_of(self, partner_id: Str) -> Routine {

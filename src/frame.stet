@@ -24,6 +24,8 @@ pub PastShowing is Json
 // Notes what the frame holds and has shown, and forgets any picture that isn't `known`. A showing
 // may be reported twice, or out of order.
 pub fn Frame.record(edit self, held: [Text], shown: [PastShowing], known: Set<Text>, now: Moment) {
+  claim every id: Text { @held.has(id) == (held.has(id) and known.has(id)) }
+
   @held = Set.of(held.filter(id => known.has(id)))
   for showing in shown {
     // A frame whose clock is years ahead would otherwise put a picture out of rotation for as long.
