@@ -89,6 +89,10 @@ pub spec fn Album.stored(self, couple_id: Text, id: Text) -> Picture? {
   @pictures.row((couple_id, id))
 }
 
+pub spec fn Album.has_surprise(self, couple_id: Text, id: Text) -> Bool {
+  @stored(couple_id, id)?.surprise is not none
+}
+
 // The picture that has this id in the viewer's own couple, if they're entitled to it.
 pub spec fn Album.meant_for(self, viewer: Viewer, id: Text) -> Picture? {
   picture = try @stored(viewer.couple_id, id)

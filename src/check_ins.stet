@@ -5,7 +5,7 @@ import ./album { Album, Picture }
 import ./frame { Frame, PastShowing }
 import ./hours { Routine, minute_of, moment_of }
 import ./playlist { Candidate, OtherFrame, Reason, Showing, Situation }
-import ./promises { hours_of, other_station, station_of }
+import ./promises { hours_of, other_station, quarter_start, station_of }
 import ./state { State }
 
 // `held` is every picture that the frame has, and not just the new ones.
@@ -68,6 +68,26 @@ pub fn check_in(edit state: State, viewer: Viewer, report: Report) -> Instructio
     }
   }
 
+  // A day's quarters are filled, in step with the other frame, and with any waiting surprise.
+  claim result.playlist_ends_at.ms() >= viewer.now.ms() + 86_400_000
+  claim if station_of(state, viewer.couple_id, viewer.member_id) is some(ours) {
+    every quarter in 0..97 { ours.fills(quarter_start(viewer.now, quarter)) }
+  }
+
+  claim if station_of(state, viewer.couple_id, viewer.member_id) is some(ours)
+      and other_station(old state, viewer) is some(theirs)
+      and theirs.frame.is_in_touch(minute_of(viewer.now)) {
+    every quarter in 0..97 {
+      ours.follows(theirs, quarter_start(viewer.now, quarter), state.album, viewer.couple_id)
+    }
+  }
+
+  claim if station_of(state, viewer.couple_id, viewer.member_id) is some(ours) {
+    every quarter in 1..97 {
+      ours.keeps_surprises_coming(quarter_start(viewer.now, quarter), state.album, viewer.couple_id)
+    }
+  }
+
   for id in report.tapped { state.album.tap(viewer, id) }
   pictures = pictures_for(state.album, viewer)
   var frame = state.frames.get(viewer.frame_key()) else panic("this frame has just signed in")
@@ -103,6 +123,8 @@ fn situation_of(
     frame.held.has(candidate.id)
       and pictures.get(candidate.id) is some(picture)
       and candidate.is_surprise == (picture.surprise is not none)
+      and candidate.anniversary == picture.details.anniversary
+      and candidate.last_shown == frame.when_last_shown(candidate.id)
   }
 
   claim if result.other is some(other) {
@@ -112,6 +134,16 @@ fn situation_of(
       and every candidate in result.candidates {
         candidate.is_on_other_frame == theirs.frame.held.has(candidate.id)
       }
+  }
+
+  claim every id: Text {
+    if pictures.has(id) and frame.held.has(id) {
+      any candidate in result.candidates { candidate.id == id }
+    }
+  }
+
+  claim if other_station(state, viewer) is some(theirs) and theirs.frame.is_in_touch(result.now) {
+    result.other is not none
   }
 
   other = other_frame(state, viewer)

@@ -33,7 +33,7 @@ pub data Showing {
 // A playlist says what a frame does up to `until`, and that's nothing where it has no showing.
 pub data Playlist { until: Minute = 0, showings: List<Showing> = [] }
 
-fn Playlist.picture_starting_at(self, start: Minute) -> Text? {
+pub fn Playlist.picture_starting_at(self, start: Minute) -> Text? {
   claim (result is none) == every showing in @showings { showing.start != start }
   claim if result is some(id) {
     any showing in @showings { showing.start == start and showing.picture_id == id }
@@ -171,6 +171,7 @@ pub fn Situation.plan(self) -> Playlist {
   }
 
   claim are_in_order(result.showings, @turn_start(0), result.until)
+  claim result.until > @now + 24 * 60
 
   var rotation = @rotation(), showings = List<Showing>()
   for turn in 0..playlist_turns {

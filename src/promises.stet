@@ -1,5 +1,6 @@
 // What a check-in promises, in terms of the stored data. Only claims use these.
 import ./access { Viewer }
+import ./album { Album }
 import ./frame { Frame }
 import ./hours { Hours, Minute }
 import ./playlist { Showing }
@@ -38,5 +39,62 @@ pub spec fn Station.can_show(self, showing: Showing) -> Bool {
 pub spec fn Station.agrees_with(self, showing: Showing) -> Bool {
   showing.start >= @frame.playlist.until or any theirs in @frame.playlist.showings {
     theirs.start == showing.start and theirs.picture_id == showing.picture_id
+  }
+}
+
+// When the quarter of an hour begins that's this many after the one under way.
+pub spec fn quarter_start(now: Moment, quarter: Int) -> Minute {
+  (now.ms().floor_div(60_000).floor_div(15) + quarter) * 15
+}
+
+// If its frame holds a picture and its owner is awake for the quarter at `start`, that isn't dark.
+pub spec fn Station.fills(self, start: Minute) -> Bool {
+  every id: Text {
+    if @frame.held.has(id) and @is_awake(start, start + 15) {
+      any showing in @frame.playlist.showings { showing.start == start }
+    }
+  }
+}
+
+// If both are awake for the quarter at `start`, and the other frame then shows a picture from the
+// collection that both hold, this frame joins it.
+pub spec fn Station.follows(
+  self,
+  theirs: Station,
+  start: Minute,
+  album: Album,
+  couple_id: Text,
+) -> Bool {
+  if theirs.frame.playlist.picture_starting_at(start) is some(id)
+      and @frame.held.has(id)
+      and theirs.frame.held.has(id)
+      and not album.has_surprise(couple_id, id)
+      and @is_awake(start, start + 15)
+      and theirs.is_awake(start, start + 15) {
+    any showing in @frame.playlist.showings {
+      showing.start == start and showing.picture_id == id and showing.is_shared
+    }
+  }
+}
+
+// If its frame holds a surprise and its owner is awake for the quarter at `start`, then that
+// quarter or the one before has a surprise.
+pub spec fn Station.keeps_surprises_coming(
+  self,
+  start: Minute,
+  album: Album,
+  couple_id: Text,
+) -> Bool {
+  every waiting: Text {
+    if @frame.held.has(waiting)
+        and album.has_surprise(couple_id, waiting)
+        and @is_awake(start, start + 15) {
+      any id: Text {
+        album.has_surprise(couple_id, id)
+          and (@frame.when_last_shown(id) >= start - 15 or any showing in @frame.playlist.showings {
+            showing.picture_id == id and start - 15 <= showing.start < start + 15
+          })
+      }
+    }
   }
 }
