@@ -175,17 +175,30 @@ pub fn Album.remove(edit self, viewer: Viewer, id: Str) {
 pub fn Album.tap(edit self, viewer: Viewer, id: Str) {
   spec key = (viewer.couple_id, id)
   claim @pictures.differs_only_at(old @pictures, key)
-  claim if (old @pictures).row(key) is some(was) {
-    @pictures.row(key) is some(now_is)
-      and identical(
-        now_is,
-        if was.is_opened_by(viewer) { Picture { ..was, surprise: none } } else { was },
-      )
-  }
+  claim identical(@pictures.row(key), after_tap((old @pictures).row(key), viewer))
 
   picture = @find(viewer, id) else return
   if viewer.standing == :frame and picture.surprise is not none {
     @pictures.put((viewer.couple_id, id), Picture { ..picture, surprise: none })
+  }
+}
+
+spec fn after_tap(picture: Picture?, tapper: Viewer) -> Picture? {
+  was = try picture
+  if was.is_opened_by(tapper) { Picture { ..was, surprise: none } } else { was }
+}
+
+// This album is `before` with these pictures tapped, and nothing else changed in any couple.
+pub spec fn Album.has_tapped(self, before: Album, tapper: Viewer, tapped: [Text]) -> Bool {
+  every key: (Text, Text) {
+    identical(
+      @pictures.row(key),
+      if key.0 == tapper.couple_id and tapped.has(key.1) {
+        after_tap(before.pictures.row(key), tapper)
+      } else {
+        before.pictures.row(key)
+      },
+    )
   }
 }
 

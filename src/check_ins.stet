@@ -46,6 +46,7 @@ pub fn check_in(edit state: State, viewer: Viewer, report: Report) -> Instructio
   spec key = (viewer.couple_id, viewer.member_id)
   claim identical(state.couples, (old state).couples)
   claim state.frames.differs_only_at((old state).frames, key)
+  claim state.album.has_tapped((old state).album, viewer, report.tapped)
 
   // The reply has the playlist that's saved for the other frame to follow.
   claim state.frames.row(key) is some(saved)
@@ -58,6 +59,13 @@ pub fn check_in(edit state: State, viewer: Viewer, report: Report) -> Instructio
     saved.held.has(id) == (report.held.has(id) and state.album.meant_for(viewer, id) is not none)
   }
 
+  // It's offered all else that it's entitled to, and nothing more.
+  claim every id: Text {
+    (any download in result.download { download.id == id })
+      == (state.album.meant_for(viewer, id) is not none and not report.held.has(id))
+  }
+
+  // Each showing suits this partner and their frame, and a shared one suits the other's too.
   claim station_of(state, viewer.couple_id, viewer.member_id) is some(ours)
     and every showing in ours.frame.playlist.showings { ours.can_show(showing) }
   claim state.frames.row(key) is some(saved) and every showing in saved.playlist.showings {
@@ -65,6 +73,7 @@ pub fn check_in(edit state: State, viewer: Viewer, report: Report) -> Instructio
       other_station(old state, viewer) is some(theirs)
         and theirs.can_show(showing)
         and theirs.agrees_with(showing)
+        and not state.album.has_surprise(viewer.couple_id, showing.picture_id)
     }
   }
 
@@ -88,7 +97,12 @@ pub fn check_in(edit state: State, viewer: Viewer, report: Report) -> Instructio
     }
   }
 
-  for id in report.tapped { state.album.tap(viewer, id) }
+  for done, id in report.tapped {
+    invariant state.album.has_tapped((old state).album, viewer, report.tapped[..done])
+
+    state.album.tap(viewer, id)
+  }
+
   pictures = pictures_for(state.album, viewer)
   var frame = state.frames.get(viewer.frame_key()) else panic("this frame has just signed in")
   frame.record(report.held, report.shown, Set.of(pictures.keys()), viewer.now)
@@ -188,6 +202,10 @@ fn other_frame(state: State, viewer: Viewer) -> (Frame, Routine)? {
 
 // Surprises come first, since someone is waiting for them.
 fn downloads_for(frame: Frame, pictures: Map<Text, Picture>) -> List<Download> {
+  claim every id: Text {
+    (any download in result { download.id == id }) == (pictures.has(id) and not frame.held.has(id))
+  }
+
   var downloads = List<Download>()
   for id, picture in pictures {
     if frame.held.has(id) { continue }
