@@ -44,6 +44,8 @@ pub fn Couple.other_partner(self, member_id: Str) -> Text? {
 }
 
 pub fn Couple.routine_of(self, partner_id: Str) -> Routine {
+  claim @people.get(partner_id)?.hours is some(theirs) and identical(result, theirs.routine())
+
   hours = @people.get(partner_id)?.hours else panic("the caller knows that they're a partner")
   hours.routine()
 }

@@ -41,6 +41,12 @@ pub fn Routine.clock_at(self, minute: Minute) -> zone.LocalTime {
 // When this person's clock first shows a time. If the clocks jump over it, it's as late as it would
 // have been without the jump.
 pub fn Routine.moment_at(self, clock: zone.LocalTime) -> Moment {
+  claim if 0 < clock.date.year < 9999 {
+    every moment: Moment {
+      if @zone.shows(moment, clock) { @zone.shows(result, clock) and result <= moment }
+    }
+  }
+
   match @zone.to_moment(clock) {
     :unique(moment) | :ambiguous(moment, _) | :skipped(_, moment) => moment
   }
@@ -80,6 +86,7 @@ pub fn Routine.is_awake_throughout(self, start: Minute, end: Minute) -> Bool {
 // The first minute after `now` at which this person's quiet hours end.
 pub fn Routine.next_waking(self, now: Minute) -> Minute {
   claim result > now and @is_quiet(result - 1) and not @is_quiet(result)
+  claim every minute in now + 1..result { @is_quiet(minute) or not @is_quiet(minute - 1) }
 
   var minute = now + 1
   while @is_quiet(minute) or not @is_quiet(minute - 1) { minute += 1 }

@@ -18,13 +18,52 @@ pub fn Surprise.is_revealed(self, now: Moment) -> Bool { now >= @reveal_at }
 // Keeps the surprise hidden until its local time in the recipient's new zone. It's never brought
 // forward from what the sender chose, and never hidden again.
 pub fn Surprise.follow_recipient(edit self, routine: Routine, now: Moment) {
+  claim @has_followed(old self, routine, now)
+
+  // Moving back and forth neither shows a surprise before the sender's instant nor takes it away.
+  claim if now < (old self).earliest { now < @reveal_at }
+  claim if now >= (old self).reveal_at { now >= @reveal_at }
+
   if not @is_revealed(now) { @reveal_at = max(@earliest, routine.moment_at(@local_time)) }
+}
+
+pub spec fn Surprise.has_followed(self, was: Surprise, routine: Routine, now: Moment) -> Bool {
+  (@recipient_id, @local_time, @earliest) == (was.recipient_id, was.local_time, was.earliest)
+    and @reveal_at
+      == if now >= was.reveal_at {
+        was.reveal_at
+      } else {
+        max(was.earliest, routine.moment_at(was.local_time))
+      }
 }
 
 // What a sender asks for. By default a surprise is for whoever wakes next, when they do.
 pub data Wish { recipient_id: Text? = none, local_time: zone.LocalTime? = none }
 
 pub fn Wish.surprise(self, couple: Couple, sender_id: Str, now: Moment) -> Surprise {
+  claim if succeeds {
+    couple.has_partner(result.recipient_id)
+      and result.recipient_id != sender_id
+      and (@recipient_id is none or @recipient_id == result.recipient_id)
+  }
+
+  claim if succeeds {
+    result.reveal_at > now and result.earliest == result.reveal_at
+  }
+
+  claim if succeeds {
+    @is_timed_by(result, couple.routine_of(result.recipient_id), now)
+  }
+
+  // One that names a partner and a time that's still to come is accepted.
+  claim if @recipient_id is some(id)
+      and id != sender_id
+      and couple.has_partner(id)
+      and @local_time is some(clock)
+      and couple.routine_of(id).moment_at(clock) > now {
+    succeeds
+  }
+
   recipient_id = @recipient(couple, sender_id, now)
   routine = couple.routine_of(recipient_id)
   waking = routine.next_waking(minute_of(now))
@@ -34,6 +73,15 @@ pub fn Wish.surprise(self, couple: Couple, sender_id: Str, now: Moment) -> Surpr
   // A mistyped year would otherwise spoil the surprise.
   error.check(reveal_at > now, "that time has passed for the recipient", code: "reveal_in_past")
   Surprise { recipient_id, local_time, earliest: reveal_at, reveal_at }
+}
+
+spec fn Wish.is_timed_by(self, surprise: Surprise, routine: Routine, now: Moment) -> Bool {
+  if @local_time is some(clock) {
+    surprise.local_time == clock and surprise.reveal_at == routine.moment_at(clock)
+  } else {
+    waking = routine.next_waking(minute_of(now))
+    surprise.local_time == routine.clock_at(waking) and surprise.reveal_at.ms() == waking * 60_000
+  }
 }
 
 fn Wish.recipient(self, couple: Couple, sender_id: Str, now: Moment) -> Text {
