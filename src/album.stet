@@ -162,11 +162,28 @@ pub fn Album.add(edit self, viewer: Viewer, id: Str, take picture: Picture) {
 
 // This and `remove` do nothing to a picture that the viewer may not see.
 pub fn Album.set_details(edit self, viewer: Viewer, id: Str, details: Details) {
+  claim @pictures.differs_only_at(old @pictures, (viewer.couple_id, id))
+  claim identical(
+    @stored(viewer.couple_id, id),
+    (old self).meant_for(viewer, id).map(was => Picture { ..was, details })
+      else (old self).stored(viewer.couple_id, id),
+  )
+
   picture = @find(viewer, id) else return
   @pictures.put((viewer.couple_id, id), Picture { ..picture, details })
 }
 
 pub fn Album.remove(edit self, viewer: Viewer, id: Str) {
+  claim @pictures.differs_only_at(old @pictures, (viewer.couple_id, id))
+  claim identical(
+    @stored(viewer.couple_id, id),
+    if (old self).meant_for(viewer, id) is none {
+      (old self).stored(viewer.couple_id, id)
+    } else {
+      none
+    },
+  )
+
   if @find(viewer, id) is not none { @pictures.remove((viewer.couple_id, id)) }
 }
 
@@ -211,11 +228,46 @@ spec fn Picture.is_opened_by(self, tapper: Viewer) -> Bool {
 
 // Moves the viewer's surprises to their new time zone.
 pub fn Album.follow_recipient(edit self, viewer: Viewer, routine: Routine) {
-  for (key, picture) in @pictures.all().under(viewer.couple_id).to_list() {
+  claim every id: Text {
+    @has_followed(old self, (viewer.couple_id, id), viewer, routine)
+  }
+
+  rows = @pictures.all().under(viewer.couple_id).to_list()
+  prove every row in rows { identical(some(row.1), @pictures.row(row.0)) }
+  prove every id: Text {
+    if @stored(viewer.couple_id, id) is not none {
+      any row in rows { row.0 == (viewer.couple_id, id) }
+    }
+  }
+
+  for done, (key, picture) in rows {
+    invariant every other: (Text, Text) {
+      identical(@pictures.row(other), (old @pictures).row(other))
+        or @has_followed(old self, other, viewer, routine)
+    }
+
+    invariant every i in 0..done { @has_followed(old self, rows[i].0, viewer, routine) }
+
     var surprise = picture.surprise else continue
     if surprise.recipient_id != viewer.member_id { continue }
     surprise.follow_recipient(routine, viewer.now)
     @pictures.put(key, Picture { ..picture, surprise })
+  }
+}
+
+spec fn Album.has_followed(
+  self,
+  before: Album,
+  key: (Text, Text),
+  mover: Viewer,
+  routine: Routine,
+) -> Bool {
+  was = before.pictures.row(key)?.surprise else return true
+  surprise = @pictures.row(key)?.surprise else return false
+  if was.recipient_id == mover.member_id {
+    surprise.has_followed(was, routine, mover.now)
+  } else {
+    surprise == was
   }
 }
 
