@@ -303,3 +303,17 @@ pub fn Album.opens_only(self, before: Album, is_allowed: fn(Str, Surprise) -> Bo
     }
   })
 }
+
+// Whether every surprise is new since `before`, or has the terms that it had then. Only its
+// recipient moves its reveal time, by changing zones, and only while it's hidden.
+pub fn Album.keeps_surprise_terms(self, before: Album, editor_id: Str, now: Moment) -> Bool {
+  @pictures.all_changes(before.pictures, (_, old_picture, new_picture) => {
+    surprise = new_picture?.surprise else return true
+    was = old_picture?.surprise else return old_picture is none
+    may_move = editor_id == was.recipient_id and now < was.reveal_at
+    surprise.recipient_id == was.recipient_id
+      and surprise.local_time == was.local_time
+      and surprise.earliest == was.earliest
+      and (may_move or surprise.reveal_at == was.reveal_at)
+  })
+}

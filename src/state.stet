@@ -122,10 +122,16 @@ pub State is saved_state.Stored {
       calling_frame == (couple_id, surprise.recipient_id) and tx.now >= surprise.reveal_at
     })
 
-    tx.guard_rule(
+    kept_only_recipient_opens = tx.keeps_rule(
       "only its recipient's frame opens a surprise, once it's revealed",
       only_recipient_opens,
     )
+    proved require kept_only_recipient_opens
+
+    same_terms = album.keeps_surprise_terms(before.album, tx.user_id, tx.now)
+    kept_same_terms =
+      tx.keeps_rule("a surprise keeps its recipient and time, and isn't hidden again", same_terms)
+    proved require kept_same_terms
 
     only_own_frame = frames.all_changes(before.frames, ((_, member_id), old_frame, _) => {
       tx.user_id == member_id or tx.user_id == old_frame?.caller_id

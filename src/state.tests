@@ -6,7 +6,7 @@ import ./access
 import ./album { Details, Picture }
 import ./couple { Person }
 import ./hours { Hours }
-import ./surprise { Wish }
+import ./surprise { Surprise, Wish }
 
 const midnight = Moment.epoch()
 const morning = midnight + 7h
@@ -80,6 +80,38 @@ test "only its recipient's frame opens a surprise, once it's revealed" {
   expect is_allowed("bo's frame", morning, open_gift)
   expect not is_allowed("bo's frame", morning - 1ms, open_gift)
   expect not is_allowed(each("ann", "bo", "ann's frame"), morning, open_gift)
+}
+
+// Replaces Ann's gift with a changed copy.
+fn change_gift(edit state: State, change: fn(edit Surprise)) {
+  ann = access.partner(state, "us", "ann", midnight)
+  var picture = state.album.find(ann, "gift") else panic("Ann has sent it")
+  if edit picture.surprise is some(gift) { change(edit gift) }
+  state.album.remove(ann, "gift")
+  state.album.add(ann, "gift", picture)
+}
+
+fn delay_gift(edit state: State) { change_gift(edit state, gift => gift.reveal_at += 1h) }
+
+test "a surprise keeps its recipient and time, and isn't hidden again" {
+  expect is_allowed("bo", morning - 1ms, delay_gift)
+  expect not is_allowed("bo", morning, delay_gift)
+  expect not is_allowed("ann", midnight, delay_gift)
+  expect not is_allowed(
+    "bo",
+    midnight,
+    state => change_gift(edit state, gift => gift.recipient_id = "ann"),
+  )
+  expect not is_allowed(
+    "bo",
+    midnight,
+    state => change_gift(edit state, gift => gift.earliest -= 1h),
+  )
+  expect not is_allowed(
+    "bo",
+    midnight,
+    state => change_gift(edit state, gift => gift.local_time.time = time.time_of_day(midnight)),
+  )
 }
 
 test "a full collection has no room, and hidden surprises don't count toward it" {
