@@ -13,6 +13,7 @@ import ./accounts
 import ./couples
 import ./frames
 import ./pictures
+import ./privacy
 import ./state { database, store_options }
 
 fn add_routes(edit router: http.Router<Text>) {

@@ -1,6 +1,7 @@
 import server/scenarios { day, wait }
 import server/two_worlds
 import ./check_ins { Report }
+import ./frame { PastShowing }
 import ./helpers { hours_in, new_home, send_report, sync, with_server }
 
 with scenarios
@@ -73,6 +74,32 @@ test "Bo and his frame can't tell that there's a surprise" {
 
     _ = home.upload(home.bo)
     _ = sync(frame)
+  })
+}
+
+test "Bo learns nothing from a surprise's id, or by changing zones just before its time" {
+  set_time_limit(5m)
+  two_worlds.run(with_server, worlds => {
+    home = new_home()
+    (anns, bos, aunt) = (home.pair(home.ann), home.pair(home.bo), home.add_relative("aunt"))
+    lake = home.upload(home.ann)
+    query = "recipient_id={home.bo.id}&local_time=2027-03-01T18:05&anniversary=2019-03-01"
+    id = worlds
+      .secretly(
+        owner: aunt.client,
+        outsiders: [home.bo.client, bos, home.ann.client, anns],
+        () => home.leave_surprise(aunt, query),
+      )
+      .text_at("id")
+
+    _ = home.bo.client.put("{home.path}/hours", hours_in("Australia/Sydney"))
+    shown: List<PastShowing> = [PastShowing { picture_id: id, at: Moment.epoch() }]
+    for frame in [bos, anns, bos] {
+      _ = send_report(frame, Report { held: [lake, id], shown, tapped: [id] })
+    }
+
+    _ = home.bo.client.patch("{home.path}/pictures/{id}", `{"anniversary":"never"}`)
+    _ = home.bo.client.delete("{home.path}/pictures/{id}")
   })
 }
 

@@ -1,0 +1,41 @@
+// Proves that a hidden surprise makes no difference to what the album tells its recipient. The
+// album's table is private, so these are all the questions that a route can ask of it. Nothing
+// calls this code.
+import ./access { Viewer }
+import ./album { Album, Picture }
+
+// Add a field for each new question.
+data Answers { found: Picture?, is_listed: Bool, has_room: Bool, has_room_for_surprise: Bool }
+
+fn answers(album: Album, viewer: Viewer, id: Text) -> Answers {
+  Answers {
+    found: album.find(viewer, id),
+    is_listed: album.list(viewer).any(entry => entry.0 == id),
+    has_room: album.has_room(viewer),
+    has_room_for_surprise: album.has_room_for_surprise(viewer),
+  }
+}
+
+// The answers are the same once the sender has deleted the surprise. The viewer may be the
+// recipient or their frame, and may ask about any id, including the surprise's. `fails nothing`
+// rules out a refusal that gives it away.
+pub fn hidden_surprise_changes_no_answer(
+  edit album: Album,
+  viewer: Viewer,
+  asked_id: Text,
+  sender: Viewer,
+  id: Text,
+) -> ProofOnly<Bool> fails nothing {
+  claim result
+
+  spec is_hidden = album.stored(sender.couple_id, id) is some(picture)
+    and picture.sender_id != viewer.member_id
+    and picture.surprise is some(surprise)
+    and surprise.recipient_id == viewer.member_id
+    and viewer.now < surprise.reveal_at
+
+  with_surprise = answers(album, viewer, asked_id)
+  album.remove(sender, id)
+  without = answers(album, viewer, asked_id)
+  proof_only(not is_hidden or identical(with_surprise, without))
+}
