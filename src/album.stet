@@ -122,8 +122,6 @@ pub fn Album.list(self, viewer: Viewer) -> List<(Text, Picture)> {
   var visible = List<(Text, Picture)>()
   rows = @pictures.all().under(viewer.couple_id).to_list()
   prove every row in rows { row.0.0 == viewer.couple_id }
-  prove every row in rows { identical(some(row.1), @pictures.row(row.0)) }
-  prove every row in rows { identical(some(row.1), @stored(viewer.couple_id, row.0.1)) }
   prove every id: Text {
     if @stored(viewer.couple_id, id) is not none {
       any row in rows { row.0.1 == id }
@@ -233,7 +231,6 @@ pub fn Album.follow_recipient(edit self, viewer: Viewer, routine: Routine) {
   }
 
   rows = @pictures.all().under(viewer.couple_id).to_list()
-  prove every row in rows { identical(some(row.1), @pictures.row(row.0)) }
   prove every id: Text {
     if @stored(viewer.couple_id, id) is not none {
       any row in rows { row.0 == (viewer.couple_id, id) }

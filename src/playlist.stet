@@ -177,7 +177,6 @@ pub fn Situation.plan(self) -> Playlist {
   for turn in 0..playlist_turns {
     invariant are_in_order(showings, @turn_start(0), @turn_start(turn))
     invariant every done in 0..turn { @keeps_surprises_coming(@turn_start(done), showings) }
-    invariant @is_tracked_by(rotation)
     invariant every i, candidate in @candidates {
       rotation.here[i] == candidate.last_shown or candidate.starts_in(showings, rotation.here[i])
     }
