@@ -7,6 +7,7 @@
 - **Whose "local" is a reveal time if the recipient travels?** It waits for the later of two instants: the one that the sender chose, and that time in the recipient's new zone. So changing zones is no way to peek.
 - **Which gives way when a surprise and an anniversary leave no time for the other pictures?** With an anniversary on every day, those would never be shown until the surprise was tapped. So while one is waiting, anniversaries give up one quarter in every two hours, outside shared hours.
 - **Is a picture neglected if only one frame holds it, and the partners keep the same hours?** Staying in step wins, so it waits until the other frame has it, except on its anniversary.
+- **Is a showing shared if the other frame's reply was lost?** The service can't tell, so it goes by the playlist that it last sent. Shared choices are kept, so the screens differ only if the lost reply had to change one, and only until that frame next checks in.
 
 ## Rules that must always hold
 1. When my frame is told that a showing is shared, both frames hold that picture, and it starts at the same instant on each.
@@ -20,7 +21,7 @@
 ### Playlists
 - A frame learns of any change, such as new quiet hours, a deleted picture or one that the other frame has lost, at its next check-in.
 - The picture changes every quarter of an hour. A quarter that's partly in quiet hours stays dark.
-- The picture that has gone longest without a showing comes next. In shared hours, that's on either frame. A showing that's reported for the future counts as now.
+- The picture that has gone longest without a showing comes next. In shared hours, that's on either frame. A past showing counts only if the frame reports it, and one that's reported for the future counts as now.
 - Waiting surprises get every other quarter between them, and so do the day's anniversaries. A surprise's own anniversary doesn't count until it's tapped.
 - An anniversary is a shared showing where it's that date for both partners and the quarter is still to be chosen. Otherwise, in shared hours, it gets the last five minutes as a surprise does. One that hasn't come up yet that day gets the next five that are free, even if the other anniversaries have had their share.
 - An anniversary begins with the year of its date. February 29 falls on the 28th in other years. On other days, the picture is an ordinary one.
@@ -33,6 +34,7 @@
 - A tap on anything but a revealed surprise does nothing.
 
 ### People
+- A login lasts 30 days. A frame's key doesn't expire.
 - Quiet hours are one stretch a day, in whole minutes, and can't be empty.
 - A relative sees the couple's people and their hours, but only the pictures that they sent themselves.
 - Whoever can see a picture may edit or delete it.
