@@ -1,5 +1,5 @@
 import tasks
-import server/scenarios { day, kill, start, wait }
+import server/scenarios { day, kill, move_clock, start, wait }
 import ./helpers { hours_in, new_home, send_report, sync, with_server }
 import ./hours_helpers { utc }
 
@@ -47,6 +47,25 @@ test "a showing that's dated years ahead doesn't keep its picture out of rotatio
     shown: List<PastShowing> = [PastShowing { picture_id: a, at: at("9999-01-01T00:00") }]
     _ = send_report(frame, Report { held: [], shown })
     expect sync(frame).first_items(3).any(showing => showing.picture_id == a)
+  })
+}
+
+test "repeating a showing that's dated years ahead doesn't keep a surprise off the screen" {
+  with_server(() => {
+    home = new_home()
+    (frame, gift) = (home.pair(home.bo), home.leave_surprise(home.ann).text_at("id"))
+    held = List.filled_by(5, _ => home.upload(home.ann)) + [gift]
+    misdated = PastShowing { picture_id: gift, at: at("2099-01-01T00:00") }
+    move_clock(14h)
+
+    var shown = List<PastShowing>()
+    for _ in 0..8 {
+      current = send_report(frame, Report { held, shown: shown + [misdated] }).playlist[0]
+      shown.push(PastShowing { picture_id: current.picture_id, at: current.starts_at })
+      move_clock(15m)
+    }
+
+    expect shown.count(it => it.picture_id == gift) == 4
   })
 }
 
