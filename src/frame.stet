@@ -21,10 +21,33 @@ pub fn Frame.is_in_touch(self, now: Minute) -> Bool { now < @playlist.until + 24
 pub data PastShowing { picture_id: Text, at: Moment }
 pub PastShowing is Json
 
+spec fn PastShowing.may_count_at(self, minute: Minute, now: Moment) -> Bool {
+  minute <= minute_of(now) and minute_of(@at) - 24 * 60 <= minute <= minute_of(@at)
+}
+
 // Notes what the frame holds and has shown, and forgets any picture that isn't `known`. A showing
 // may be reported twice, or out of order.
 pub fn Frame.record(edit self, held: [Text], shown: [PastShowing], known: Set<Text>, now: Moment) {
   claim every id: Text { @held.has(id) == (held.has(id) and known.has(id)) }
+
+  // Every past showing counts, and none is forgotten.
+  claim every showing in shown {
+    if known.has(showing.picture_id) and showing.at <= now {
+      @when_last_shown(showing.picture_id) >= minute_of(showing.at)
+    }
+  }
+
+  claim every id: Text {
+    if known.has(id) { @when_last_shown(id) >= (old self).when_last_shown(id) }
+  }
+
+  // A picture loses its place only to a showing of it, which counts no later than now, and within a
+  // day of its own date. So repeating one can't keep a picture off the screen for good.
+  claim every id: Text {
+    @when_last_shown(id) <= (old self).when_last_shown(id) or any showing in shown {
+      showing.picture_id == id and showing.may_count_at(@when_last_shown(id), now)
+    }
+  }
 
   @held = Set.of(held.filter(id => known.has(id)))
   for showing in shown {
