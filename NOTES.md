@@ -21,7 +21,7 @@
 ### Playlists
 - A frame learns of any change, such as new quiet hours, a deleted picture or one that the other frame has lost, at its next check-in.
 - The picture changes every quarter of an hour. A quarter that's partly in quiet hours stays dark.
-- The picture that has gone longest without a showing comes next. In shared hours, that's on either frame. A past showing counts only if the frame reports it, and one that's reported for the future counts as now.
+- The picture that has gone longest without a showing comes next. In shared hours, that's on either frame. A past showing counts only if the frame reports it. One that's dated up to a day ahead counts as now, each time that it's reported, and a later one is ignored.
 - Waiting surprises get every other quarter between them, and so do the day's anniversaries. A surprise's own anniversary doesn't count until it's tapped.
 - An anniversary is a shared showing where it's that date for both partners and the quarter is still to be chosen. Otherwise, in shared hours, it gets the last five minutes as a surprise does. One that hasn't come up yet that day gets the next five that are free, even if the other anniversaries have had their share.
 - An anniversary begins with the year of its date. February 29 falls on the 28th in other years. On other days, the picture is an ordinary one.

@@ -69,6 +69,17 @@ test "repeating a showing that's dated years ahead doesn't keep a surprise off t
   })
 }
 
+test "a showing counts as now if it's dated up to a day ahead, and otherwise not at all" {
+  ahead = each(1s, 14h, 24h, 24h + 1m)
+  with_server(() => {
+    home = new_home()
+    (frame, a, b) = (home.pair(home.ann), home.upload(home.bo), home.upload(home.bo))
+    shown: List<PastShowing> = [PastShowing { picture_id: a, at: Clock.now() + ahead }]
+    expect send_report(frame, Report { held: [a, b], shown }).playlist[0].picture_id
+      == if ahead <= 24h { b } else { a }
+  })
+}
+
 test "new quiet hours apply from the next check-in" {
   with_server(() => {
     home = new_home()

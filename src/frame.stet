@@ -51,7 +51,16 @@ pub fn Frame.record(edit self, held: [Text], shown: [PastShowing], known: Set<Te
 
   @held = Set.of(held.filter(id => known.has(id)))
   for showing in shown {
-    // A frame whose clock is years ahead would otherwise put a picture out of rotation for as long.
+    invariant every id: Text { @when_last_shown(id) >= (old self).when_last_shown(id) }
+    invariant every id: Text {
+      @when_last_shown(id) <= (old self).when_last_shown(id) or any it in shown {
+        it.picture_id == id and it.may_count_at(@when_last_shown(id), now)
+      }
+    }
+
+    // A clock that's fast or in the wrong zone is less than a day ahead. A showing that's dated
+    // later would count as new each time that it's reported, and keep its picture out of rotation.
+    if showing.at > now + 24h { continue }
     minute = minute_of(min(showing.at, now))
     @last_shown[showing.picture_id] = max(@when_last_shown(showing.picture_id), minute)
   }
