@@ -127,6 +127,19 @@ test "a frame stops waiting for one that has been silent for two days" {
   })
 }
 
+test "a showing isn't called shared if it began while the other frame was dark" {
+  with_server(() => {
+    home = new_home()
+    (anns, bos, _) = (home.pair(home.ann), home.pair(home.bo), home.upload(home.ann))
+    _ = sync(bos)
+
+    // Bo's playlist ran out at 09:15. His frame can still collect the quarters that are to come.
+    move_clock(26h + 7m)
+    expect sync(anns).first_items(2).map(it => (it.starts_at, it.shared))
+      == [(at("2027-03-02T11:00"), false), (at("2027-03-02T11:15"), true)]
+  })
+}
+
 test "an anniversary can be set on upload, moved and cleared" {
   with_server(() => {
     home = new_home()
