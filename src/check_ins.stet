@@ -72,7 +72,7 @@ pub fn check_in(edit state: State, viewer: Viewer, report: Report) -> Instructio
     if showing.is_shared {
       other_station(old state, viewer) is some(theirs)
         and theirs.can_show(showing)
-        and theirs.agrees_with(showing)
+        and theirs.agrees_with(showing, viewer.now)
         and not state.album.has_surprise(viewer.couple_id, showing.picture_id)
     }
   }

@@ -225,7 +225,7 @@ fn check_playlist(told: Instructions, device: Device, other: Device) {
     theirs = other.told else panic("the other frame has never checked in")
     expect other.place.is_awake_for(showing.starts_at, showing.ends_at)
     expect other.reported_held.has(showing.picture_id)
-    expect showing.starts_at >= theirs.playlist_ends_at
+    expect (showing.starts_at > told.now and showing.starts_at >= theirs.playlist_ends_at)
       or theirs.playlist.any(
         it => it.starts_at == showing.starts_at and it.picture_id == showing.picture_id
       )

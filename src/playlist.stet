@@ -86,14 +86,15 @@ spec fn Situation.is_held(self, showing: Showing) -> Bool {
 }
 
 // Both frames hold the picture and both partners are awake. The other frame starts it at the same
-// instant, unless its playlist doesn't reach that far yet.
+// instant, unless that's still to come and its playlist doesn't reach so far.
 spec fn Situation.is_in_step(self, showing: Showing) -> Bool {
   @other is some(other)
     and @both_hold(showing.picture_id)
     and (every minute in showing.start..showing.end { not other.routine.is_quiet(minute) })
-    and (showing.start >= other.playlist.until or any theirs in other.playlist.showings {
-      theirs.start == showing.start and theirs.picture_id == showing.picture_id
-    })
+    and ((showing.start > @now and showing.start >= other.playlist.until)
+      or any theirs in other.playlist.showings {
+        theirs.start == showing.start and theirs.picture_id == showing.picture_id
+      })
 }
 
 // A surprise isn't shared until it's tapped.

@@ -35,11 +35,13 @@ pub spec fn Station.can_show(self, showing: Showing) -> Bool {
   @is_awake(showing.start, showing.end) and @frame.held.has(showing.picture_id)
 }
 
-// Its frame starts the same picture at the same instant, or hasn't been told about that time yet.
-pub spec fn Station.agrees_with(self, showing: Showing) -> Bool {
-  showing.start >= @frame.playlist.until or any theirs in @frame.playlist.showings {
-    theirs.start == showing.start and theirs.picture_id == showing.picture_id
-  }
+// Its frame starts the same picture at the same instant, or can still be told to, since that time
+// is to come and its playlist doesn't reach so far.
+pub spec fn Station.agrees_with(self, showing: Showing, now: Moment) -> Bool {
+  (showing.start * 60_000 > now.ms() and showing.start >= @frame.playlist.until)
+    or any theirs in @frame.playlist.showings {
+      theirs.start == showing.start and theirs.picture_id == showing.picture_id
+    }
 }
 
 // When the quarter of an hour begins that's this many after the one under way.
