@@ -288,7 +288,8 @@ fn Situation.due_among(
 }
 
 // Chooses a picture that both frames hold, and says whether the other frame will show it too. It
-// won't if it has already been told something else for this turn, until it next checks in.
+// won't if it has already been told something else for this turn, until it next checks in, or if
+// the turn has begun without it.
 fn Situation.choose_together(
   self,
   other: OtherFrame,
@@ -308,7 +309,7 @@ fn Situation.choose_together(
       it.can_be_shared() and it.has_anniversary(our_date) and it.has_anniversary(their_date)
     })
     else @most_neglected(rotation, :either_frame, it => it.can_be_shared()))
-  (chosen, start >= other.playlist.until)
+  (chosen, start > @now and start >= other.playlist.until)
 }
 
 // An anniversary that hasn't come up today and can't be chosen for the next shared turn, as when
