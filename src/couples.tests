@@ -1,6 +1,6 @@
 import tasks
 import server/scenarios { becomes_true, kill, start }
-import ./helpers { hours_in, send_invitation, new_home, sign_up, with_server }
+import ./helpers { Member, hours_in, send_invitation, new_home, sign_up, with_server }
 
 with scenarios
 
@@ -127,5 +127,22 @@ test "only a partner invites, and an invitation is good for nobody else" {
     expect cy.post("{other.path}/accept", `{}`).status() == 404
     expect home.bo.client.delete("{home.path}/people/{id}").status() == 204
     expect cy.post("{home.path}/accept", `{}`).status() == 404
+  })
+}
+
+// ## Repeats
+
+// The server answers this client's repeat of a request with its first reply.
+fn Member.repeating(self) -> Member {
+  Member { ..self, client: @client.with_header("idempotency-key", "key") }
+}
+
+test "a stranger who invites Ann and thinks better of it doesn't spoil her retry" {
+  with_server(() => {
+    (home, other) = (new_home(), new_home("other-"))
+    id = home.upload(home.ann.repeating())
+    expect send_invitation(other.ann.client, other.path, "ann", "relative").status() == 201
+    expect other.remove(by: other.ann, whom: home.ann) == 204
+    expect home.upload(home.ann.repeating()) == id
   })
 }
