@@ -1,6 +1,6 @@
 import tasks
 import server/scenarios { becomes_true, kill, start }
-import ./helpers { Member, hours_in, send_invitation, new_home, sign_up, with_server }
+import ./helpers { Home, Member, hours_in, send_invitation, new_home, png, sign_up, with_server }
 
 with scenarios
 
@@ -144,5 +144,72 @@ test "a stranger who invites Ann and thinks better of it doesn't spoil her retry
     expect send_invitation(other.ann.client, other.path, "ann", "relative").status() == 201
     expect other.remove(by: other.ann, whom: home.ann) == 204
     expect home.upload(home.ann.repeating()) == id
+  })
+}
+
+type Target = ann | bo
+
+// All that a stranger can do in a couple of their own that could concern Ann or Bo.
+type Meddling =
+  | invite(Target, Role)
+  | remove(Target)
+  | leave_surprise(Target)
+  | leave
+  | delete_account
+
+fn Home.member(self, target: Target) -> Member {
+  match target {
+    :ann => @ann
+    :bo => @bo
+  }
+}
+
+// What a couple's partners are told when they send the same writes again, and look at the couple.
+fn Home.replies(self) -> List<Text> {
+  [
+    @ann.repeating().client.post("/couples", hours_in("UTC")).body,
+    @leave_surprise(@bo.repeating()).body,
+    @ann.client.get("/couples").body,
+    @bo.client.get("{@path}/pictures").body,
+  ]
+}
+
+test "nothing that a stranger does changes what a couple's partners are told" (
+  steps: List<Meddling>,
+) {
+  set_time_limit(5m)
+  with_server(() => {
+    (home, stranger) = (new_home(), sign_up("stranger"))
+    created = stranger.post("/couples", hours_in("UTC"))
+    path = "/couples/{created.text_at("id")}"
+    first = home.replies()
+    for step in steps {
+      _ = match step {
+        :invite(target, role) => send_invitation(stranger, path, target.name, role.name)
+        :remove(target) => stranger.delete("{path}/people/{home.member(target).id}")
+        :leave_surprise(target) => {
+          query = "recipient_id={home.member(target).id}"
+          stranger.call_with_bytes("POST", "{path}/surprises?{query}", png())
+        }
+        :leave => stranger.delete("{path}/people/{created.text_at("people.0.id")}")
+        :delete_account => stranger.delete("/me")
+      }
+    }
+
+    expect home.replies() == first
+  })
+}
+
+test "someone who has been removed can't see the couple again by repeating a request" {
+  with_server(() => {
+    (home, client) = (new_home(), sign_up("cy"))
+    id = send_invitation(home.ann.client, home.path, "cy", "relative").text_at("id")
+    cy = Member { id, client }
+    for _ in 0..2 {
+      expect cy.repeating().client.post("{home.path}/accept", `{}`).status() == 200
+    }
+
+    expect home.remove(by: home.ann, whom: cy) == 204
+    expect cy.repeating().client.post("{home.path}/accept", `{}`).text_at("error") == "already_done"
   })
 }
