@@ -153,7 +153,9 @@ fn remove(caller: SignedIn<Text>, request: Request, couple_id: Str, member_id: S
     }
 
     state.remove_person(edit tx, couple_id, member_id)
-    tx.withhold_stored_responses(member_id)
+
+    // This covers their writes in every couple, and anyone can be invited without being asked.
+    if couple.people.has(member_id) { tx.withhold_stored_responses(member_id) }
     http.empty(204)
   })
 }
