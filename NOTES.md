@@ -3,18 +3,24 @@
 ## Open questions about the spec
 - **May a frame fetch a surprise ahead of its reveal time?** The spec says it's invisible "even in listings", and a download list is one, so it may not. A frame that checks in only once a day therefore gets a surprise up to a day late.
 - **Which wins while both partners are awake: staying in step, or a surprise?** The spec asks for both. The shared showing still starts on both frames, and the recipient's frame gives its last five minutes to the surprise.
-- **May a shared showing be changed once a frame has collected it?** That frame may not check in again in time, so it's kept unless it has become impossible. A new picture therefore takes up to a day to reach the shared hours, though it reaches the others at once.
-- **Whose "local" is a reveal time if the recipient travels?** It waits for the later of two instants: the one that the sender chose, and that time in the recipient's new zone. So changing zones is no way to peek.
+- **May a shared showing be changed once a frame has collected it?** That frame may not check in again in time, so it's kept unless it has become impossible. A new picture therefore takes up to a day to reach the shared hours, so a couple's first picture can fill them all for a day. In the other hours, it takes its turn at once with any others that have never been shown.
+- **Whose "local" is a reveal time if the recipient travels?** It waits for the later of two instants: the one that the sender chose, and that time in the recipient's new zone. A recipient who has moved west can still see it before that time on their new clock by setting their old zone again, but never before the sender's instant.
 - **Which gives way when a surprise and an anniversary leave no time for the other pictures?** With an anniversary on every day, those would never be shown until the surprise was tapped. So while one is waiting, anniversaries give up one quarter in every two hours, outside shared hours.
-- **Is a picture neglected if only one frame holds it, and the partners keep the same hours?** Staying in step wins, so it waits until the other frame has it, except on its anniversary.
+- **Is a picture neglected if only one frame holds it, and the partners keep the same hours?** Staying in step wins, so it waits until the other frame has it, except on its anniversary. A frame that holds only a few pictures thus limits the other to those.
 - **Is a showing shared if the other frame's reply was lost?** The service can't tell, so it goes by the playlist that it last sent. Shared choices are kept, so the screens differ only if the lost reply had to change one, and only until that frame next checks in.
+- **Is a showing shared if the other frame hasn't collected it yet?** That frame still can, so it's called shared until it begins, for up to a day after that frame's playlist ran out. The alternative is to tell only the frame that collects it second.
+- **What if a frame holds a picture and never reports showing it?** The service can't tell a screen that's off from a file that won't display, so the picture stays first in line. Two such pictures can take all of that frame's unshared quarters. The alternative is to count what was scheduled, shown or not.
+- **What if a day has more anniversaries than turns?** Those that have gone longest without a showing come first, and the rest miss that day. The alternative is shorter showings.
+- **Who may sign up?** Anyone may, and only each sender's share of a couple is limited. So one account can fill the server's memory or disk, and then everyone's check-ins are refused, and their frames go dark within a day. The alternatives are sign-up by invitation, or a limit for each account.
+- **Should an upload with an unknown or blank query field be refused?** The field is ignored. So a surprise with a misspelled `local_time` is revealed when its recipient next wakes, and a `local_time` that's sent to `…/pictures` hides nothing.
+- **May a later partner see an earlier one's pictures?** They may, since the collection belongs to the couple. The alternative is to delete what someone gave when they leave.
 
 ## Rules that must always hold
 1. When my frame is told that a showing is shared, both frames hold that picture, and it starts at the same instant on each.
 2. Nothing is scheduled on my frame during my quiet hours.
 3. I can't see a surprise, or tell that there is one, before its reveal time on my clock.
 4. A surprise stays in my rotation until I tap it, unless it's deleted. Then it joins our collection.
-5. An anniversary comes up on my own local date, and no picture is neglected for good.
+5. An anniversary comes up on my own local date, if the day has a turn for it, and no picture is neglected for good.
 6. Nobody outside our couple sees or changes our pictures, apart from a relative and what they sent.
 
 ## Other rules
@@ -39,7 +45,7 @@
 - A relative sees the couple's people and their hours, but only the pictures that they sent themselves.
 - Whoever can see a picture may edit or delete it.
 - Only partners invite, and neither can remove the other. An invitation ends when its sender leaves.
-- When someone leaves or deletes their account, what they gave to the collection stays, even for a later partner. Their frame's key ends. Surprises for them are deleted, and so are theirs that aren't revealed yet.
+- When someone leaves or deletes their account, what they gave to the collection stays. Their frame's key ends. Surprises for them are deleted, and so are theirs that aren't revealed yet.
 - When the last partner leaves, the couple and all its pictures are deleted.
 
 ### Limits
