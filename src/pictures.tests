@@ -1,6 +1,6 @@
 import tasks
 import server/scenarios { becomes_true, count_files_containing, power_loss, start }
-import ./helpers { new_home, png, with_server }
+import ./helpers { new_home, png, sync, with_server }
 
 with scenarios
 
@@ -76,4 +76,43 @@ test "whatever fails, an acknowledged picture is kept and a retry doesn't save i
 fn upload_with_key(home: helpers.Home, key: Int) -> scenarios.Reply {
   client = home.ann.client.with_header("idempotency-key", "key-{key}")
   client.call_with_bytes("POST", "{home.path}/pictures", png())
+}
+
+// ## Slips in a query
+
+test "a surprise with a misspelled or blank field is refused" {
+  with_server(() => {
+    home = new_home()
+    for (query, field) in [
+      ("localtime=2030-02-14T08:00", "localtime"),
+      ("local_time=", "local_time"),
+      ("local_time", "local_time"),
+      ("recipient_id=", "recipient_id"),
+    ] {
+      expect_bad_field(home.leave_surprise(home.bo, query), field)
+    }
+
+    expect home.listed_for(home.bo).is_empty() and home.listed_for(home.ann).is_empty()
+
+    plain = home.leave_surprise(home.bo)
+    expect plain.status() == 201
+    expect plain.text_at("surprise.reveal_at") == "2027-03-02T07:00:00.000Z"
+  })
+}
+
+test "a picture can't have a reveal time, but may have a blank caption and anniversary" {
+  with_server(() => {
+    home = new_home()
+    path = "{home.path}/pictures?local_time=2030-02-14T08:00"
+    expect_bad_field(home.bo.client.call_with_bytes("POST", path, png()), "local_time")
+    for partner in [home.ann, home.bo] { expect sync(home.pair(partner)).is_empty() }
+
+    id = home.upload(home.bo, "caption=&anniversary=")
+    expect home.listed_for(home.ann) == [id]
+  })
+}
+
+fn expect_bad_field(reply: scenarios.Reply, field: Str) {
+  expect reply.status() == 400
+  expect reply.text_at("error") == "bad_request" and reply.text_at("field") == field
 }
