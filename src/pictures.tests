@@ -116,3 +116,64 @@ fn expect_bad_field(reply: scenarios.Reply, field: Str) {
   expect reply.status() == 400
   expect reply.text_at("error") == "bad_request" and reply.text_at("field") == field
 }
+
+type Field = caption | anniversary | recipient_id | local_time
+
+// How a sender types a field. An escaped name is still the right one.
+type Typing = right | escaped | blank | bare | capitals | without_letter(u8) | without_name
+
+fn Typing.apply(self, name: Str, value: Str) -> Text {
+  match self {
+    :right => "{name}={value}"
+    :escaped => "{name.replace("_", "%5F")}={value}"
+    :blank => "{name}="
+    :bare => name
+    :capitals => "{name.upper_ascii()}={value}"
+    :without_letter(n) => "{name[..n % name.size]}{name[n % name.size + 1..]}={value}"
+    :without_name => "={value}"
+  }
+}
+
+fn is_slip(field: Field, typing: Typing, is_surprise: Bool) -> Bool {
+  is_detail = field is :caption | :anniversary
+  match typing {
+    :right | :escaped => not (is_detail or is_surprise)
+    :blank | :bare => not is_detail
+    :capitals | :without_letter(_) | :without_name => true
+  }
+}
+
+test "an upload is revealed when its sender meant, or else is refused for one of its slips" (
+  typed: Map<Field, Typing>,
+  is_surprise: Bool,
+) {
+  set_time_limit(5m)
+  with_server(() => {
+    home = new_home()
+    var query = List<Text>(), slips = List<Text>()
+    for field, typing in typed {
+      pair = typing.apply(field.name, match field {
+        :caption => "Boo"
+        :anniversary => "2019-06-14"
+        :recipient_id => home.ann.id
+        :local_time => "2030-02-14T08:00"
+      })
+
+      if is_slip(field, typing, is_surprise) { slips.push(pair.cut('=').0) }
+      query.push(pair)
+    }
+
+    route = if is_surprise { "surprises" } else { "pictures" }
+    reply = home.bo.client.call_with_bytes("POST", "{home.path}/{route}?{query.join("&")}", png())
+    if slips.is_empty() {
+      expect reply.status() == 201
+      if typed.has(:local_time) {
+        expect reply.text_at("surprise.reveal_at") == "2030-02-14T08:00:00.000Z"
+      }
+    } else {
+      expect reply.status() == 400 and reply.text_at("error") == "bad_request"
+      expect slips.has(reply.text_at("field"))
+      expect home.listed_for(home.bo).is_empty() and count_files_containing("pretend pixels") == 0
+    }
+  })
+}
