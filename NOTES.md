@@ -12,7 +12,6 @@
 - **What if a frame holds a picture and never reports showing it?** The service can't tell a screen that's off from a file that won't display, so the picture stays first in line. Two such pictures can take all of that frame's unshared quarters. The alternative is to count what was scheduled, shown or not.
 - **What if a day has more anniversaries than turns?** Those that have gone longest without a showing come first, and the rest miss that day. The alternative is shorter showings.
 - **Who may sign up?** Anyone may, and only each sender's share of a couple is limited. So one account can fill the server's memory or disk, and then everyone's check-ins are refused, and their frames go dark within a day. The alternatives are sign-up by invitation, or a limit for each account.
-- **Should an upload with an unknown or blank query field be refused?** The field is ignored. So a surprise with a misspelled `local_time` is revealed when its recipient next wakes, and a `local_time` that's sent to `…/pictures` hides nothing.
 - **May a later partner see an earlier one's pictures?** They may, since the collection belongs to the couple. The alternative is to delete what someone gave when they leave.
 
 ## Rules that must always hold
@@ -22,6 +21,7 @@
 4. A surprise stays in my rotation until I tap it, unless it's deleted. Then it joins our collection.
 5. An anniversary comes up on my own local date, if the day has a turn for it, and no picture is neglected for good.
 6. Nobody outside our couple sees or changes our pictures, apart from a relative and what they sent.
+7. A mistyped or blank field never shows my surprise earlier than I meant.
 
 ## Other rules
 ### Playlists

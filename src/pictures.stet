@@ -1,8 +1,10 @@
 // The routes for sending, listing and fetching pictures.
 import codec
 import error
+import format
 import json { Json }
 import time
+import url
 import zone
 import server/attachments
 import server/http { Created, Reply, Request, Response, SignedIn }
@@ -79,7 +81,17 @@ fn download(
   attachments.show(request, database.upload_folder(), picture.file, picture.media_type, edit out)
 }
 
+// The library ignores a query's unknown fields, so a slip could otherwise lose a reveal time.
+fn refuse_unknown_fields(request: Request, known: [Str]) {
+  (_, query) = request.target().cut('?')
+  for field in url.parse_query(query else "") {
+    _ = error.check_field(field.name, known.find(field.name), "this route has no such field")
+  }
+}
+
 data NewPicture is http.Query { caption: Caption = "", anniversary: time.Date? = none }
+
+const picture_fields = format.names_of<NewPicture, http.InQuery>()
 
 fn add_picture(
   caller: SignedIn<Text>,
@@ -88,16 +100,24 @@ fn add_picture(
   couple_id: Str,
   new: NewPicture,
 ) {
+  refuse_unknown_fields(request, picture_fields)
   details = Details { caption: new.caption, anniversary: new.anniversary }
   receive(caller, edit out, request, couple_id, details, wish: none)
 }
 
-data NewSurprise is http.Query {
+type RecipientId = Text where not it.is_blank(), "can't be blank"
+
+data NewSurprise {
   caption: Caption = "",
-  anniversary: time.Date? = none,
-  recipient_id: Text? = none,
+  anniversary: time.Date?? = none,  // The second `?` lets this one be blank.
+  recipient_id: RecipientId? = none,
   local_time: zone.LocalTime? = none,
 }
+
+// A blank recipient or time is refused, since the default might be sooner than the sender meant.
+NewSurprise is http.Query { null_is_none = false }
+
+const surprise_fields = format.names_of<NewSurprise, http.InQuery>()
 
 fn add_surprise(
   caller: SignedIn<Text>,
@@ -106,7 +126,8 @@ fn add_surprise(
   couple_id: Str,
   new: NewSurprise,
 ) {
-  details = Details { caption: new.caption, anniversary: new.anniversary }
+  refuse_unknown_fields(request, surprise_fields)
+  details = Details { caption: new.caption, anniversary: new.anniversary else none }
   wish = Wish { recipient_id: new.recipient_id, local_time: new.local_time }
   receive(caller, edit out, request, couple_id, details, wish)
 }

@@ -88,6 +88,7 @@ test "a surprise with a misspelled or blank field is refused" {
       ("local_time=", "local_time"),
       ("local_time", "local_time"),
       ("recipient_id=", "recipient_id"),
+      ("recipient_id=+", "recipient_id"),
     ] {
       expect_bad_field(home.leave_surprise(home.bo, query), field)
     }
@@ -97,6 +98,7 @@ test "a surprise with a misspelled or blank field is refused" {
     plain = home.leave_surprise(home.bo)
     expect plain.status() == 201
     expect plain.text_at("surprise.reveal_at") == "2027-03-02T07:00:00.000Z"
+    expect home.leave_surprise(home.bo, "caption=&anniversary=").status() == 201
   })
 }
 
@@ -172,8 +174,10 @@ test "an upload is revealed when its sender meant, or else is refused for one of
       }
     } else {
       expect reply.status() == 400 and reply.text_at("error") == "bad_request"
-      expect slips.has(reply.text_at("field"))
       expect home.listed_for(home.bo).is_empty() and count_files_containing("pretend pixels") == 0
+
+      // The reply leaves out `field` if there's no name to give.
+      expect slips.has(json.parse(reply.body).at("field").opt_text() else "")
     }
   })
 }
