@@ -2,7 +2,8 @@
 import server/scenarios { TestClient, move_clock }
 import ./check_ins { Report, ShowingView }
 import ./frame { PastShowing }
-import ./helpers { Home, new_home, send_report, with_server }
+import ./helpers { Home, hours_in, new_home, send_report, with_server }
+import ./places { instant }
 
 with scenarios
 
@@ -66,6 +67,101 @@ test "a first miss costs nothing, and no showing is missed twice" {
       move_clock(pause)
       device.check_in()
       expect device.coming(5) == "CABDC"
+    }
+  })
+}
+
+// ## The harm
+
+type Kind = ordinary | anniversary | surprise
+type Picture { kind: Kind, is_reported: Bool }
+type Company = alone | in_tokyo | in_london
+type MinutesApart = Int where 15 <= it <= 1_440
+
+test "every picture keeps coming round, whichever ones a frame fails to report" (
+  pictures: [Picture; 5],
+  company: Company,
+  minutes: MinutesApart,
+) {
+  set_time_limit(5m)
+  with_server(() => {
+    home = new_home()
+    var anns = Device(home, 0), reported = ""
+    for picture in pictures {
+      id = match picture.kind {
+        :ordinary => home.upload(home.bo)
+        :anniversary => home.upload(home.bo, "anniversary=2019-03-03")
+        :surprise => home.leave_surprise(home.bo).text_at("id")
+      }
+
+      anns.held.push(id)
+      if picture.is_reported { reported += anns.letter(id) }
+    }
+
+    var bos = Device { client: home.pair(home.bo), held: anns.held }
+    if company == :in_london {
+      expect home.bo.client.put("{home.path}/hours", hours_in("Europe/London")).status() == 204
+    }
+
+    while Clock.now() < instant("2027-03-04T00:00") {
+      anns.check_in(reported)
+      if company != :alone { bos.check_in() }
+      move_clock(minutes * 1m)
+    }
+
+    anns.play()
+    lately = anns.begun.filter(it => it.at >= instant("2027-03-03T00:00"))
+    for id in anns.held { expect lately.any(it => it.picture_id == id) }
+
+    // A miss isn't a tap, so no surprise has reached Bo's frame.
+    expect send_report(bos.client, Report { held: [] }).download.size
+      == pictures.count(it => it.kind != :surprise)
+  })
+}
+
+// ## The rule
+
+// A slow model, which keeps every report and every miss.
+type History { reports: List<PastShowing> = [], misses: List<PastShowing> = [] }
+
+fn History.latest_report(self, id: Str) -> Moment {
+  @reports.filter(it => it.picture_id == id).map(it => it.at).max() else Moment.epoch()
+}
+
+fn History.latest_showing(self, id: Str) -> Moment {
+  since = @misses.filter(it => it.picture_id == id and it.at > @latest_report(id))
+  if since.size > 1 { since[since.size - 1].at } else { @latest_report(id) }
+}
+
+// A frame may report any showings that have begun, however late, and as often as it likes.
+type Visit { minutes_later: u8, reports: List<u8> }
+
+test "the picture whose report or counted miss is oldest comes next" (visits: List<Visit>) {
+  set_time_limit(5m)
+  with_server(() => {
+    var device = Device(new_home(), 4), history = History {}
+    device.check_in()
+    for visit in visits {
+      last_check_in = Clock.now()
+      move_clock(Int(visit.minutes_later) * 1m)
+      device.play()
+      shown = visit.reports.map(n => device.begun.reversed()[n % device.begun.size])
+      told = send_report(device.client, Report { held: device.held, shown })
+
+      history.reports.extend(shown)
+      for showing in device.playlist {
+        if last_check_in < showing.ends_at <= told.now
+            and history.latest_report(showing.picture_id) < showing.starts_at {
+          history.misses.push(PastShowing { picture_id: showing.picture_id, at: showing.starts_at })
+        }
+      }
+
+      // The picture on the screen stays there.
+      on_screen = device.playlist.first_where(it => it.starts_at <= told.now < it.ends_at)
+      expected =
+        device.held.sorted_by(id => (on_screen?.picture_id != id, history.latest_showing(id)))
+      expect told.playlist.first_items(4).map(it => it.picture_id) == expected
+      device.playlist = told.playlist
     }
   })
 }
