@@ -9,7 +9,6 @@
 - **Is a picture neglected if only one frame holds it, and the partners keep the same hours?** Staying in step wins, so it waits until the other frame has it, except on its anniversary. A frame that holds only a few pictures thus limits the other to those.
 - **Is a showing shared if the other frame's reply was lost?** The service can't tell, so it goes by the playlist that it last sent. Shared choices are kept, so the screens differ only if the lost reply had to change one, and only until that frame next checks in.
 - **Is a showing shared if the other frame hasn't collected it yet?** That frame still can, so it's called shared until it begins, for up to a day after that frame's playlist ran out. The alternative is to tell only the frame that collects it second.
-- **What if a frame holds a picture and never reports showing it?** The service can't tell a screen that's off from a file that won't display, so the picture stays first in line. Two such pictures can take all of that frame's unshared quarters. The alternative is to count what was scheduled, shown or not.
 - **What if a day has more anniversaries than turns?** Those that have gone longest without a showing come first, and the rest miss that day. The alternative is shorter showings.
 - **Who may sign up?** Anyone may, and only each sender's share of a couple is limited. So one account can fill the server's memory or disk, and then everyone's check-ins are refused, and their frames go dark within a day. The alternatives are sign-up by invitation, or a limit for each account.
 - **May a later partner see an earlier one's pictures?** They may, since the collection belongs to the couple. The alternative is to delete what someone gave when they leave.
@@ -22,12 +21,15 @@
 5. An anniversary comes up on my own local date, if the day has a turn for it, and no picture is neglected for good.
 6. Nobody outside our couple sees or changes our pictures, apart from a relative and what they sent.
 7. A mistyped or blank field never shows my surprise earlier than I meant.
+8. Pictures that my frame fails to report never keep the others off it for good.
 
 ## Other rules
 ### Playlists
 - A frame learns of any change, such as new quiet hours, a deleted picture or one that the other frame has lost, at its next check-in.
 - The picture changes every quarter of an hour. A quarter that's partly in quiet hours stays dark.
-- The picture that has gone longest without a showing comes next. In shared hours, that's on either frame. A past showing counts only if the frame reports it. One that's dated up to a day ahead counts as now, each time that it's reported, and a later one is ignored.
+- The picture that has gone longest without a showing comes next. In shared hours, that's on either frame. A past showing counts if the frame reports it. One that's dated up to a day ahead counts as now, each time that it's reported, and a later one is ignored.
+- A showing is *missed* if it's in the playlist that the frame was last given, it ends after that check-in and no later than this one, and no report of that picture so far counts at or after its start. A picture's first miss since its latest reported showing, or ever, costs it nothing. Each further one counts as a showing on that frame, at its start. A miss never stands for a tap.
+- Which miss is free goes by when the showings were, and not by when they're reported. So repeating an old report earns no new free miss, and a late report frees the first miss after it, even one that had been counted.
 - Waiting surprises get every other quarter between them, and so do the day's anniversaries. A surprise's own anniversary doesn't count until it's tapped.
 - An anniversary is a shared showing where it's that date for both partners and the quarter is still to be chosen. Otherwise, in shared hours, it gets the last five minutes as a surprise does. One that hasn't come up yet that day gets the next five that are free, even if the other anniversaries have had their share.
 - An anniversary begins with the year of its date. February 29 falls on the 28th in other years. On other days, the picture is an ordinary one.

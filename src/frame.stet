@@ -1,17 +1,35 @@
 // What the service remembers about a frame.
 import json { Json }
+import server/store
 import ./hours { Minute, minute_of }
-import ./playlist { Playlist, never_shown }
+import ./playlist { Playlist, Showing, never_shown }
+
+// When a picture's last two missed showings were to start.
+pub data Misses { previous: Minute = never_shown, latest: Minute = never_shown }
+  where previous <= latest
 
 pub data Frame {
-  caller_id: Text,                        // who the frame's key signs in as
-  held: Set<Text> = Set(),                // the pictures that it had at its last check-in
-  last_shown: Map<Text, Minute> = Map(),  // by picture id
-  playlist: Playlist = Playlist {},       // the last one that it was given
+  caller_id: Text,                           // who the frame's key signs in as
+  held: Set<Text> = Set(),                   // the pictures that it had at its last check-in
+  last_reported: Map<Text, Minute> = Map(),  // by picture id
+  misses: Map<Text, Misses> = Map(),         // by picture id
+  playlist: Playlist = Playlist {},          // the last one that it was given
+  checked_in_at: Minute = 0,                 // when it was given that
 }
 
+pub Frame is store.Row { last_reported as "last_shown" }
+
+fn Frame.when_last_reported(self, picture_id: Str) -> Minute {
+  @last_reported.get(picture_id) else never_shown
+}
+
+fn Frame.misses_of(self, picture_id: Str) -> Misses { @misses.get(picture_id) else Misses {} }
+
+// A picture's first miss since its latest reported showing is free, since a reply may have been
+// lost. Each further one counts as a showing, so that a file that won't display gives up its place.
 pub fn Frame.when_last_shown(self, picture_id: Str) -> Minute {
-  @last_shown.get(picture_id) else never_shown
+  (reported, misses) = (@when_last_reported(picture_id), @misses_of(picture_id))
+  if misses.previous > reported { misses.latest } else { reported }
 }
 
 // A frame whose playlist ran out over a day ago is taken to be unplugged. The other frame would
@@ -33,28 +51,28 @@ pub fn Frame.record(edit self, held: [Text], shown: [PastShowing], known: Set<Te
   // Every past showing counts, and none is forgotten.
   claim every showing in shown {
     if known.has(showing.picture_id) and showing.at <= now {
-      @when_last_shown(showing.picture_id) >= minute_of(showing.at)
+      @when_last_reported(showing.picture_id) >= minute_of(showing.at)
     }
   }
 
   claim every id: Text {
-    if known.has(id) { @when_last_shown(id) >= (old self).when_last_shown(id) }
+    if known.has(id) { @when_last_reported(id) >= (old self).when_last_reported(id) }
   }
 
   // A picture loses its place only to a showing of it, which counts no later than now, and within a
   // day of its own date. So repeating one can't keep a picture off the screen for good.
   claim every id: Text {
-    @when_last_shown(id) <= (old self).when_last_shown(id) or any showing in shown {
-      showing.picture_id == id and showing.may_count_at(@when_last_shown(id), now)
+    @when_last_reported(id) <= (old self).when_last_reported(id) or any showing in shown {
+      showing.picture_id == id and showing.may_count_at(@when_last_reported(id), now)
     }
   }
 
   @held = Set.of(held.filter(id => known.has(id)))
   for showing in shown {
-    invariant every id: Text { @when_last_shown(id) >= (old self).when_last_shown(id) }
+    invariant every id: Text { @when_last_reported(id) >= (old self).when_last_reported(id) }
     invariant every id: Text {
-      @when_last_shown(id) <= (old self).when_last_shown(id) or any it in shown {
-        it.picture_id == id and it.may_count_at(@when_last_shown(id), now)
+      @when_last_reported(id) <= (old self).when_last_reported(id) or any it in shown {
+        it.picture_id == id and it.may_count_at(@when_last_reported(id), now)
       }
     }
 
@@ -62,8 +80,23 @@ pub fn Frame.record(edit self, held: [Text], shown: [PastShowing], known: Set<Te
     // later would count as new each time that it's reported, and keep its picture out of rotation.
     if showing.at > now + 24h { continue }
     minute = minute_of(min(showing.at, now))
-    @last_shown[showing.picture_id] = max(@when_last_shown(showing.picture_id), minute)
+    @last_reported[showing.picture_id] = max(@when_last_reported(showing.picture_id), minute)
   }
 
-  @last_shown.retain((id, _) => known.has(id))
+  @last_reported.retain((id, _) => known.has(id))
+}
+
+// Notes the showings that have ended unreported since the last check-in. Call this once the new
+// reports are recorded, and before the playlist is replaced.
+pub fn Frame.record_misses(edit self, known: Set<Text>, now: Minute) {
+  for showing in @playlist.showings {
+    id = showing.picture_id
+    if @checked_in_at < showing.end <= now and @when_last_reported(id) < showing.start {
+      previous = @misses_of(id).latest
+      @misses[id] = Misses { previous, latest: max(previous, showing.start) }
+    }
+  }
+
+  @misses.retain((id, _) => known.has(id))
+  @checked_in_at = now
 }
