@@ -105,9 +105,8 @@ pub fn check_in(edit state: State, viewer: Viewer, report: Report) -> Instructio
 
   pictures = pictures_for(state.album, viewer)
   var frame = state.frames.get(viewer.frame_key()) else panic("this frame has just signed in")
-  known = Set.of(pictures.keys())
-  frame.record(report.held, report.shown, known, viewer.now)
-  frame.record_misses(known, minute_of(viewer.now))
+  frame.record(report.held, report.shown, Set.of(pictures.keys()), viewer.now)
+  frame.record_misses(minute_of(viewer.now))
   frame.playlist = situation_of(state, viewer, frame, pictures).plan()
   state.frames.put(viewer.frame_key(), frame)
 

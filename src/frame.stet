@@ -59,8 +59,13 @@ pub fn Frame.record(edit self, held: [Text], shown: [PastShowing], known: Set<Te
     if known.has(id) { @when_last_reported(id) >= (old self).when_last_reported(id) }
   }
 
-  // A picture loses its place only to a showing of it, which counts no later than now, and within a
-  // day of its own date. So repeating one can't keep a picture off the screen for good.
+  // A report moves a picture no further back in line than the time at which it counts.
+  claim every id: Text {
+    @when_last_shown(id) <= max((old self).when_last_shown(id), @when_last_reported(id))
+  }
+
+  // That's no later than now, and within a day of its own date. So repeating a report can't keep a
+  // picture off the screen for good.
   claim every id: Text {
     @when_last_reported(id) <= (old self).when_last_reported(id) or any showing in shown {
       showing.picture_id == id and showing.may_count_at(@when_last_reported(id), now)
@@ -84,12 +89,62 @@ pub fn Frame.record(edit self, held: [Text], shown: [PastShowing], known: Set<Te
   }
 
   @last_reported.retain((id, _) => known.has(id))
+  @misses.retain((id, _) => known.has(id))
+}
+
+// Whether a check-in at `now` finds that this showing from the playlist was missed.
+spec fn Frame.has_missed(self, showing: Showing, now: Minute) -> Bool {
+  showing.end > @checked_in_at
+    and showing.end <= now
+    and showing.start > @when_last_reported(showing.picture_id)
+}
+
+// Whether the playlist's showing at `position` is a miss, and not its picture's first since the
+// latest report.
+spec fn Frame.has_missed_again(self, position: Int, now: Minute) -> Bool {
+  showing = @playlist.showings.get(position) else return false
+  id = showing.picture_id
+  @has_missed(showing, now)
+    and (@misses_of(id).latest > @when_last_reported(id) or any i in 0..position {
+      @playlist.showings[i].picture_id == id and @has_missed(@playlist.showings[i], now)
+    })
 }
 
 // Notes the showings that have ended unreported since the last check-in. Call this once the new
 // reports are recorded, and before the playlist is replaced.
-pub fn Frame.record_misses(edit self, known: Set<Text>, now: Minute) {
-  for showing in @playlist.showings {
+pub fn Frame.record_misses(edit self, now: Minute) {
+  // Each further miss counts as a showing, and nothing else moves a picture back in line.
+  claim every i, showing in @playlist.showings {
+    if (old self).has_missed_again(i, now) { @when_last_shown(showing.picture_id) >= showing.start }
+  }
+
+  claim every id: Text {
+    @when_last_shown(id) == (old self).when_last_shown(id) or any i, showing in @playlist.showings {
+      showing.picture_id == id and (old self).has_missed_again(i, now)
+    }
+  }
+
+  for done, showing in @playlist.showings {
+    invariant every id: Text {
+      (@misses_of(id).latest > @when_last_reported(id))
+        == ((old self).misses_of(id).latest > @when_last_reported(id) or any i in 0..done {
+          @playlist.showings[i].picture_id == id
+            and (old self).has_missed(@playlist.showings[i], now)
+        })
+    }
+
+    invariant every i in 0..done {
+      if (old self).has_missed_again(i, now) {
+        @when_last_shown(@playlist.showings[i].picture_id) >= @playlist.showings[i].start
+      }
+    }
+
+    invariant every id: Text {
+      @when_last_shown(id) == (old self).when_last_shown(id) or any i in 0..done {
+        @playlist.showings[i].picture_id == id and (old self).has_missed_again(i, now)
+      }
+    }
+
     id = showing.picture_id
     if @checked_in_at < showing.end <= now and @when_last_reported(id) < showing.start {
       previous = @misses_of(id).latest
@@ -97,6 +152,5 @@ pub fn Frame.record_misses(edit self, known: Set<Text>, now: Minute) {
     }
   }
 
-  @misses.retain((id, _) => known.has(id))
   @checked_in_at = now
 }

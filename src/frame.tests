@@ -5,9 +5,8 @@ import ./hours { moment_of }
 fn Frame.play(edit self, start: Minute, end: Minute, reports: [Minute] = []) -> Minute {
   @playlist.showings = [Showing { start, end, picture_id: "a", reason: :rotation }]
   shown = reports.map(minute => PastShowing { picture_id: "a", at: moment_of(minute) })
-  known = Set<Text>.of(["a"])
-  @record(["a"], shown, known, moment_of(end))
-  @record_misses(known, end)
+  @record(["a"], shown, Set.of(["a"]), moment_of(end))
+  @record_misses(end)
   @when_last_shown("a")
 }
 
