@@ -1,5 +1,5 @@
 import json
-import server/scenarios { Reply, anonymous, start, start_command }
+import server/scenarios { Reply, anonymous, checkpoint, start, start_command }
 import ./helpers { new_home, with_server }
 import ./main
 
@@ -46,5 +46,59 @@ test "the server doesn't start with a join code of under 16 characters" {
     expect server.wait_for_exit(10s) == 2
     expect server.stderr().contains("JOIN_CODE")
     expect code.is_empty() or not server.stderr().contains(code)
+  })
+}
+
+// What someone may send as their `join_code`.
+type Guess =
+  | right
+  | left_out
+  | in_query
+  | start_of_it(u8)
+  | followed_by(Char)
+  | after(Char)
+  | in_a_list
+  | number(Int)
+  | null
+
+fn Guess.json(self) -> Text? {
+  match self {
+    :right => json.quote(lanterns)
+    :left_out | :in_query => none
+    :start_of_it(n) => json.quote(lanterns[..n % lanterns.size])
+    :followed_by(extra) => json.quote("{lanterns}{extra}")
+    :after(extra) => json.quote("{extra}{lanterns}")
+    :in_a_list => "[{json.quote(lanterns)}]"
+    :number(n) => "{n}"
+    :null => "null"
+  }
+}
+
+type Name = cy | di
+
+test "only the exact code makes an account, and no reply or log has it" (
+  attempts: List<(Name, Guess)>,
+) {
+  set_time_limit(5m)
+  with_server(() => {
+    since = checkpoint()
+    start(["JOIN_CODE={lanterns}"])
+    var joined = Set<Name>()
+    for (who, guess) in attempts {
+      code = if guess.json() is some(value) { ",\"join_code\":{value}" } else { "" }
+      body = "\{\"name\":\"{who}\",\"password\":\"{who} password\"{code}}"
+      reply = anonymous()
+        .post(if guess is :in_query { "/join?join_code={lanterns}" } else { "/join" }, body)
+      expect not reply.contains(lanterns)
+      if guess is :right {
+        expect reply.status() == if joined.has(who) { 409 } else { 200 }
+        joined.add(who)
+      } else {
+        expect_kept_out(reply)
+      }
+    }
+
+    for who in Name.all { expect can_log_in(who.name) == joined.has(who) }
+    expect since.places_reached(lanterns).is_empty()
   })
 }
