@@ -10,7 +10,6 @@
 - **Is a showing shared if the other frame's reply was lost?** The service can't tell, so it goes by the playlist that it last sent. Shared choices are kept, so the screens differ only if the lost reply had to change one, and only until that frame next checks in.
 - **Is a showing shared if the other frame hasn't collected it yet?** That frame still can, so it's called shared until it begins, for up to a day after that frame's playlist ran out. The alternative is to tell only the frame that collects it second.
 - **What if a day has more anniversaries than turns?** Those that have gone longest without a showing come first, and the rest miss that day. The alternative is shorter showings.
-- **Who may sign up?** Anyone may, and only each sender's share of a couple is limited. So one account can fill the server's memory or disk, and then everyone's check-ins are refused, and their frames go dark within a day. The alternatives are sign-up by invitation, or a limit for each account.
 - **May a later partner see an earlier one's pictures?** They may, since the collection belongs to the couple. The alternative is to delete what someone gave when they leave.
 
 ## Rules that must always hold
@@ -22,6 +21,7 @@
 6. Nobody outside our couple sees or changes our pictures, apart from a relative and what they sent.
 7. A mistyped or blank field never shows my surprise earlier than I meant.
 8. Pictures that my frame fails to report never keep the others off it for good.
+9. When there's a join code, nobody gets an account without it.
 
 ## Other rules
 ### Playlists

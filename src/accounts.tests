@@ -41,11 +41,25 @@ test "a join code keeps strangers out, and those who have joined don't need it" 
 
 test "the server doesn't start with a join code of under 16 characters" {
   code = each("", "short", "fifteen-letters", "ééééééééééééééé")
-  scenarios.run(main.main, autostart: false, settings: ["JOIN_CODE={code}"], () => {
-    server = start_command("")
+  scenarios.run(main.main, autostart: false, () => {
+    server = start_command("JOIN_CODE={code}")  // A scene's `settings` would drop an empty one.
     expect server.wait_for_exit(10s) == 2
     expect server.stderr().contains("JOIN_CODE")
     expect code.is_empty() or not server.stderr().contains(code)
+  })
+}
+
+test "a join code may have just 16 characters, and be sent in a form" {
+  scenarios.run(main.main, settings: ["JOIN_CODE=sixteen letters!"], () => {
+    form = "name=cy&password=cy+password"
+    expect_kept_out(anonymous().post("/join", form, :form))
+    expect anonymous().post("/join", "{form}&join_code=sixteen+letters!", :form).status() == 200
+  })
+}
+
+test "without the setting, anyone may join, whatever code they send" {
+  with_server(() => {
+    expect join_with("cy").status() == 200 and join_with("di", lanterns).status() == 200
   })
 }
 

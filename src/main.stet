@@ -12,6 +12,7 @@ import server/saved_state
 import ./accounts
 import ./couples
 import ./frames
+import ./join_code
 import ./pictures
 import ./privacy
 import ./state { database, store_options }
@@ -33,12 +34,13 @@ fn main() {
   system.private_file_modes()  // so that this machine's other users can't read what it saves
   host = settings.host("HOST") else "127.0.0.1"
   port = settings.port("PORT") else 8080
+  code = join_code.from_settings()
 
   http_config = http.Config { max_body: 65_536, logged_params: ["couple_id"] }
 
   // Check the settings first, since opening the data may upgrade it, and that can't be undone.
   http_config.validate(host)
-  with saved_state.Store = database.open(store_options) {
+  with settings.Given = settings.give(code), saved_state.Store = database.open(store_options) {
     cores.each(config.core_count(port), _ => {
       http.serve(
         host,
