@@ -101,6 +101,15 @@ test "a deleted account's invitations are withdrawn" {
   })
 }
 
+test "an invitation ends as soon as its sender's account is deleted" {
+  with_server(() => {
+    (home, cy) = (new_home(), sign_up("cy"))
+    expect send_invitation(home.bo.client, home.path, "cy", "relative").status() == 201
+    expect home.bo.delete_busy_account() == 204
+    expect cy.post("{home.path}/accept", `{}`).status() == 404
+  })
+}
+
 test "a partner changes their own hours, and a relative has none to change" {
   with_server(() => {
     home = new_home()

@@ -50,6 +50,17 @@ test "a key ends when its frame is replaced or unpaired, or its partner leaves" 
   })
 }
 
+test "a frame's key ends as soon as its partner's account is deleted" {
+  with_server(() => {
+    home = new_home()
+    (anns, bos, id) = (home.pair(home.ann), home.pair(home.bo), home.upload(home.ann))
+    expect home.bo.delete_busy_account() == 204
+    expect report_held(bos, []).status() == 401
+    expect bos.get("/frame/pictures/{id}").status() == 401
+    expect report_held(anns, []).status() == 200
+  })
+}
+
 test "an old session needs the password to pair a frame" {
   with_server(() => {
     home = new_home()

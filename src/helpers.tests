@@ -59,6 +59,16 @@ pub fn Home.remove(self, by: Member, whom: Member) -> Int {
   by.client.delete("{@path}/people/{whom.id}").status()
 }
 
+// A deleted account is taken out of its couples afterward, one at a time. In a scene, that would be
+// over before the next request unless it had many.
+pub fn Member.delete_busy_account(self) -> Int {
+  for _ in 0..40 {
+    expect @client.post("/couples", hours_in("UTC")).status() == 201
+  }
+
+  @client.delete("/me").status()
+}
+
 // The server looks only at a file's first bytes.
 pub fn png() -> List<u8> { concat([[0x89], "PNG\r\n", [0x1a], "\npretend pixels"]) }
 
