@@ -1,7 +1,8 @@
 import codec
 import sha256
+import tasks
 import server/scenarios { Reply, TestClient, day, wait }
-import ./helpers { new_home, png, with_server }
+import ./helpers { Home, hours_in, new_home, png, with_server }
 
 with scenarios
 
@@ -67,5 +68,48 @@ test "an old session needs the password to pair a frame" {
     wait(day)
     expect home.ann.client.post("{home.path}/frame", "").status() == 403
     expect home.ann.client.post("{home.path}/frame", `{"password":"ann password"}`).status() == 201
+  })
+}
+
+type Ending = replace | unpair | leave | delete_account
+type CoupleCount = Int where 1 <= it <= 6
+
+// What a frame gets for a check-in, a repeated check-in and a download, all at the same time.
+fn statuses_of(frame: TestClient, picture_id: Str) -> List<Int> {
+  tasks.map_index(3, i => match i {
+    0 => report_held(frame, []).status()
+    1 => report_held(frame.with_header("idempotency-key", "key"), []).status()
+    else => frame.get("/frame/pictures/{picture_id}").status()
+  })
+}
+
+test "however a partner's frames end, they get nothing from that answer on" (
+  ending: Ending,
+  count: CoupleCount,
+) {
+  set_time_limit(5m)
+  with_server(() => {
+    first = new_home()
+    (bo, anns, lake) = (first.bo, first.pair(first.ann), first.upload(first.ann))
+    homes = [first] + List.filled_by(count - 1, _ => Home {
+      ..first,
+      path: "/couples/{bo.client.post("/couples", hours_in("UTC")).text_at("id")}",
+    })
+
+    bos = homes.map(home => (home.pair(bo), home.upload(bo)))
+    for (frame, id) in bos { expect statuses_of(frame, id) == [200, 200, 200] }
+
+    match ending {
+      :replace => for home in homes { _ = home.pair(bo) }
+      :unpair => for home in homes { expect bo.client.delete("{home.path}/frame").status() == 204 }
+      :leave => for home in homes { expect home.remove(by: bo, whom: bo) == 204 }
+      :delete_account => expect bo.client.delete("/me").status() == 204
+    }
+
+    for statuses in tasks.map(bos, ((frame, id)) => statuses_of(frame, id)) {
+      expect statuses == [401, 401, 401]
+    }
+
+    expect statuses_of(anns, lake) == [200, 200, 200]
   })
 }
