@@ -47,7 +47,7 @@
 - A relative sees the couple's people and their hours, but only the pictures that they sent themselves.
 - Whoever can see a picture may edit or delete it.
 - Only partners invite, and neither can remove the other. An invitation ends when its sender leaves.
-- When someone leaves or deletes their account, what they gave to the collection stays. Their frame's key ends. Surprises for them are deleted, and so are theirs that aren't revealed yet.
+- When someone leaves or deletes their account, what they gave to the collection stays. Their frame's key and the invitations that they sent end at once. Surprises for them are deleted, and so are theirs that aren't revealed yet.
 - When the last partner leaves, the couple and all its pictures are deleted.
 
 ### Limits

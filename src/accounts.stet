@@ -41,5 +41,16 @@ fn log_out(caller: SignedIn<Text>, request: Request) -> Response {
 // Ten minutes after logging in, a member has to send their password to do this.
 fn leave(caller: SignedIn<Text>, request: Request) -> Response {
   password = account.password_if_sent(request)
-  members.delete_account(request, caller, password, database, password_grace: 600s)
+  members.confirm_caller(request, caller, password, database, grace: 600s)
+  database.write(request, caller, (state, tx) => {
+    tx.allow_when_full()
+
+    // Leaving their couples can take long, so that's done afterward. Their frames can't wait.
+    for couple_id in state.couples.all_with_key(it => it.member, tx.user_id).keys() {
+      state.remove_frame(edit tx, couple_id, tx.user_id)
+    }
+
+    members.remove_account(edit tx, tx.user_id, members.as_self(), database)
+    http.empty(204)
+  })
 }

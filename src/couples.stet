@@ -134,6 +134,9 @@ fn accept(caller: SignedIn<Text>, request: Request, couple_id: Str, sent: Accept
   database.write(request, caller, (state, tx) => {
     var couple = error.found(state.couples.get(couple_id))
     invitation = error.found(couple.invitations.get(tx.user_id))
+
+    // A deleted account's invitations aren't removed until a moment later.
+    _ = error.found(tx.members.get(invitation.invited_by))
     person = Person { name: invitation.name, hours: sent.hours }
     error.check(person.role() == invitation.role, "a partner sends hours, and a relative doesn't")
     couple.remove(tx.user_id)
