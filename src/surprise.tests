@@ -124,6 +124,19 @@ test "changing zones can delay a hidden surprise, but can't hasten it or hide it
   })
 }
 
+test "a reveal time may be in the year 9998, and no later" {
+  with_server(() => {
+    home = new_home()
+    refused = home.leave_surprise(home.bo, "local_time=9999-01-01T00:00")
+    expect refused.status() == 400 and refused.text_at("error") == "reveal_too_far"
+
+    expect home.leave_surprise(home.bo, "local_time=9998-12-31T23:59").status() == 201
+    expect home.ann.client.put("{home.path}/hours", hours_in("Pacific/Pago_Pago")).status() == 204
+    expect home.bo.client.get("{home.path}/pictures").text_at("pictures.0.surprise.reveal_at")
+      == "9999-01-01T10:59:00.000Z"
+  })
+}
+
 test "a removed relative's hidden surprises are withdrawn" {
   with_server(() => {
     home = new_home()
