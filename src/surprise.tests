@@ -1,3 +1,4 @@
+import time
 import server/scenarios { day, wait }
 import server/two_worlds
 import ./check_ins { Report }
@@ -134,6 +135,39 @@ test "a reveal time may be in the year 9998, and no later" {
     expect home.ann.client.put("{home.path}/hours", hours_in("Pacific/Pago_Pago")).status() == 204
     expect home.bo.client.get("{home.path}/pictures").text_at("pictures.0.surprise.reveal_at")
       == "9999-01-01T10:59:00.000Z"
+  })
+}
+
+type HoursAhead = Int where -12 <= it <= 14
+
+// These zones' names have their signs reversed.
+fn zone_at(hours: HoursAhead) -> Text {
+  if hours > 0 { "Etc/GMT-{hours}" } else { "Etc/GMT+{-hours}" }
+}
+
+test "an accepted surprise's reveal time can be read, wherever its recipient goes" (
+  years_from_last: u8,
+  at_home: HoursAhead,
+  away: HoursAhead,
+) {
+  set_time_limit(5m)
+  with_server(() => {
+    home = new_home()
+    expect home.ann.client.put("{home.path}/hours", hours_in(zone_at(at_home))).status() == 204
+    sent = home.leave_surprise(home.bo, "local_time={9999 - Int(years_from_last)}-12-31T23:59")
+    if sent.status() != 201 {
+      expect sent.text_at("error") == "reveal_too_far" and years_from_last == 0
+      return
+    }
+
+    expect home.ann.client.put("{home.path}/hours", hours_in(zone_at(away))).status() == 204
+    listed = home.bo.client.get("{home.path}/pictures")
+    for text in [
+      sent.text_at("surprise.reveal_at"),
+      listed.text_at("pictures.0.surprise.reveal_at"),
+    ] {
+      expect time.parse(text) is not none
+    }
   })
 }
 
