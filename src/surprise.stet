@@ -37,6 +37,9 @@ pub spec fn Surprise.has_followed(self, was: Surprise, routine: Routine, now: Mo
       }
 }
 
+// A later time could fall in the year 10000 in UTC, which RFC 3339 can't write.
+const last_reveal_year = 9998
+
 // What a sender asks for. By default a surprise is for whoever wakes next, when they do.
 pub data Wish { recipient_id: Text? = none, local_time: zone.LocalTime? = none }
 
@@ -55,11 +58,12 @@ pub fn Wish.surprise(self, couple: Couple, sender_id: Str, now: Moment) -> Surpr
     @is_timed_by(result, couple.routine_of(result.recipient_id), now)
   }
 
-  // One that names a partner and a time that's still to come is accepted.
+  // One that names a partner and a time that's still to come, up to the year 9998, is accepted.
   claim if @recipient_id is some(id)
       and id != sender_id
       and couple.has_partner(id)
       and @local_time is some(clock)
+      and clock.date.year <= 9998
       and couple.routine_of(id).moment_at(clock) > now {
     succeeds
   }
@@ -68,6 +72,11 @@ pub fn Wish.surprise(self, couple: Couple, sender_id: Str, now: Moment) -> Surpr
   routine = couple.routine_of(recipient_id)
   waking = routine.next_waking(minute_of(now))
   local_time = @local_time else routine.clock_at(waking)
+  error.check(
+    local_time.date.year <= last_reveal_year,
+    "that's too far ahead",
+    code: "reveal_too_far",
+  )
   reveal_at = if @local_time is none { moment_of(waking) } else { routine.moment_at(local_time) }
 
   // A mistyped year would otherwise spoil the surprise.

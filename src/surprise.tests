@@ -34,7 +34,7 @@ test "a surprise needs a recipient and a time that's still to come" {
       expect home.leave_surprise(sender, query).text_at("error") == code
     }
 
-    expect home.leave_surprise(home.ann, "local_time=9999-12-31T23:59").status() == 201
+    expect home.leave_surprise(home.ann, "local_time=9998-12-31T23:59").status() == 201
     expect home.remove(by: home.bo, whom: home.bo) == 204
     expect home.listed_for(home.ann).is_empty()
     expect home.leave_surprise(home.ann).text_at("error") == "no_partner"
