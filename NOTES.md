@@ -1,16 +1,7 @@
 # Notes
 
 ## Open questions about the spec
-- **May a frame fetch a surprise ahead of its reveal time?** The spec says it's invisible "even in listings", and a download list is one, so it may not. A frame that checks in only once a day therefore gets a surprise up to a day late.
-- **Which wins while both partners are awake: staying in step, or a surprise?** The spec asks for both. The shared showing still starts on both frames, and the recipient's frame gives its last five minutes to the surprise.
-- **May a shared showing be changed once a frame has collected it?** That frame may not check in again in time, so it's kept unless it has become impossible. A new picture therefore takes up to a day to reach the shared hours, so a couple's first picture can fill them all for a day. In the other hours, it takes its turn at once with any others that have never been shown.
-- **Whose "local" is a reveal time if the recipient travels?** It waits for the later of two instants: the one that the sender chose, and that time in the recipient's new zone. A recipient who has moved west can still see it before that time on their new clock by setting their old zone again, but never before the sender's instant.
-- **Which gives way when a surprise and an anniversary leave no time for the other pictures?** With an anniversary on every day, those would never be shown until the surprise was tapped. So while one is waiting, anniversaries give up one quarter in every two hours, outside shared hours.
-- **Is a picture neglected if only one frame holds it, and the partners keep the same hours?** Staying in step wins, so it waits until the other frame has it, except on its anniversary. A frame that holds only a few pictures thus limits the other to those.
-- **Is a showing shared if the other frame's reply was lost?** The service can't tell, so it goes by the playlist that it last sent. Shared choices are kept, so the screens differ only if the lost reply had to change one, and only until that frame next checks in.
-- **Is a showing shared if the other frame hasn't collected it yet?** That frame still can, so it's called shared until it begins, for up to a day after that frame's playlist ran out. The alternative is to tell only the frame that collects it second.
-- **What if a day has more anniversaries than turns?** Those that have gone longest without a showing come first, and the rest miss that day. The alternative is shorter showings.
-- **May a later partner see an earlier one's pictures?** They may, since the collection belongs to the couple. The alternative is to delete what someone gave when they leave.
+None.
 
 ## Rules that must always hold
 1. When my frame is told that a showing is shared, both frames hold that picture, and it starts at the same instant on each.
@@ -31,12 +22,23 @@
 - A showing is *missed* if it's in the playlist that the frame was last given, it ends after that check-in and no later than this one, and no report of that picture so far counts at or after its start. A picture's first miss since its latest reported showing, or ever, costs it nothing. Each further one counts as a showing on that frame, at its start. A miss never stands for a tap.
 - Which miss is free goes by when the showings were, and not by when they're reported. So repeating an old report earns no new free miss, and a late report frees the first miss after it, even one that had been counted.
 - Waiting surprises get every other quarter between them, and so do the day's anniversaries. A surprise's own anniversary doesn't count until it's tapped.
+- While a surprise is waiting, anniversaries give up one quarter in every two hours, outside shared hours, so that the other pictures still come round.
+- If a day has more anniversaries than turns, those that have gone longest without a showing come first, and the rest miss that day.
 - An anniversary is a shared showing where it's that date for both partners and the quarter is still to be chosen. Otherwise, in shared hours, it gets the last five minutes as a surprise does. One that hasn't come up yet that day gets the next five that are free, even if the other anniversaries have had their share.
 - An anniversary begins with the year of its date. February 29 falls on the 28th in other years. On other days, the picture is an ordinary one.
+
+### Shared hours
+- A surprise doesn't put the frames out of step. The shared showing starts on both, and the recipient's frame gives its last five minutes to the surprise.
+- A shared showing that a frame has collected is kept, unless it has become impossible. So a new picture takes up to a day to reach the shared hours, and a couple's first picture can fill them all for a day. In the other hours, it takes its turn at once with any others that have never been shown.
+- If the partners keep the same hours, a picture that only one frame holds waits until the other has it, except on its anniversary. So a frame that holds only a few pictures limits the other to those.
+- What's shared goes by the playlist that the other frame was last sent, even if that reply was lost. The screens then differ only if the lost reply had to change a shared choice, and only until that frame next checks in.
+- A showing that the other frame hasn't collected yet is called shared until it begins, for up to a day after that frame's playlist ran out.
 - Frames that have no picture in common each show their own. So does a frame once the other's playlist has been over for a day.
 
 ### Surprises
 - Until it's tapped, a surprise is seen only by its sender and, once it's revealed, by its recipient. It never appears on the sender's frame.
+- A frame can't fetch a surprise ahead of its reveal time, so one that checks in only once a day gets it up to a day late.
+- If its recipient travels, a surprise waits for the later of two instants: the one that the sender chose, and that time in the recipient's new zone. One who has moved west can still see it before that time on their new clock by setting their old zone again, but never before the sender's instant.
 - A reveal time that has passed is refused, and so is one from a relative who doesn't say which of two partners it's for.
 - A `local_time` after the year 9998 gets 400 `reveal_too_far`, though a surprise that's already stored keeps its time. A year of over four digits can't be read, and gets `bad_request`.
 - A reveal time that the clocks skip comes as late as it would have without the jump. One that they repeat comes the first time. A date alone means its midnight.
@@ -49,6 +51,7 @@
 - Whoever can see a picture may edit or delete it.
 - Only partners invite, and neither can remove the other. An invitation ends when its sender leaves.
 - When someone leaves or deletes their account, what they gave to the collection stays. Their frame's key and the invitations that they sent end at once. Surprises for them are deleted, and so are theirs that aren't revealed yet.
+- The collection belongs to the couple, so a later partner sees what an earlier one gave.
 - When the last partner leaves, the couple and all its pictures are deleted.
 
 ### Limits
