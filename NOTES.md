@@ -1,7 +1,7 @@
 # Notes
 
 ## Open questions about the spec
-None.
+- **Should misses count while a frame is switched off?** They do, since the service can't tell a screen that's off from one that shows pictures and doesn't report them. So rule 5 gives every picture a showing that counts, but perhaps not one that's seen: if a frame is off for the same waking hours each day, the same pictures can keep falling in those hours. With 60 pictures, quiet hours from 23:00 to 07:00 and a frame that's on only from 18:00, 21 weren't seen in 20 evenings. Quiet hours that cover the time off cure it. The alternative is not to count a stretch in which the frame neither checked in nor reported anything, but a frame that checks in daily and reports nothing would then never get past its first day's pictures.
 
 ## Rules that must always hold
 1. When my frame is told that a showing is shared, both frames hold that picture, and it starts at the same instant on each.
