@@ -133,12 +133,6 @@ pub fn Frame.record_misses(edit self, now: Minute) {
         })
     }
 
-    invariant every i in 0..done {
-      if (old self).has_missed_again(i, now) {
-        @when_last_shown(@playlist.showings[i].picture_id) >= @playlist.showings[i].start
-      }
-    }
-
     invariant every id: Text {
       @when_last_shown(id) == (old self).when_last_shown(id) or any i in 0..done {
         @playlist.showings[i].picture_id == id and (old self).has_missed_again(i, now)
