@@ -161,7 +161,7 @@ test "an upload is revealed when its sender meant, or else is refused for one of
         :local_time => "2030-02-14T08:00"
       })
 
-      if is_slip(field, typing, is_surprise) { slips.push(pair.cut('=').0) }
+      if is_slip(field, typing, is_surprise) { slips.push(pair.cut('=').0.replace("%5F", "_")) }
       query.push(pair)
     }
 
