@@ -42,6 +42,7 @@
 - A reveal time that has passed is refused, and so is one from a relative who doesn't say which of two partners it's for.
 - A `local_time` after the year 9998 gets 400 `reveal_too_far`, though a surprise that's already stored keeps its time. A year of over four digits can't be read, and gets `bad_request`.
 - A reveal time that the clocks skip comes as late as it would have without the jump. One that they repeat comes the first time. A date alone means its midnight.
+- Only `&` separates an upload's fields. So in `caption=Hi;local_time=…`, the time is part of the caption.
 - A tap on anything but a revealed surprise does nothing.
 
 ### People

@@ -28,6 +28,8 @@ fn Frame.misses_of(self, picture_id: Str) -> Misses { @misses.get(picture_id) el
 // A picture's first miss since its latest reported showing is free, since a reply may have been
 // lost. Each further one counts as a showing, so that a file that won't display gives up its place.
 pub fn Frame.when_last_shown(self, picture_id: Str) -> Minute {
+  claim result >= @when_last_reported(picture_id)
+
   (reported, misses) = (@when_last_reported(picture_id), @misses_of(picture_id))
   if misses.previous > reported { misses.latest } else { reported }
 }
