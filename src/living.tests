@@ -393,6 +393,24 @@ test "every reply keeps the rules, whatever happens between check-ins" (
   })
 }
 
+test "an anniversary comes up on its day, though the reply that had its showings was lost" {
+  with_server(() => {
+    var world = World([:kathmandu, :london], "2027-04-02T20:00")
+    for side in 0..2 { world.send(side) }
+    for side in [0, 1, 0, 1] { world.check_in(side) }
+    steps: List<Step> = [
+      :date_newest(0),
+      :send_surprise(0, none, none),
+      :send_anniversary(0),
+      :tap_everything(0, loses_reply: false),
+      :check_in(0, loses_reply: true),
+      :wait_for_reveal,
+    ]
+
+    for step in steps { world.take_step(step) }
+  })
+}
+
 test "a surprise waits for a time that the clocks skip or repeat, wherever its recipient goes" {
   set_time_limit(5m)
   (home, away) = (each(Place.london, Place.lord_howe), each(Place.all))
