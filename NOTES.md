@@ -25,6 +25,7 @@
 - While a surprise is waiting, anniversaries give up one quarter in every two hours, outside shared hours, so that the other pictures still come round.
 - If a day has more anniversaries than turns, those that have gone longest without a showing come first, and the rest miss that day.
 - An anniversary is a shared showing where it's that date for both partners and the quarter is still to be chosen. Otherwise, in shared hours, it gets the last five minutes as a surprise does. One that hasn't come up yet that day gets the next five that are free, even if the other anniversaries have had their share.
+- A miss doesn't cost an anniversary its day. In shared hours, one that has only been missed that day gets the next five minutes that are free, once it has waited half an hour for each of the day's anniversaries.
 - An anniversary begins with the year of its date. February 29 falls on the 28th in other years. On other days, the picture is an ordinary one.
 
 ### Shared hours

@@ -170,6 +170,7 @@ fn situation_of(
       is_surprise: picture.surprise is not none,
       anniversary: picture.details.anniversary,
       last_shown: frame.when_last_shown(id),
+      last_reported: frame.when_last_reported(id),
     }
 
     if other is some((theirs, _)) {

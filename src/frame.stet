@@ -19,7 +19,7 @@ pub data Frame {
 
 pub Frame is store.Row { last_reported as "last_shown" }
 
-fn Frame.when_last_reported(self, picture_id: Str) -> Minute {
+pub fn Frame.when_last_reported(self, picture_id: Str) -> Minute {
   @last_reported.get(picture_id) else never_shown
 }
 

@@ -47,7 +47,8 @@ pub data Candidate {
   id: Text,
   is_surprise: Bool = false,  // revealed, and not yet tapped
   anniversary: time.Date? = none,
-  last_shown: Minute = never_shown,
+  last_shown: Minute = never_shown,  // reported, or missed and counted
+  last_reported: Minute = never_shown,
   is_on_other_frame: Bool = false,
   last_shown_on_other_frame: Minute = never_shown,
 }
@@ -220,7 +221,8 @@ fn Situation.plan_turn(self, start: Minute, edit rotation: Rotation) -> List<Sho
     cut = end - aside_minutes
     aside = @on_screen(cut)
       else @featured(start, rotation)
-      else @missed_anniversary(other, start, rotation)
+      else @overlooked_anniversary(other, start, rotation)
+      else @missed_anniversary(start, rotation)
       else return [joint]
     return [Showing { ..joint, end: cut }, @show(aside, cut, end, edit rotation)]
   }
@@ -314,7 +316,7 @@ fn Situation.choose_together(
 
 // An anniversary that hasn't come up today and can't be chosen for the next shared turn, as when
 // that's chosen already. The other anniversaries would otherwise keep it from ever being due.
-fn Situation.missed_anniversary(
+fn Situation.overlooked_anniversary(
   self,
   other: OtherFrame,
   start: Minute,
@@ -329,8 +331,31 @@ fn Situation.missed_anniversary(
       and not (is_next_turn_open and it.can_be_shared() and it.has_anniversary(their_date))
   })
 
-  shown = rotation.here[chosen]
-  if shown > start - 48 * 60 and @routine.clock_at(shown).date == our_date { none } else { chosen }
+  if @is_same_day(rotation.here[chosen], start) { none } else { chosen }
+}
+
+// An anniversary that has only been missed today may never have been seen. So it gets another try
+// once it has waited a full round of the day's anniversaries, as when the shared turns are chosen
+// already and all go to the others.
+fn Situation.missed_anniversary(self, start: Minute, rotation: Rotation) -> Size? {
+  proved require @is_tracked_by(rotation)
+
+  today = @routine.clock_at(start).date
+  chosen = try @most_neglected(rotation, :this_frame, it => {
+    it.last_shown > it.last_reported
+      and it.has_anniversary(today)
+      and not @is_same_day(it.last_reported, start)
+  })
+
+  missed_at = @candidates[chosen].last_shown
+  is_planned = rotation.here[chosen] != missed_at
+  round = 2 * turn_minutes * @candidates.count(it => it.has_anniversary(today))
+  if is_planned or missed_at >= start - round { none } else { chosen }
+}
+
+// `shown` may be `never_shown`, which has no date.
+fn Situation.is_same_day(self, shown: Minute, start: Minute) -> Bool {
+  shown > start - 48 * 60 and @routine.clock_at(shown).date == @routine.clock_at(start).date
 }
 
 // The candidate that `playlist` starts at `start`, if it can be shared.

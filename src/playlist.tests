@@ -195,6 +195,26 @@ test "an anniversary that arrives once the day's shared turns are chosen still c
     == previous.shared().map(it => (it.start, it.picture_id))
 }
 
+test "an anniversary that was only missed gets another try once it's been passed over" {
+  other = OtherFrame { routine: routine_in("Europe/Lisbon") }
+  first = Situation {
+    ..in_london("2027-03-01T09:00", many_on_both() + [wedding_on("2019-03-01")]),
+    other,
+  }
+
+  (last_shown, was_reported) = (utc("2027-03-01T08:40"), each(false, true))
+  cake = Candidate {
+    ..wedding_on("2019-03-01"),
+    id: "cake",
+    last_shown,
+    last_reported: last_shown - if was_reported { 60 } else { 24 * 60 },
+  }
+
+  later = Situation { ..first, candidates: first.candidates + [cake], previous: first.plan() }
+  starts = later.plan().showings.filter(it => it.picture_id == "cake").map(it => it.start)
+  expect starts == if was_reported { [] } else { [utc("2027-03-01T09:55")] }
+}
+
 test "an anniversary that the other frame lacks still comes up, and the rest are shared" {
   other = OtherFrame { routine: routine_in("Europe/Lisbon") }
   wedding = wedding_on("2019-03-01")
