@@ -119,6 +119,25 @@ test "every picture keeps coming round, whichever ones a frame fails to report" 
   })
 }
 
+test "every picture is seen on a frame that's switched on only in the evenings" {
+  set_time_limit(5m)
+  picture_count = each(50, 60, 100)
+  with_server(() => {
+    var device = Device(new_home(), picture_count), seen = Set<Text>()
+    for evening in 0..20 {
+      move_clock(instant("2027-03-01T18:01") + evening * 24h - Clock.now())
+      shown = send_report(device.client, Report { held: device.held }).playlist
+        .first_items(20)
+        .map(it => PastShowing { picture_id: it.picture_id, at: it.starts_at })
+      move_clock(5h)
+      _ = send_report(device.client, Report { held: device.held, shown })
+      seen.extend(shown.map(it => it.picture_id))
+    }
+
+    expect seen.size == picture_count
+  })
+}
+
 // ## The rule
 
 // A slow model, which keeps every report and every miss.
