@@ -1,7 +1,7 @@
 # Notes
 
 ## Open questions about the spec
-- **Should misses count while a frame is switched off?** They do, since the service can't tell a screen that's off from one that shows pictures and doesn't report them. So rule 5 gives every picture a showing that counts, but perhaps not one that's seen: if a frame is off for the same waking hours each day, the same pictures can keep falling in those hours. With 60 pictures, quiet hours from 23:00 to 07:00 and a frame that's on only from 18:00, 21 weren't seen in 20 evenings. Quiet hours that cover the time off cure it. The alternative is not to count a stretch in which the frame neither checked in nor reported anything, but a frame that checks in daily and reports nothing would then never get past its first day's pictures.
+- **How long may misses keep a picture off a frame that's switched off for part of each day?** The same pictures can get every turn while it's off, which would break rule 5. So their misses are forgiven after a week (see Playlists). A shorter time would bring them back sooner, and give files that won't display more tries. A frame that goes on checking in with its screen off looks like one with such files, so it needs quiet hours that cover that time.
 
 ## Rules that must always hold
 1. When my frame is told that a showing is shared, both frames hold that picture, and it starts at the same instant on each.
@@ -21,6 +21,7 @@
 - The picture that has gone longest without a showing comes next. In shared hours, that's on either frame. A past showing counts if the frame reports it. One that's dated up to a day ahead counts as now, each time that it's reported, and a later one is ignored.
 - A showing is *missed* if it's in the playlist that the frame was last given, it ends after that check-in and no later than this one, and no report of that picture so far counts at or after its start. A picture's first miss since its latest reported showing, or ever, costs it nothing. Each further one counts as a showing on that frame, at its start. A miss never stands for a tap.
 - Which miss is free goes by when the showings were, and not by when they're reported. So repeating an old report earns no new free miss, and a late report frees the first miss after it, even one that had been counted.
+- A picture's misses are forgiven if it's missed again a week or more after they began to count, while the frame is silent, and the frame has reported another picture since they began. It's silent from one check-in until its next check-in or reported showing.
 - Waiting surprises get every other quarter between them, and so do the day's anniversaries. A surprise's own anniversary doesn't count until it's tapped.
 - While a surprise is waiting, anniversaries give up one quarter in every two hours, outside shared hours, so that the other pictures still come round.
 - If a day has more anniversaries than turns, those that have gone longest without a showing come first, and the rest miss that day.

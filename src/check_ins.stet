@@ -106,7 +106,9 @@ pub fn check_in(edit state: State, viewer: Viewer, report: Report) -> Instructio
   pictures = pictures_for(state.album, viewer)
   var frame = state.frames.get(viewer.frame_key()) else panic("this frame has just signed in")
   frame.record(report.held, report.shown, Set.of(pictures.keys()), viewer.now)
+  last_check_in = frame.checked_in_at
   frame.record_misses(minute_of(viewer.now))
+  frame.forgive_time_off(last_check_in)
   frame.playlist = situation_of(state, viewer, frame, pictures).plan()
   state.frames.put(viewer.frame_key(), frame)
 

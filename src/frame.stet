@@ -4,9 +4,19 @@ import server/store
 import ./hours { Minute, minute_of }
 import ./playlist { Playlist, Showing, never_shown }
 
-// When a picture's last two missed showings were to start.
-pub data Misses { previous: Minute = never_shown, latest: Minute = never_shown }
-  where previous <= latest
+// When a picture's last two missed showings were to start, and the first that counted since its
+// latest report. Until one has, `counted_from` is `latest`.
+pub data Misses {
+  previous: Minute = never_shown,
+  latest: Minute = never_shown,
+  counted_from: Minute = never_shown,
+} where previous <= latest
+
+fn Misses.followed_by(self, start: Minute, last_reported: Minute) -> Misses {
+  latest = max(@latest, start)
+  counted_from = if @previous > last_reported { @counted_from } else { latest }
+  Misses { previous: @latest, latest, counted_from }
+}
 
 pub data Frame {
   caller_id: Text,                           // who the frame's key signs in as
@@ -143,10 +153,30 @@ pub fn Frame.record_misses(edit self, now: Minute) {
 
     id = showing.picture_id
     if @checked_in_at < showing.end <= now and @when_last_reported(id) < showing.start {
-      previous = @misses_of(id).latest
-      @misses[id] = Misses { previous, latest: max(previous, showing.start) }
+      @misses[id] = @misses_of(id).followed_by(showing.start, @when_last_reported(id))
     }
   }
 
   @checked_in_at = now
+}
+
+const week_minutes = 7 * 24 * 60
+
+// If a frame is off for the same hours each day, some pictures can get every turn in those hours.
+// So one that has just been missed while the frame was silent starts afresh, if its misses have
+// counted for a week in which the frame has reported others.
+pub fn Frame.forgive_time_off(edit self, last_check_in: Minute) {
+  claim every id: Text {
+    @when_last_reported(id) == (old self).when_last_reported(id)
+      and @when_last_shown(id) <= (old self).when_last_shown(id)
+  }
+
+  reports = @last_reported.values()
+  latest_report = reports.max() else return
+  silent_until = reports.filter(minute => minute > last_check_in).min() else @checked_in_at
+  @misses.retain((_, misses) => {
+    not (last_check_in < misses.latest < silent_until
+      and misses.counted_from + week_minutes <= misses.latest
+      and misses.counted_from < latest_report)
+  })
 }

@@ -138,6 +138,25 @@ test "every picture is seen on a frame that's switched on only in the evenings" 
   })
 }
 
+// Hours pass with nothing to report, so this frame often seems to have been off.
+test "forgiving misses doesn't let files that won't display take over again" {
+  set_time_limit(5m)
+  between_check_ins = each(2h, 24h)
+  with_server(() => {
+    var device = Device(new_home(), 70)
+    good = copy device.held[66..]
+    while Clock.now() < instant("2027-03-25T00:00") {
+      device.play()
+      shown = device.begun.filter(it => good.has(it.picture_id))
+      device.playlist = send_report(device.client, Report { held: device.held, shown }).playlist
+      move_clock(between_check_ins)
+    }
+
+    lately = device.begun.filter(it => it.at >= instant("2027-03-19T00:00"))
+    for id in good { expect lately.any(it => it.picture_id == id) }
+  })
+}
+
 // ## The rule
 
 // A slow model, which keeps every report and every miss.
