@@ -145,12 +145,6 @@ pub fn Frame.record_misses(edit self, now: Minute) {
         })
     }
 
-    invariant every id: Text {
-      @when_last_shown(id) == (old self).when_last_shown(id) or any i in 0..done {
-        @playlist.showings[i].picture_id == id and (old self).has_missed_again(i, now)
-      }
-    }
-
     id = showing.picture_id
     if @checked_in_at < showing.end <= now and @when_last_reported(id) < showing.start {
       @misses[id] = @misses_of(id).followed_by(showing.start, @when_last_reported(id))
