@@ -108,7 +108,7 @@ pub fn check_in(edit state: State, viewer: Viewer, report: Report) -> Instructio
   frame.record(report.held, report.shown, Set.of(pictures.keys()), viewer.now)
   last_check_in = frame.checked_in_at
   frame.record_misses(minute_of(viewer.now))
-  frame.forgive_time_off(last_check_in)
+  frame.forgive_time_off(last_check_in, report.shown)
   frame.playlist = situation_of(state, viewer, frame, pictures).plan()
   state.frames.put(viewer.frame_key(), frame)
 

@@ -159,14 +159,14 @@ const week_minutes = 7 * 24 * 60
 // If a frame is off for the same hours each day, some pictures can get every turn in those hours.
 // So one that has just been missed while the frame was silent starts afresh, if its misses have
 // counted for a week in which the frame has reported others.
-pub fn Frame.forgive_time_off(edit self, last_check_in: Minute) {
+pub fn Frame.forgive_time_off(edit self, last_check_in: Minute, shown: [PastShowing]) {
   claim every id: Text {
     @when_last_reported(id) == (old self).when_last_reported(id)
       and @when_last_shown(id) <= (old self).when_last_shown(id)
   }
 
-  reports = @last_reported.values()
-  latest_report = reports.max() else return
+  latest_report = @last_reported.values().max() else return
+  reports = shown.map(showing => minute_of(showing.at))
   silent_until = reports.filter(minute => minute > last_check_in).min() else @checked_in_at
   @misses.retain((_, misses) => {
     not (last_check_in < misses.latest < silent_until

@@ -36,14 +36,17 @@ test "a showing that had ended by the last check-in isn't missed" {
 }
 
 test "misses are forgiven only after a week, on a frame that reports others and has been off" {
-  (start, other_report) = (each(15 + week_minutes - 15, 15 + week_minutes), each(0, 30, 120))
+  (start, other_report) = (each(15 + week_minutes - 15, 15 + week_minutes), each(0, 30))
   var frame = Frame { caller_id: "" }
   expect frame.play(0, 15) == never_shown and frame.play(15, 30) == 15
   expect frame.play(start, start + 15) == start
 
   frame.last_reported["b"] = other_report
   last_check_in = each(60, start + 1)
-  frame.forgive_time_off(last_check_in)
+  frame.forgive_time_off(60, [PastShowing { picture_id: "b", at: moment_of(75) }])
+  expect frame.when_last_shown("a") == start
+
+  frame.forgive_time_off(last_check_in, [])
   is_forgiven = (start, other_report, last_check_in) == (15 + week_minutes, 30, 60)
   expect frame.when_last_shown("a") == if is_forgiven { never_shown } else { start }
 }

@@ -160,15 +160,39 @@ test "forgiving misses doesn't let files that won't display take over again" {
 // ## The rule
 
 // A slow model, which keeps every report and every miss.
-type History { reports: List<PastShowing> = [], misses: List<PastShowing> = [] }
+type History {
+  reports: List<PastShowing> = [],
+  misses: List<PastShowing> = [],
+  began_to_count: Map<Text, Moment> = Map(),
+}
 
 fn History.latest_report(self, id: Str) -> Moment {
   @reports.filter(it => it.picture_id == id).map(it => it.at).max() else Moment.epoch()
 }
 
+fn History.misses_since_report(self, id: Str) -> List<Moment> {
+  reported = @latest_report(id)
+  @misses.filter(it => it.picture_id == id and it.at > reported).map(it => it.at)
+}
+
 fn History.latest_showing(self, id: Str) -> Moment {
-  since = @misses.filter(it => it.picture_id == id and it.at > @latest_report(id))
-  if since.size > 1 { since[since.size - 1].at } else { @latest_report(id) }
+  since = @misses_since_report(id)
+  if since.size > 1 { since[since.size - 1] } else { @latest_report(id) }
+}
+
+fn History.miss(edit self, id: Str, at: Moment) {
+  @misses.push(PastShowing { picture_id: id, at })
+  if @misses_since_report(id).size == 2 { @began_to_count[id] = at }
+}
+
+fn History.is_forgiven(self, id: Str, last_check_in: Moment) -> Bool {
+  if @misses_since_report(id).size < 2 { return false }
+  began = @began_to_count.get(id) else panic("its second miss counted")
+  missed_at = @latest_showing(id)
+  missed_at >= began + 7 * 24h
+    and missed_at > last_check_in
+    and not @reports.any(it => last_check_in < it.at <= missed_at)
+    and @reports.any(it => it.at > began)
 }
 
 // A frame may report any showings that have begun, however late, and as often as it likes.
@@ -176,6 +200,15 @@ type Visit { minutes_later: u8, reports: List<u8> }
 
 test "the picture whose report or counted miss is oldest comes next" (visits: List<Visit>) {
   set_time_limit(5m)
+  compare_with_model(visits)
+}
+
+test "that holds over eight days of late reports, by when some misses are forgiven" {
+  visit = Visit { minutes_later: 163, reports: [32, 100, 117, 114, 105, 110] }
+  compare_with_model(List.filled(74, visit))
+}
+
+fn compare_with_model(visits: [Visit]) {
   with_server(() => {
     var device = Device(new_home(), 4), history = History {}
     device.check_in()
@@ -190,9 +223,12 @@ test "the picture whose report or counted miss is oldest comes next" (visits: Li
       for showing in device.playlist {
         if last_check_in < showing.ends_at <= told.now
             and history.latest_report(showing.picture_id) < showing.starts_at {
-          history.misses.push(PastShowing { picture_id: showing.picture_id, at: showing.starts_at })
+          history.miss(showing.picture_id, showing.starts_at)
         }
       }
+
+      forgiven = device.held.filter(id => history.is_forgiven(id, last_check_in))
+      history.misses.retain(it => not forgiven.has(it.picture_id))
 
       // The picture on the screen stays there.
       on_screen = device.playlist.first_where(it => it.starts_at <= told.now < it.ends_at)
