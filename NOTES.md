@@ -1,7 +1,7 @@
 # Notes
 
 ## Open questions about the spec
-- **How long may misses keep a picture off a frame that's switched off for part of each day?** The same pictures can get every turn while it's off, which would break rule 5. So their misses are forgiven after a week (see Playlists). A shorter time would bring them back sooner, and give files that won't display more tries. A frame that goes on checking in with its screen off looks like one with such files, so it needs quiet hours that cover that time.
+- **What's the `reason` of a showing whose picture becomes fresh while it's on the screen?** The ticket judges freshness at a showing's start, but its case 5 gives `heart` to P1, which began at 09:00 and got its heart at 09:05. The program follows the case, so the reason changes at once. That showing still began too early to keep the picture from being due.
 
 ## Rules that must always hold
 1. When my frame is told that a showing is shared, both frames hold that picture, and it starts at the same instant on each.
@@ -13,15 +13,18 @@
 7. A mistyped or blank field never shows my surprise earlier than I meant.
 8. Pictures that my frame fails to report never keep the others off it for good.
 9. When there's a join code, nobody gets an account without it.
+10. A picture has my heart only if my own frame tapped it when it could see it, and reporting a tap again changes nothing.
+11. However many pictures are fresh, our frames stay in step, surprises and anniversaries keep their turns, and the older pictures keep coming round.
+12. Hearts, `last_shown` and fresh showings tell nobody of a hidden surprise that's for them.
 
 ## Other rules
 ### Playlists
 - A frame learns of any change, such as new quiet hours, a deleted picture or one that the other frame has lost, at its next check-in.
 - The picture changes every quarter of an hour. A quarter that's partly in quiet hours stays dark.
-- The picture that has gone longest without a showing comes next. In shared hours, that's on either frame. A past showing counts if the frame reports it. One that's dated up to a day ahead counts as now, each time that it's reported, and a later one is ignored.
+- Unless a fresh picture is due, the one that has gone longest without a showing comes next. In shared hours, that's on either frame. A past showing counts if the frame reports it. One that's dated up to a day ahead counts as now, each time that it's reported, and a later one is ignored.
 - A showing is *missed* if it's in the playlist that the frame was last given, it ends after that check-in and no later than this one, and no report of that picture so far counts at or after its start. A picture's first miss since its latest reported showing, or ever, costs it nothing. Each further one counts as a showing on that frame, at its start. A miss never stands for a tap.
 - Which miss is free goes by when the showings were, and not by when they're reported. So repeating an old report earns no new free miss, and a late report frees the first miss after it, even one that had been counted.
-- A picture's misses are forgiven if it's missed again a week or more after they began to count, while the frame is silent, and the frame has reported another picture since they began. It's silent from one check-in until its next check-in or reported showing.
+- A picture's misses are forgiven if it's missed again a week or more after they began to count, while the frame is silent, and the frame has reported another picture since they began. It's silent from one check-in until its next check-in or reported showing. So one that goes on checking in with its screen off isn't forgiven, and needs quiet hours for that time.
 - Waiting surprises get every other quarter between them, and so do the day's anniversaries. A surprise's own anniversary doesn't count until it's tapped.
 - While a surprise is waiting, anniversaries give up one quarter in every two hours, outside shared hours, so that the other pictures still come round.
 - If a day has more anniversaries than turns, those that have gone longest without a showing come first, and the rest miss that day.
@@ -31,8 +34,8 @@
 
 ### Shared hours
 - A surprise doesn't put the frames out of step. The shared showing starts on both, and the recipient's frame gives its last five minutes to the surprise.
-- A shared showing that a frame has collected is kept, unless it has become impossible. So a new picture takes up to a day to reach the shared hours, and a couple's first picture can fill them all for a day. In the other hours, it takes its turn at once with any others that have never been shown.
-- If the partners keep the same hours, a picture that only one frame holds waits until the other has it, except on its anniversary. So a frame that holds only a few pictures limits the other to those.
+- A shared showing that a frame has collected is kept, unless it has become impossible. So a new picture takes up to a day to get a shared showing, and a couple's first picture can fill the shared hours for a day. In the other hours, one that isn't fresh takes its turn at once with any others that have never been shown.
+- If the partners keep the same hours, a picture that only one frame holds waits until the other has it, except on its anniversary or while it's fresh. So a frame that holds only a few pictures limits the other to those.
 - What's shared goes by the playlist that the other frame was last sent, even if that reply was lost. The screens then differ only if the lost reply had to change a shared choice, and only until that frame next checks in.
 - A showing that the other frame hasn't collected yet is called shared until it begins, for up to a day after that frame's playlist ran out.
 - Frames that have no picture in common each show their own. So does a frame once the other's playlist has been over for a day.
@@ -45,7 +48,22 @@
 - A `local_time` after the year 9998 gets 400 `reveal_too_far`, though a surprise that's already stored keeps its time. A year of over four digits can't be read, and gets `bad_request`.
 - A reveal time that the clocks skip comes as late as it would have without the jump. One that they repeat comes the first time. A date alone means its midnight.
 - Only `&` separates an upload's fields. So in `caption=Hi;local_time=…`, the time is part of the caption.
-- A tap on anything but a revealed surprise does nothing.
+
+### Hearts and listings
+- A tap on a picture that the frame may see gives it that partner's heart, dated at the check-in that first reports it. So does the tap that opens a surprise. The frame needn't still hold the picture. Any other tap does nothing.
+- A partner gives a picture one heart at most. Hearts outlast a frame, but go when their partner leaves the couple, and don't return if they rejoin.
+- Whoever may see a picture gets its `hearts` and `last_shown`, oldest first. So the sender of a waiting surprise sees when it was shown.
+- `last_shown` has the latest showing that each partner's present frame has reported, as it counts for rotation, to the minute. Misses aren't listed.
+
+### Fresh pictures
+- A picture in the collection is *fresh* on my frame for 72 hours from when someone else sent it, or from when my partner gave it a heart, whichever is later. Only what happened after my frame was paired counts, and a frame from before there were hearts was paired long ago.
+- Once it has my heart, it's never fresh for me. A waiting surprise isn't fresh, and nor is a picture on its anniversary. The 72 hours and the date are judged at each showing's start, and for `download`, at the check-in.
+- Any showing of a fresh picture has the reason `heart` if my partner has given it one, and otherwise `new`.
+- A fresh picture that the frame holds is *due* if no showing of it has begun there since it last became fresh, or if the latest began at least two hours before. The first kind goes first, most recently fresh first, and then the one that has waited longest. In a tie, the one that was sent first wins. Showings count as they do for rotation.
+- Outside shared hours, each quarter that surprises and anniversaries leave goes to the first due picture. But if a fresh picture has been shown there later than every *ordinary* one (neither fresh, surprise nor today's anniversary), it goes to the ordinary one that has waited longest. Only pictures that the frame holds are compared.
+- In shared hours, the first due picture other than that quarter's shared one gets the last five minutes, unless a surprise or an anniversary does.
+- Only showings still to begin are given to due pictures. One that's on the screen stays, but a surprise or an anniversary may interrupt it.
+- `download` lists surprises, then fresh pictures, most recently fresh first, then the rest, oldest first.
 
 ### People
 - A login lasts 30 days. A frame's key doesn't expire.
