@@ -22,6 +22,7 @@ pub data Picture {
   added_at: Moment,
   details: Details,
   surprise: Surprise? = none,
+  hearts: Map<Text, Moment> = Map(),  // when each was given, by partner id
 }
 
 // A person who can see a picture may also edit or delete it.
@@ -185,43 +186,43 @@ pub fn Album.remove(edit self, viewer: Viewer, id: Str) {
   if @find(viewer, id) is not none { @pictures.remove((viewer.couple_id, id)) }
 }
 
-// A tap on the recipient's frame moves a revealed surprise to the collection. Any other tap is
-// ignored, so it's safe to report one twice, and guessing at ids tells a frame nothing.
+// A tap on a picture that a frame may see gives it that partner's heart, and moves a surprise to
+// the collection. Any other tap is ignored, so guessing at ids tells a frame nothing. It's safe to
+// report one twice.
 pub fn Album.tap(edit self, viewer: Viewer, id: Str) {
   spec key = (viewer.couple_id, id)
   claim @pictures.differs_only_at(old @pictures, key)
-  claim identical(@pictures.row(key), after_tap((old @pictures).row(key), viewer))
+  claim is_after_tap(@pictures.row(key), (old @pictures).row(key), viewer)
 
-  picture = @find(viewer, id) else return
-  if viewer.standing == :frame and picture.surprise is not none {
-    @pictures.put((viewer.couple_id, id), Picture { ..picture, surprise: none })
-  }
+  if viewer.standing != :frame { return }
+  var picture = @find(viewer, id) else return
+  if picture.surprise is none and picture.hearts.has(viewer.member_id) { return }
+  picture.surprise = none
+  _ = picture.hearts.get_or_insert(viewer.member_id, viewer.now)
+  @pictures.put((viewer.couple_id, id), picture)
 }
 
-spec fn after_tap(picture: Picture?, tapper: Viewer) -> Picture? {
-  was = try picture
-  if was.is_opened_by(tapper) { Picture { ..was, surprise: none } } else { was }
+// Whether `row` is what a tap makes of the row that was there.
+spec fn is_after_tap(row: Picture?, old_row: Picture?, tapper: Viewer) -> Bool {
+  was = old_row else return row is none
+  picture = row else return false
+  if tapper.standing != :frame or not was.is_meant_for(tapper) { return identical(picture, was) }
+  identical(picture, Picture { ..was, surprise: none, hearts: picture.hearts })
+    and picture.hearts.get(tapper.member_id) == (was.hearts.get(tapper.member_id) else tapper.now)
+    and every id: Text {
+      id == tapper.member_id or picture.hearts.get(id) == was.hearts.get(id)
+    }
 }
 
 // This album is `before` with these pictures tapped, and nothing else changed in any couple.
 pub spec fn Album.has_tapped(self, before: Album, tapper: Viewer, tapped: [Text]) -> Bool {
   every key: (Text, Text) {
-    identical(
-      @pictures.row(key),
-      if key.0 == tapper.couple_id and tapped.has(key.1) {
-        after_tap(before.pictures.row(key), tapper)
-      } else {
-        before.pictures.row(key)
-      },
-    )
+    if key.0 == tapper.couple_id and tapped.has(key.1) {
+      is_after_tap(@pictures.row(key), before.pictures.row(key), tapper)
+    } else {
+      identical(@pictures.row(key), before.pictures.row(key))
+    }
   }
-}
-
-spec fn Picture.is_opened_by(self, tapper: Viewer) -> Bool {
-  tapper.standing == :frame
-    and @surprise is some(surprise)
-    and surprise.recipient_id == tapper.member_id
-    and tapper.now >= surprise.reveal_at
 }
 
 // Moves the viewer's surprises to their new time zone.
@@ -274,6 +275,17 @@ pub fn Album.withdraw_surprises(edit self, couple_id: Str, member_id: Str, now: 
     surprise = picture.surprise else continue
     is_hidden_gift = picture.sender_id == member_id and not surprise.is_revealed(now)
     if is_hidden_gift or surprise.recipient_id == member_id { @pictures.remove(key) }
+  }
+}
+
+// A partner's hearts go when they leave.
+pub fn Album.withdraw_hearts(edit self, couple_id: Str, partner_id: Str) {
+  for (key, picture) in @pictures.all().under(couple_id).to_list() {
+    if not picture.hearts.has(partner_id) { continue }
+    @pictures.put(key, Picture {
+      ..picture,
+      hearts: picture.hearts.filter((id, _) => id != partner_id),
+    })
   }
 }
 

@@ -4,6 +4,7 @@ import json
 import server/scenarios { Reply, TestClient, anonymous, as_user }
 import ./check_ins { Instructions, Report, ShowingView }
 import ./main
+import ./pictures { PictureList, PictureView }
 
 pub fn with_server(scene: fn()) { scenarios.run(main.main, scene) }
 
@@ -80,6 +81,15 @@ pub fn Home.upload(self, sender: Member, query: Str = "") -> Text {
 pub fn Home.listed_for(self, member: Member) -> List<Text> {
   reply = member.client.get("{@path}/pictures")
   List.filled_by(reply.int_at("pictures.size"), i => reply.text_at("pictures.{i}.id"))
+}
+
+pub fn Home.listing(self, member: Member) -> List<PictureView> {
+  reply = member.client.get("{@path}/pictures")
+  json.try_decode<PictureList>(reply.body)?.pictures else panic("the listing got {reply.status()}")
+}
+
+pub fn Home.described_to(self, member: Member, id: Str) -> PictureView {
+  @listing(member).first_where(it => it.id == id) else panic("that picture isn't listed")
 }
 
 // Returns a client that signs in as the partner's new frame.

@@ -28,18 +28,25 @@ pub fn add_routes(edit router: http.Router<Text>) {
   })
 }
 
-data SurpriseView is Json { recipient_id: Text, local_time: zone.LocalTime, reveal_at: Moment }
+pub data SurpriseView { recipient_id: Text, local_time: zone.LocalTime, reveal_at: Moment }
 
-data PictureView is Json {
+// When a partner gave a picture a heart, or their frame showed it.
+pub data Mark { partner_id: Text, at: Moment }
+
+pub data PictureView {
   id: Text,
   sender_id: Text,
   added_at: Moment,
   caption: Text,
   anniversary: time.Date?,
   surprise: SurpriseView?,
+  hearts: List<Mark>,
 }
 
-data PictureList is Json { pictures: List<PictureView> }
+pub PictureView is Json
+
+pub data PictureList { pictures: List<PictureView> }
+pub PictureList is Json
 
 fn view(id: Str, picture: Picture) -> PictureView {
   PictureView {
@@ -55,8 +62,11 @@ fn view(id: Str, picture: Picture) -> PictureView {
         reveal_at: it.reveal_at,
       }
     }),
+    hearts: oldest_first(picture.hearts.map((partner_id, at) => Mark { partner_id, at })),
   }
 }
+
+fn oldest_first(marks: [Mark]) -> List<Mark> { marks.sorted_by(mark => mark.at) }
 
 fn list(caller: SignedIn<Text>, request: Request, couple_id: Str) -> PictureList {
   now = Clock.now()

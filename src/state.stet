@@ -64,6 +64,7 @@ pub fn State.remove_person(edit self, edit tx: Tx, couple_id: Str, member_id: St
   @remove_frame(edit tx, couple_id, member_id)
   @album.withdraw_surprises(couple_id, member_id, tx.now)
   if couple.partner_count() > 0 {
+    @album.withdraw_hearts(couple_id, member_id)
     @couples.put(couple_id, couple)
   } else {
     @couples.remove(couple_id)

@@ -1,0 +1,104 @@
+import tasks
+import server/scenarios { TestClient, kill, move_clock, start, wait }
+import ./check_ins { Report }
+import ./helpers { Home, Member, hours_in, new_home, send_invitation, send_report, with_server }
+import ./pictures { Mark }
+
+with scenarios
+
+// Returns the heart that these taps would give.
+fn tap(frame: TestClient, partner: Member, tapped: List<Text>) -> Mark {
+  Mark { partner_id: partner.id, at: send_report(frame, Report { held: [], tapped }).now }
+}
+
+fn Home.hearts(self, id: Str) -> List<Mark> { @described_to(@ann, id).hearts }
+
+test "a tap gives a heart, and a further one changes nothing" {
+  with_server(() => {
+    home = new_home()
+    (aunt, anns, bos) = (home.add_relative("aunt"), home.pair(home.ann), home.pair(home.bo))
+    (lake, hill) = (home.upload(aunt), home.upload(aunt))
+    first = tap(bos, home.bo, [lake, lake, "unknown"])
+    move_clock(2m)
+    second = tap(anns, home.ann, [lake])
+
+    move_clock(20m)
+    for frame in [bos, anns] { _ = send_report(frame, Report { held: [], tapped: [lake] }) }
+    kill()
+    start([])
+    for member in [home.ann, home.bo, aunt] {
+      expect home.described_to(member, lake).hearts == [first, second]
+      expect home.described_to(member, hill).hearts.is_empty()
+    }
+
+    expect aunt.client.patch("{home.path}/pictures/{lake}", `{"caption":"Lake"}`).status() == 204
+    expect home.hearts(lake) == [first, second]
+  })
+}
+
+test "the tap that opens a surprise gives it a heart, and no earlier one does" {
+  with_server(() => {
+    home = new_home()
+    (anns, bos) = (home.pair(home.ann), home.pair(home.bo))
+    sent = home.leave_surprise(home.ann)
+    expect sent.json_at("hearts") == "[]"
+
+    id = sent.text_at("id")
+    _ = tap(bos, home.bo, [id])
+    move_clock(14h)
+    _ = tap(anns, home.ann, [id])
+    expect home.hearts(id).is_empty()
+
+    heart = tap(bos, home.bo, [id])
+    expect home.hearts(id) == [heart] and home.described_to(home.ann, id).surprise is none
+  })
+}
+
+test "another couple's frame gives no heart" {
+  with_server(() => {
+    (home, other) = (new_home(), new_home("other-"))
+    id = home.upload(home.bo)
+    _ = tap(other.pair(other.ann), other.ann, [id])
+    expect home.hearts(id).is_empty()
+  })
+}
+
+test "frames that tap at the same time each give one heart" {
+  with_server(() => {
+    home = new_home()
+    (frames, id) = ([home.pair(home.ann), home.pair(home.bo)], home.upload(home.bo))
+    partners = [home.ann, home.bo]
+    taps =
+      simulate(only: [], () => tasks.map_index(4, i => tap(frames[i % 2], partners[i % 2], [id])))
+
+    hearts = home.hearts(id)
+    expect hearts.map(it => it.partner_id).sorted() == [home.ann.id, home.bo.id].sorted()
+    for heart in hearts {
+      expect heart == taps.filter(it => it.partner_id == heart.partner_id).min_by(it => it.at)
+    }
+  })
+}
+
+test "hearts outlast a frame, but go with their partner and don't come back" {
+  deletes_account = each(false, true)
+  with_server(() => {
+    home = new_home()
+    id = home.upload(home.bo)
+    (bos, anns) = (tap(home.pair(home.bo), home.bo, [id]), tap(home.pair(home.ann), home.ann, [id]))
+    _ = tap(home.pair(home.bo), home.bo, [id])
+    expect home.bo.client.delete("{home.path}/frame").status() == 204
+    expect home.remove(by: home.ann, whom: home.add_relative("aunt")) == 204
+    expect home.hearts(id) == [bos, anns]
+
+    if deletes_account {
+      expect home.bo.client.delete("/me").status() == 204
+      wait(1s)
+    } else {
+      expect home.remove(by: home.bo, whom: home.bo) == 204
+      expect send_invitation(home.ann.client, home.path, "bo", "partner").status() == 201
+      expect home.bo.client.post("{home.path}/accept", hours_in("Asia/Tokyo")).status() == 200
+    }
+
+    expect home.hearts(id) == [anns]
+  })
+}
