@@ -326,3 +326,39 @@ pub fn Album.keeps_surprise_terms(self, before: Album, editor_id: Str, now: Mome
       and (may_move or surprise.reveal_at == was.reveal_at)
   })
 }
+
+// Whether every heart that's new since `before` is dated now, and is from the frame with this key,
+// on a picture that it could see.
+pub fn Album.has_new_hearts_only_from(
+  self,
+  before: Album,
+  frame_key: (Text, Text)?,
+  now: Moment,
+) -> Bool {
+  @pictures.all_changes(before.pictures, ((couple_id, _), old_picture, new_picture) => {
+    picture = new_picture else return true
+    was = old_picture else return picture.hearts.is_empty()
+    picture.hearts.all((partner_id, at) => {
+      is_out_of_sight =
+        was.surprise is some(it) and (it.recipient_id != partner_id or now < it.reveal_at)
+      was.hearts.has(partner_id)
+        or (frame_key is some(key)
+          and key.0 == couple_id
+          and key.1 == partner_id
+          and at == now
+          and not is_out_of_sight)
+    })
+  })
+}
+
+// Whether every picture that remains has the hearts that it had `before`, with the same dates,
+// apart from those that pass the test. That's given the couple's id and the partner's.
+pub fn Album.keeps_hearts(self, before: Album, may_go: fn(Str, Str) -> Bool) -> Bool {
+  @pictures.all_changes(before.pictures, ((couple_id, _), old_picture, new_picture) => {
+    was = old_picture else return true
+    picture = new_picture else return true
+    was.hearts.all((partner_id, at) => {
+      picture.hearts.get(partner_id) == at or may_go(couple_id, partner_id)
+    })
+  })
+}

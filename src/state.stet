@@ -134,6 +134,20 @@ pub State is saved_state.Stored {
       tx.keeps_rule("a surprise keeps its recipient and time, and isn't hidden again", same_terms)
     proved require kept_same_terms
 
+    only_own_hearts = album.has_new_hearts_only_from(before.album, calling_frame, tx.now)
+    kept_only_own_hearts = tx.keeps_rule(
+      "only a partner's frame gives their heart, to a picture that it can see",
+      only_own_hearts,
+    )
+    proved require kept_only_own_hearts
+
+    hearts_stay = album.keeps_hearts(before.album, (couple_id, partner_id) => {
+      couples.get(couple_id)?.people.has(partner_id) != true
+    })
+
+    kept_hearts_stay = tx.keeps_rule("a heart stays as it is until its partner leaves", hearts_stay)
+    proved require kept_hearts_stay
+
     only_own_frame = frames.all_changes(before.frames, ((_, member_id), old_frame, _) => {
       tx.user_id == member_id or tx.user_id == old_frame?.caller_id
     })

@@ -33,19 +33,32 @@ fn add_picture(edit state: State, id: Str, wish: Wish? = none) {
   })
 }
 
-// Whether the rules let this caller make an edit. Ann has left Bo a surprise for the morning.
-fn is_allowed(user_id: Str, now: Moment, make_edit: fn(edit State) fails error.Error) -> Bool {
-  var before = State {}
-  before.couples.insert("us", Couple {
+// Ann has left Bo a surprise for the morning.
+fn ann_and_bo() -> State {
+  var state = State {}
+  state.couples.insert("us", Couple {
     people: Map.of(["ann", "bo"], name => (copy name, partner(name))),
   })
 
   for name in ["ann", "bo"] {
-    before.frames.insert(("us", name), Frame { caller_id: "{name}'s frame" })
+    state.frames.insert(("us", name), Frame { caller_id: "{name}'s frame" })
   }
 
-  add_picture(edit before, "gift", Wish {})
+  add_picture(edit state, "gift", Wish {})
+  state
+}
 
+// Whether the rules let this caller make an edit.
+fn is_allowed(user_id: Str, now: Moment, make_edit: fn(edit State) fails error.Error) -> Bool {
+  is_allowed_from(ann_and_bo(), user_id, now, make_edit)
+}
+
+fn is_allowed_from(
+  before: State,
+  user_id: Str,
+  now: Moment,
+  make_edit: fn(edit State) fails error.Error,
+) -> Bool {
   var after = copy before, tx = saved_state.fake_tx(user_id, now)
   make_edit(edit after)
   saved_state.run_rules(before, after, edit tx)
@@ -83,12 +96,18 @@ test "only its recipient's frame opens a surprise, once it's revealed" {
 }
 
 // Replaces Ann's gift with a changed copy.
-fn change_gift(edit state: State, change: fn(edit Surprise)) {
+fn change_picture(edit state: State, change: fn(edit Picture)) {
   ann = access.partner(state, "us", "ann", midnight)
   var picture = state.album.find(ann, "gift") else panic("Ann has sent it")
-  if edit picture.surprise is some(gift) { change(edit gift) }
+  change(edit picture)
   state.album.remove(ann, "gift")
   state.album.add(ann, "gift", picture)
+}
+
+fn change_gift(edit state: State, change: fn(edit Surprise)) {
+  change_picture(edit state, picture => if edit picture.surprise is some(gift) {
+    change(edit gift)
+  })
 }
 
 fn delay_gift(edit state: State) { change_gift(edit state, gift => gift.reveal_at += 1h) }
@@ -112,6 +131,35 @@ test "a surprise keeps its recipient and time, and isn't hidden again" {
     midnight,
     state => change_gift(edit state, gift => gift.local_time.time = time.time_of_day(midnight)),
   )
+}
+
+test "only a partner's frame gives their heart, to a picture that it can see" {
+  (user_id, partner_id) = (each("bo's frame", "bo", "ann's frame"), each("bo", "ann"))
+  (now, backdated_by) = (each(morning, morning - 1ms), each(0s, 1ms))
+  is_given = is_allowed(user_id, now, state => {
+    change_picture(edit state, picture => picture.hearts[partner_id] = now - backdated_by)
+  })
+
+  expect is_given == ((user_id, partner_id, now, backdated_by) == ("bo's frame", "bo", morning, 0s))
+}
+
+test "a heart stays as it is until its partner leaves" {
+  var before = ann_and_bo()
+  open_gift(edit before)
+  expect not is_allowed_from(
+    before,
+    "bo",
+    morning,
+    state => state.album.withdraw_hearts("us", "bo"),
+  )
+  expect not is_allowed_from(before, "bo's frame", morning + 1m, state => {
+    change_picture(edit state, picture => picture.hearts["bo"] = morning + 1m)
+  })
+
+  expect is_allowed_from(before, "bo", morning, state => {
+    var tx = saved_state.fake_tx("bo", morning)
+    state.remove_person(edit tx, "us", "bo")
+  })
 }
 
 test "a full collection has no room, and hidden surprises don't count toward it" {
