@@ -12,6 +12,8 @@ import server/rules
 import server/verbs { Verbs }
 import ./access { Viewer }
 import ./album { Caption, Details, Picture }
+import ./frame { Frame }
+import ./hours { moment_of }
 import ./state { State, database }
 import ./surprise { Surprise, Wish }
 
@@ -41,6 +43,7 @@ pub data PictureView {
   anniversary: time.Date?,
   surprise: SurpriseView?,
   hearts: List<Mark>,
+  last_shown: List<Mark>,
 }
 
 pub PictureView is Json
@@ -48,7 +51,8 @@ pub PictureView is Json
 pub data PictureList { pictures: List<PictureView> }
 pub PictureList is Json
 
-fn view(id: Str, picture: Picture) -> PictureView {
+// `frames` has the couple's frames, by partner id.
+fn view(id: Str, picture: Picture, frames: Map<Text, Frame>) -> PictureView {
   PictureView {
     id,
     sender_id: picture.sender_id,
@@ -63,6 +67,9 @@ fn view(id: Str, picture: Picture) -> PictureView {
       }
     }),
     hearts: oldest_first(picture.hearts.map((partner_id, at) => Mark { partner_id, at })),
+    last_shown: oldest_first(frames.filter_map((partner_id, frame) => {
+      Mark { partner_id, at: moment_of(try frame.last_reported.get(id)) }
+    })),
   }
 }
 
@@ -72,7 +79,10 @@ fn list(caller: SignedIn<Text>, request: Request, couple_id: Str) -> PictureList
   now = Clock.now()
   database.read(request, state => {
     viewer = access.member(state, couple_id, caller.id, now)
-    PictureList { pictures: state.album.list(viewer).map(((id, picture)) => view(id, picture)) }
+    frames =
+      Map.of_pairs(state.frames.all().under(couple_id).map(row => (row.key().1, row.value())))
+    pictures = state.album.list(viewer).map(((id, picture)) => view(id, picture, frames))
+    PictureList { pictures }
   })
 }
 
@@ -190,7 +200,7 @@ fn receive(
       }
 
       state.album.add(viewer, id, picture)
-      Created(view(id, picture)).respond()
+      Created(view(id, picture, frames: Map())).respond()  // No frame has shown it yet.
     },
   )
 }

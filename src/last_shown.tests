@@ -1,0 +1,83 @@
+import server/scenarios { TestClient, move_clock }
+import ./check_ins { Report }
+import ./frame { PastShowing }
+import ./helpers { Home, Member, new_home, png, send_report, with_server }
+import ./pictures { Mark }
+import ./places { instant }
+
+with scenarios
+
+fn report(frame: TestClient, picture_id: Str, at: Moment) {
+  _ = send_report(frame, Report { held: [], shown: [PastShowing { picture_id, at }] })
+}
+
+fn Home.last_shown(self, id: Str) -> List<Mark> { @described_to(@ann, id).last_shown }
+
+fn mark(partner: Member, clock: Str) -> Mark {
+  Mark { partner_id: partner.id, at: instant("2027-03-01T{clock}") }
+}
+
+test "a listing has each frame's latest report, to the minute and oldest first" {
+  with_server(() => {
+    home = new_home()
+    (aunt, anns, bos) = (home.add_relative("aunt"), home.pair(home.ann), home.pair(home.bo))
+    sent = aunt.client.call_with_bytes("POST", "{home.path}/pictures", png())
+    expect sent.json_at("last_shown") == "[]"
+
+    id = sent.text_at("id")
+    report(anns, id, instant("2027-03-01T08:30") + 59s)
+    report(anns, id, instant("2027-03-01T07:00"))
+    report(bos, id, instant("2027-03-01T08:00"))
+    for member in [home.ann, home.bo, aunt] {
+      expect home.described_to(member, id).last_shown
+        == [mark(home.bo, "08:00"), mark(home.ann, "08:30")]
+    }
+
+    // One that's up to a day ahead counts as now, and a later one doesn't count.
+    report(bos, id, Clock.now() + 3h)
+    report(anns, id, Clock.now() + 25h)
+    expect home.last_shown(id) == [mark(home.ann, "08:30"), mark(home.bo, "09:00")]
+  })
+}
+
+test "misses aren't listed, and nor are the showings of a frame that has gone" {
+  with_server(() => {
+    home = new_home()
+    (anns, bos, id) = (home.pair(home.ann), home.pair(home.bo), home.upload(home.bo))
+    for frame in [anns, bos] { report(frame, id, instant("2027-03-01T08:00")) }
+    _ = home.pair(home.bo)
+    for _ in 0..3 {
+      _ = send_report(anns, Report { held: [id] })
+      move_clock(1h)
+    }
+
+    expect home.last_shown(id) == [mark(home.ann, "08:00")]
+    expect home.ann.client.delete("{home.path}/frame").status() == 204
+    expect home.last_shown(id).is_empty()
+  })
+}
+
+test "a surprise's sender sees its showings, once it's revealed" {
+  with_server(() => {
+    home = new_home()
+    (anns, bos) = (home.pair(home.ann), home.pair(home.bo))
+    id = home.leave_surprise(home.ann).text_at("id")
+    report(bos, id, Clock.now())
+    move_clock(14h)
+    report(anns, id, Clock.now())
+    expect home.last_shown(id).is_empty()
+
+    report(bos, id, Clock.now())
+    expect home.last_shown(id) == [mark(home.bo, "23:00")]
+  })
+}
+
+test "a listing can be read, however long ago a frame dates a showing" {
+  with_server(() => {
+    home = new_home()
+    (frame, id) = (home.pair(home.ann), home.upload(home.bo))
+    body = `{"held":[],"shown":[{"picture_id":"ID","at":"0000-01-01T00:00:00+14:00"}]}`
+    expect frame.post("/frame/check-in", body.replace("ID", id)).status() == 200
+    expect home.last_shown(id).map(it => it.at) == [instant("0000-01-01T00:00") - 14h]
+  })
+}
