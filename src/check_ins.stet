@@ -3,6 +3,7 @@ import json { Json }
 import ./access { Viewer }
 import ./album { Album, Picture }
 import ./frame { Frame, PastShowing }
+import ./freshness { freshness_of }
 import ./hours { Routine, minute_of, moment_of }
 import ./playlist { Candidate, OtherFrame, Reason, Showing, Situation }
 import ./promises { hours_of, other_station, quarter_start, station_of }
@@ -114,7 +115,7 @@ pub fn check_in(edit state: State, viewer: Viewer, report: Report) -> Instructio
 
   Instructions {
     now: viewer.now,
-    download: downloads_for(frame, pictures),
+    download: downloads_for(state, viewer, frame, pictures),
     discard: report.held.filter(id => not pictures.has(id)),
     playlist: frame.playlist.showings.map(showing => view(showing, pictures)),
     playlist_ends_at: moment_of(frame.playlist.until),
@@ -141,6 +142,7 @@ fn situation_of(
       and pictures.get(candidate.id) is some(picture)
       and candidate.is_surprise == (picture.surprise is not none)
       and candidate.anniversary == picture.details.anniversary
+      and candidate.freshness == freshness_of(picture, viewer.member_id, frame.paired_at)
       and candidate.last_shown == frame.when_last_shown(candidate.id)
   }
 
@@ -167,14 +169,7 @@ fn situation_of(
   var candidates = List<Candidate>()
   for id, picture in pictures {
     if not frame.held.has(id) { continue }
-    var candidate = Candidate {
-      id,
-      is_surprise: picture.surprise is not none,
-      anniversary: picture.details.anniversary,
-      last_shown: frame.when_last_shown(id),
-      last_reported: frame.when_last_reported(id),
-    }
-
+    var candidate = candidate_for(viewer, frame, id, picture)
     if other is some((theirs, _)) {
       candidate.is_on_other_frame = theirs.held.has(id)
       candidate.last_shown_on_other_frame = theirs.when_last_shown(id)
@@ -192,6 +187,17 @@ fn situation_of(
   }
 }
 
+fn candidate_for(viewer: Viewer, frame: Frame, id: Str, picture: Picture) -> Candidate {
+  Candidate {
+    id,
+    is_surprise: picture.surprise is not none,
+    anniversary: picture.details.anniversary,
+    freshness: freshness_of(picture, viewer.member_id, frame.paired_at),
+    last_shown: frame.when_last_shown(id),
+    last_reported: frame.when_last_reported(id),
+  }
+}
+
 // The other partner's frame and routine, if there's a frame to keep in step with.
 fn other_frame(state: State, viewer: Viewer) -> (Frame, Routine)? {
   couple = viewer.couple(state)
@@ -204,8 +210,13 @@ fn other_frame(state: State, viewer: Viewer) -> (Frame, Routine)? {
   }
 }
 
-// Surprises come first, since someone is waiting for them.
-fn downloads_for(frame: Frame, pictures: Map<Text, Picture>) -> List<Download> {
+// Surprises come first, since someone is waiting for them, and then the most recently fresh.
+fn downloads_for(
+  state: State,
+  viewer: Viewer,
+  frame: Frame,
+  pictures: Map<Text, Picture>,
+) -> List<Download> {
   claim every id: Text {
     (any download in result { download.id == id }) == (pictures.has(id) and not frame.held.has(id))
   }
@@ -221,7 +232,12 @@ fn downloads_for(frame: Frame, pictures: Map<Text, Picture>) -> List<Download> {
     })
   }
 
-  downloads.sorted_by(download => pictures.get(download.id)?.surprise is none)
+  today = viewer.couple(state).routine_of(viewer.member_id).clock_at(minute_of(viewer.now)).date
+  downloads.sorted_by(download => {
+    candidate = candidate_for(viewer, frame, download.id, pictures[download.id])
+    age = candidate.fresh_since(viewer.now, today).map(since => viewer.now - since)
+    (not candidate.is_surprise, age else forever)
+  })
 }
 
 fn view(showing: Showing, pictures: Map<Text, Picture>) -> ShowingView {

@@ -95,8 +95,8 @@ fn shared_in(playlist: [ShowingView]) -> List<ShowingView> { playlist.filter(it 
 test "frames that check in at the same time get the same shared showings" {
   with_server(() => {
     home = new_home()
-    frames = [home.pair(home.ann), home.pair(home.bo)]
     held = List.filled_by(3, _ => home.upload(home.ann))
+    frames = [home.pair(home.ann), home.pair(home.bo)]
     for frame in frames { _ = send_report(frame, Report { held: [] }) }
 
     // Each frame has neglected a different picture, so on its own each would choose differently.
@@ -153,6 +153,6 @@ test "an anniversary can be set on upload, moved and cleared" {
       == at("2027-03-02T07:00")
 
     expect home.ann.client.patch(path, `{"anniversary":null}`).status() == 204
-    expect sync(frame).all(it => it.reason == :rotation)
+    expect sync(frame).all(it => it.reason == :new)
   })
 }

@@ -25,6 +25,7 @@ pub data Frame {
   misses: Map<Text, Misses> = Map(),         // by picture id
   playlist: Playlist = Playlist {},          // the last one that it was given
   checked_in_at: Minute = 0,                 // when it was given that
+  paired_at: Moment = Moment.epoch(),
 }
 
 pub Frame is store.Row { last_reported as "last_shown" }

@@ -39,7 +39,7 @@ fn pair(caller: SignedIn<Text>, request: Request, couple_id: Str) -> Response {
         }
       }
 
-      state.frames.put(viewer.frame_key(), Frame { caller_id: "key:{key.id}" })
+      state.frames.put(viewer.frame_key(), Frame { caller_id: "key:{key.id}", paired_at: tx.now })
       http.json(201, json.object().finish())
     },
     rights: :team(key_owner(couple_id, caller.id)),

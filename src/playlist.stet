@@ -7,7 +7,8 @@
 // So whichever frame first reaches a shared turn chooses its picture, and the other follows.
 import time
 import ./anniversary
-import ./hours { Minute, Routine }
+import ./freshness { Freshness }
+import ./hours { Minute, Routine, moment_of }
 
 pub const turn_minutes = 15
 
@@ -20,7 +21,7 @@ const playlist_turns = 1 + 24 * 60 / turn_minutes
 
 pub const never_shown: Minute = Int.min_value()
 
-pub type Reason = rotation | anniversary | surprise
+pub type Reason = rotation | anniversary | surprise | new | heart
 
 pub data Showing {
   start: Minute,
@@ -47,6 +48,7 @@ pub data Candidate {
   id: Text,
   is_surprise: Bool = false,  // revealed, and not yet tapped
   anniversary: time.Date? = none,
+  freshness: Freshness? = none,
   last_shown: Minute = never_shown,  // reported, or missed and counted
   last_reported: Minute = never_shown,
   is_on_other_frame: Bool = false,
@@ -60,8 +62,19 @@ fn Candidate.has_anniversary(self, today: time.Date) -> Bool {
   not @is_surprise and @anniversary is some(first) and anniversary.falls_on(first, today)
 }
 
-fn Candidate.reason(self, today: time.Date) -> Reason {
-  if @is_surprise { :surprise } else if @has_anniversary(today) { :anniversary } else { :rotation }
+// What a picture is to this frame at a moment that falls on `today`.
+fn Candidate.reason(self, moment: Moment, today: time.Date) -> Reason {
+  if @is_surprise { return :surprise }
+  if @has_anniversary(today) { return :anniversary }
+  match @freshness {
+    some(it) if it.lasts_at(moment) => if it.has_heart { :heart } else { :new }
+    else => :rotation
+  }
+}
+
+// When it last became fresh, if it's fresh at this moment.
+pub fn Candidate.fresh_since(self, moment: Moment, today: time.Date) -> Moment? {
+  if @reason(moment, today) is :new | :heart { @freshness?.since } else { none }
 }
 
 // The other partner's frame, with the last playlist that it collected.
@@ -245,9 +258,7 @@ fn Situation.choose_alone(self, start: Minute, rotation: Rotation) -> Size? {
   }
 
   current = @on_screen(start)
-  if current is some(i) and @candidates[i].reason(@routine.clock_at(start).date) != :rotation {
-    return current
-  }
+  if current is some(i) and @reason(i, start) is :surprise | :anniversary { return current }
 
   featured = if @do_anniversaries_give_way(start) {
     @due_among(start, rotation, it => it.is_surprise)
@@ -379,9 +390,11 @@ fn Situation.show(
   edit rotation: Rotation,
 ) -> Showing {
   rotation.here[chosen] = start
-  candidate = @candidates[chosen]
-  reason = candidate.reason(@routine.clock_at(start).date)
-  Showing { start, end, picture_id: candidate.id, reason }
+  Showing { start, end, picture_id: @candidates[chosen].id, reason: @reason(chosen, start) }
+}
+
+fn Situation.reason(self, position: Size, start: Minute) -> Reason {
+  @candidates[position].reason(moment_of(start), @routine.clock_at(start).date)
 }
 
 // ## Neglect
