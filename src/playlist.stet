@@ -250,8 +250,8 @@ fn Situation.choose_alone(self, start: Minute, rotation: Rotation) -> Size? {
   proved require @is_tracked_by(rotation)
 
   // In a turn that's still to come, only a featured picture goes ahead of one that has waited
-  // longer.
-  claim if start > @now and result is some(chosen) {
+  // longer, unless a fresh one is due.
+  claim if start > @now and @due_fresh(start, rotation) is none and result is some(chosen) {
     @candidates[chosen].is_surprise
       or @candidates[chosen].has_anniversary(@routine.clock_at(start).date)
       or every minute in rotation.here { rotation.here[chosen] <= minute }
@@ -266,7 +266,10 @@ fn Situation.choose_alone(self, start: Minute, rotation: Rotation) -> Size? {
     @featured(start, rotation)
   }
 
-  featured else current else @most_neglected(rotation, :this_frame, _ => true)
+  featured
+    else current
+    else @fresh_or_older(start, rotation)
+    else @most_neglected(rotation, :this_frame, _ => true)
 }
 
 // Surprises and anniversaries would take every turn between them. So while a surprise is waiting,
@@ -395,6 +398,52 @@ fn Situation.show(
 
 fn Situation.reason(self, position: Size, start: Minute) -> Reason {
   @candidates[position].reason(moment_of(start), @routine.clock_at(start).date)
+}
+
+// ## Fresh pictures
+
+const fresh_gap_minutes = 2 * 60
+
+// While a fresh picture is due, the fresh ones and the ordinary ones take turns.
+fn Situation.fresh_or_older(self, start: Minute, rotation: Rotation) -> Size? {
+  proved require @is_tracked_by(rotation)
+
+  due = try @due_fresh(start, rotation)
+  (moment, today) = (moment_of(start), @routine.clock_at(start).date)
+  older = @most_neglected(rotation, :this_frame, it => it.reason(moment, today) == :rotation)
+    else return due
+
+  var last_fresh = never_shown, last_ordinary = never_shown
+  for i, candidate in @candidates {
+    match candidate.reason(moment, today) {
+      :new | :heart => last_fresh = max(last_fresh, rotation.here[i])
+      :rotation => last_ordinary = max(last_ordinary, rotation.here[i])
+      :surprise | :anniversary => {}
+    }
+  }
+
+  if last_fresh > last_ordinary { older } else { due }
+}
+
+// The first fresh picture that's due for a showing at `start`, if that's still to come.
+fn Situation.due_fresh(self, start: Minute, rotation: Rotation) -> Size? {
+  proved require @is_tracked_by(rotation)
+
+  if start <= @now { return none }
+  (moment, today) = (moment_of(start), @routine.clock_at(start).date)
+  var newest: Size? = none, newest_since = Moment.epoch(), longest_waiting: Size? = none
+  for i, candidate in @candidates {
+    since = candidate.fresh_since(moment, today) else continue
+    shown = rotation.here[i]
+    if shown == never_shown or moment_of(shown) < since {
+      if newest is none or since > newest_since { (newest, newest_since) = (i, since) }
+    } else if shown <= start - fresh_gap_minutes {
+      if longest_waiting is some(other) and rotation.here[other] <= shown { continue }
+      longest_waiting = i
+    }
+  }
+
+  newest else longest_waiting
 }
 
 // ## Neglect

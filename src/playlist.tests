@@ -289,3 +289,47 @@ test "a surprise and an anniversary together leave one turn in eight for the oth
   expect in_london("2027-03-01T00:00", candidates).plan().first_ids(8)
     == ["x", "wedding", "x", "wedding", "x", "0", "x", "wedding"]
 }
+
+// ## Fresh pictures
+
+fn fresh(id: Str, since: Str = "2027-03-01T08:00") -> Candidate {
+  Candidate { id, freshness: Freshness { since: moment_of(utc(since)) } }
+}
+
+test "a fresh picture is due if it hasn't been shown since it became so, and then after two hours" {
+  (last_shown, expected) = each(("07:59", "09:15"), ("08:00", "10:00"), ("08:01", "10:15"))
+  candidates =
+    many_on_both() + [Candidate { ..fresh("x"), last_shown: utc("2027-03-01T{last_shown}") }]
+  expect in_london("2027-03-01T09:00", candidates).plan().for_reason(:new)[0].start
+    == utc("2027-03-01T{expected}")
+}
+
+test "those that haven't been shown go first, newest first, and then the longest waiting" {
+  candidates = held(["a"]) + [
+    Candidate { ..fresh("seen", "2027-03-01T04:00"), last_shown: utc("2027-03-01T06:00") },
+    Candidate { ..fresh("waited", "2027-03-01T03:00"), last_shown: utc("2027-03-01T05:00") },
+    fresh("older", "2027-03-01T01:00"),
+    fresh("newer", "2027-03-01T02:00"),
+    fresh("tied", "2027-03-01T02:00"),
+  ]
+
+  expect in_london("2027-03-01T09:00", candidates).plan().first_ids(10)
+    == ["a", "newer", "a", "tied", "a", "older", "a", "waited", "a", "seen"]
+}
+
+test "fresh pictures take every turn on a frame that has no ordinary one" {
+  candidates: List<Candidate> = [fresh("x", "2027-03-01T01:00"), fresh("y", "2027-03-01T02:00")]
+  expect in_london("2027-03-01T03:00", candidates).plan().first_ids(4) == ["y", "x", "y", "x"]
+}
+
+test "a fresh picture stays on the screen, unless a surprise or an anniversary arrives" {
+  previous = in_london("2027-03-01T08:59", held(["a"]) + [fresh("x")]).plan()
+  (arrival, expected) = each(
+    (fresh("y", "2027-03-01T09:01"), "x"),
+    (surprise("gift"), "gift"),
+    (wedding_on("2019-03-01"), "wedding"),
+  )
+
+  later = in_london("2027-03-01T09:02", held(["a"]) + [fresh("x"), arrival])
+  expect Situation { ..later, previous }.plan().first_ids(1) == [expected]
+}
