@@ -290,7 +290,8 @@ fn check_anniversaries(told: Instructions, device: Device, showable: List<Sent>)
   }
 }
 
-// What the frames really showed was the same whenever both partners were awake.
+// What the frames really showed was the same whenever both partners were awake, apart from the
+// last five minutes of a quarter, which each may give to its own new picture.
 fn World.check_screens_agreed(edit self) {
   for edit device in @devices { device.play_until(Clock.now()) }
   for side, device in @devices {
@@ -298,6 +299,7 @@ fn World.check_screens_agreed(edit self) {
     theirs = Set.of(other.history.map(it => (it.starts_at, it.picture_id)))
     expect device.history.any(it => it.shared)
     for showing in device.history {
+      if showing.reason == :new and showing.starts_at.seconds() % 900 == 600 { continue }
       if other.place.is_awake_for(showing.starts_at, showing.ends_at) {
         expect theirs.has((showing.starts_at, showing.picture_id))
       }

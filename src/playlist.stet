@@ -232,11 +232,7 @@ fn Situation.plan_turn(self, start: Minute, edit rotation: Rotation) -> List<Sho
     rotation.there[chosen] = max(rotation.there[chosen], start)
     joint = Showing { ..@show(chosen, start, end, edit rotation), is_shared }
     cut = end - aside_minutes
-    aside = @on_screen(cut)
-      else @featured(start, rotation)
-      else @overlooked_anniversary(other, start, rotation)
-      else @missed_anniversary(start, rotation)
-      else return [joint]
+    aside = @choose_aside(other, start, chosen, rotation) else return [joint]
     return [Showing { ..joint, end: cut }, @show(aside, cut, end, edit rotation)]
   }
 
@@ -244,7 +240,28 @@ fn Situation.plan_turn(self, start: Minute, edit rotation: Rotation) -> List<Sho
   [@show(chosen, start, end, edit rotation)]
 }
 
-// A featured picture may interrupt an ordinary one, so that a surprise needn't wait once it's
+// The picture for the last minutes of the shared turn at `start`, which begins with `joint`.
+fn Situation.choose_aside(
+  self,
+  other: OtherFrame,
+  start: Minute,
+  joint: Size,
+  rotation: Rotation,
+) -> Size? {
+  proved require @is_tracked_by(rotation)
+
+  cut = start + turn_minutes - aside_minutes
+  current = @on_screen(cut)
+  if current is some(i) and @reason(i, cut) is not :new | :heart { return current }
+
+  @featured(start, rotation)
+    else @overlooked_anniversary(other, start, rotation)
+    else @missed_anniversary(start, rotation)
+    else current
+    else @due_fresh(cut, rotation, except: joint)
+}
+
+// A featured picture may interrupt any other kind, so that a surprise needn't wait once it's
 // downloaded. Otherwise a check-in doesn't change the picture in the middle of a turn.
 fn Situation.choose_alone(self, start: Minute, rotation: Rotation) -> Size? {
   proved require @is_tracked_by(rotation)
@@ -426,13 +443,14 @@ fn Situation.fresh_or_older(self, start: Minute, rotation: Rotation) -> Size? {
 }
 
 // The first fresh picture that's due for a showing at `start`, if that's still to come.
-fn Situation.due_fresh(self, start: Minute, rotation: Rotation) -> Size? {
+fn Situation.due_fresh(self, start: Minute, rotation: Rotation, except: Size? = none) -> Size? {
   proved require @is_tracked_by(rotation)
 
   if start <= @now { return none }
   (moment, today) = (moment_of(start), @routine.clock_at(start).date)
   var newest: Size? = none, newest_since = Moment.epoch(), longest_waiting: Size? = none
   for i, candidate in @candidates {
+    if i == except { continue }
     since = candidate.fresh_since(moment, today) else continue
     shown = rotation.here[i]
     if shown == never_shown or moment_of(shown) < since {

@@ -333,3 +333,22 @@ test "a fresh picture stays on the screen, unless a surprise or an anniversary a
   later = in_london("2027-03-01T09:02", held(["a"]) + [fresh("x"), arrival])
   expect Situation { ..later, previous }.plan().first_ids(1) == [expected]
 }
+
+test "a fresh aside stays on the screen, unless a surprise or an anniversary arrives" {
+  candidates = many_on_both() + [fresh("x")]
+  previous = in_london("2027-03-01T09:00", candidates).with_tokyo().plan()
+  (arrival, expected) = each(
+    (fresh("y", "2027-03-01T09:11"), "x"),
+    (surprise("gift"), "gift"),
+    (wedding_on("2019-03-01"), "wedding"),
+  )
+
+  later = Situation { ..in_london("2027-03-01T09:12", candidates + [arrival]), previous }
+  expect later.with_tokyo().plan().first_ids(2) == ["0", expected]
+}
+
+test "a fresh picture gets only an aside that's still to begin" {
+  (now, expected) = each(("09:09", "09:10"), ("09:10", "09:25"))
+  playlist = in_london("2027-03-01T{now}", many_on_both() + [fresh("x")]).with_tokyo().plan()
+  expect playlist.for_reason(:new)[0].start == utc("2027-03-01T{expected}")
+}
