@@ -7,6 +7,7 @@ import server/scenarios { TestClient, day, move_clock, power_loss }
 import ./check_ins { Instructions, Report, ShowingView }
 import ./frame { PastShowing }
 import ./helpers { Home, Member, log_in, new_home, send_report, with_server }
+import ./pictures { Mark }
 import ./places { Place, WallClock, instant, start_of_minute }
 
 with scenarios
@@ -23,7 +24,16 @@ const aunt = 2
 // A surprise that hasn't been tapped. `chosen` is the instant that its sender meant.
 type Gift { recipient: Side, clock: WallClock, chosen: Moment, reveal_at: Moment }
 
-type Sent { id: Text, sender: Who, anniversary: time.Date?, gift: Gift? = none }
+type Heart { side: Side, at: Moment }
+
+type Sent {
+  id: Text,
+  sender: Who,
+  at: Moment,
+  anniversary: time.Date?,
+  gift: Gift? = none,
+  hearts: List<Heart> = [],
+}
 
 fn Sent.is_for_frame(self, side: Side, now: Moment) -> Bool {
   gift = @gift else return true
@@ -37,12 +47,28 @@ fn Sent.is_listed_for(self, who: Who, now: Moment) -> Bool {
 type Device {
   place: Place,
   client: TestClient,
+  paired_at: Moment,
+  reported: Map<Text, Moment> = Map(),  // the latest showing of each picture
   held: List<Text> = [],
   reported_held: List<Text> = [],
   told: Instructions? = none,           // the last reply that it was sent, even if that was lost
   to_show: List<ShowingView> = [],      // what's left of the last playlist that reached it
   history: List<ShowingView> = [],      // what it has finished showing
   unconfirmed: List<PastShowing> = [],  // It reports these until it gets a reply.
+}
+
+// When it last became fresh on this side's frame, if it's fresh there at this moment.
+fn Sent.fresh_since(self, side: Side, device: Device, moment: Moment) -> Moment? {
+  if @gift is not none
+      or @hearts.any(it => it.side == side)
+      or @anniversary == device.place.clock_at(moment).date() {
+    return none
+  }
+
+  sent_by_other: List<Moment> = if @sender == side { [] } else { [@at] }
+  (sent_by_other + @hearts.map(it => it.at))
+    .filter(it => it > device.paired_at and moment < it + 72h)
+    .max()
 }
 
 type World {
@@ -65,7 +91,12 @@ fn World.new(places: [Place], start: Str) -> World {
   }
 
   for side, place in places {
-    world.devices.push(Device { place, client: home.pair(world.people[side]) })
+    world.devices.push(Device {
+      place,
+      paired_at: Clock.now(),
+      client: home.pair(world.people[side]),
+    })
+
     world.move(side, place)
   }
 
@@ -74,7 +105,8 @@ fn World.new(places: [Place], start: Str) -> World {
 
 fn World.send(edit self, sender: Who, anniversary: time.Date? = none) {
   query = if anniversary is some(date) { "anniversary={date}" } else { "" }
-  @album.push(Sent { id: @home.upload(@people[sender], query), sender, anniversary })
+  id = @home.upload(@people[sender], query)
+  @album.push(Sent { id, sender, at: Clock.now(), anniversary })
 }
 
 // Returns none if a surprise like this has to be refused.
@@ -106,7 +138,7 @@ fn World.send_surprise(edit self, sender: Who, named: Side? = none, clock: WallC
   gift = expected else return
   expect reply.text_at("surprise.recipient_id") == @people[gift.recipient].id
   expect time.parse(reply.text_at("surprise.reveal_at")) == gift.reveal_at
-  @album.push(Sent { id: reply.text_at("id"), sender, anniversary: none, gift })
+  @album.push(Sent { id: reply.text_at("id"), sender, at: Clock.now(), anniversary: none, gift })
 }
 
 // They may try this on a picture that they can't see.
@@ -139,7 +171,8 @@ fn World.move(edit self, side: Side, place: Place) {
 }
 
 fn World.replace_frame(edit self, side: Side) {
-  @devices[side] = Device { place: @devices[side].place, client: @home.pair(@people[side]) }
+  (place, paired_at) = (@devices[side].place, Clock.now())
+  @devices[side] = Device { place, paired_at, client: @home.pair(@people[side]) }
 }
 
 fn Device.play_until(edit self, now: Moment) {
@@ -165,11 +198,18 @@ fn World.check_in(edit self, side: Side, tapped: List<Text> = [], loses_reply: B
   var device = @devices[side]
   now = Clock.now()
   device.play_until(now)
-  for edit sent in @album {
-    if tapped.has(sent.id) and sent.is_for_frame(side, now) { sent.gift = none }
+  told = send_report(device.client, Report { held: device.held, shown: device.unconfirmed, tapped })
+  for showing in device.unconfirmed {
+    latest = device.reported.get(showing.picture_id) else showing.at
+    device.reported[showing.picture_id] = max(latest, showing.at)
   }
 
-  told = send_report(device.client, Report { held: device.held, shown: device.unconfirmed, tapped })
+  for edit sent in @album {
+    if not (tapped.has(sent.id) and sent.is_for_frame(side, now)) { continue }
+    sent.gift = none
+    if sent.hearts.all(it => it.side != side) { sent.hearts.push(Heart { side, at: told.now }) }
+  }
+
   allowed = @album.filter(it => it.is_for_frame(side, now))
   showable = allowed.filter(it => device.held.has(it.id))
   device.reported_held = showable.map(it => it.id)
@@ -178,6 +218,7 @@ fn World.check_in(edit self, side: Side, tapped: List<Text> = [], loses_reply: B
   check_quarters(told, device, @devices[1 - side])
   check_surprises(told, showable.filter(it => it.gift is not none).map(it => it.id))
   check_anniversaries(told, device, showable)
+  check_freshness(told, side, device, allowed)
 
   if not loses_reply { device.obey(told) }
   device.told = told
@@ -189,8 +230,20 @@ fn World.check_in(edit self, side: Side, tapped: List<Text> = [], loses_reply: B
 fn World.check_listings(self) {
   now = Clock.now()
   for who, person in @people {
-    expected = @album.filter(it => it.is_listed_for(who, now)).map(it => it.id)
-    expect @home.listed_for(person).sorted() == expected.sorted()
+    (expected, listing) = (@album.filter(it => it.is_listed_for(who, now)), @home.listing(person))
+    expect listing.map(it => it.id).sorted() == expected.map(it => it.id).sorted()
+    for sent in expected {
+      listed = listing.first_where(it => it.id == sent.id) else panic("it's listed")
+      expect listed.hearts
+        == sent.hearts.map(it => Mark { partner_id: @people[it.side].id, at: it.at })
+
+      shown = [0, 1].filter_map(side => {
+        Mark { partner_id: @people[side].id, at: try @devices[side].reported.get(sent.id) }
+      })
+
+      expect listed.last_shown.map(it => it.at) == shown.map(it => it.at).sorted()
+      expect shown.all(it => listed.last_shown.has(it))
+    }
   }
 }
 
@@ -288,6 +341,25 @@ fn check_anniversaries(told: Instructions, device: Device, showable: List<Sent>)
     come_up = Set.of((earlier + planned).map(it => it.picture_id)).intersection(due)
     expect come_up.size >= min(due.size, places_owed)
   }
+}
+
+// `allowed` has the pictures that the frame may see, oldest first.
+fn check_freshness(told: Instructions, side: Side, device: Device, allowed: List<Sent>) {
+  for showing in told.playlist {
+    sent = allowed.first_where(it => it.id == showing.picture_id) else panic("it's allowed")
+    is_fresh = sent.fresh_since(side, device, showing.starts_at) is not none
+    expect (showing.reason == :new) == (is_fresh and sent.hearts.is_empty())
+    expect (showing.reason == :heart) == (is_fresh and not sent.hearts.is_empty())
+  }
+
+  wanted = allowed.filter(it => not device.held.has(it.id))
+  fresh = wanted
+    .filter_map(it => (told.now - try it.fresh_since(side, device, told.now), it.id))
+    .sorted_by(it => it.0)
+    .map(it => it.1)
+  gifts = wanted.filter(it => it.gift is not none).map(it => it.id)
+  rest = wanted.map(it => it.id).filter(id => not (gifts + fresh).has(id))
+  expect told.download.map(it => it.id) == gifts + fresh + rest
 }
 
 // What the frames really showed was the same whenever both partners were awake, apart from the
