@@ -2,6 +2,7 @@
 
 ## Open questions about the spec
 - **What's the `reason` of a showing whose picture becomes fresh while it's on the screen?** The ticket judges freshness at a showing's start, but its case 5 gives `heart` to P1, which began at 09:00 and got its heart at 09:05. The program follows the case, so the reason changes at once. That showing still began too early to keep the picture from being due.
+- **May an older picture keep a frame's only unshared quarter?** The ticket gives it to a due picture. But if one partner wakes just a quarter of an hour before the other, a picture that only their frame holds then never comes round while others keep arriving, which breaks rules 5 and 11. So it keeps that quarter (see Fresh pictures), and the fresh one has its five minutes in shared hours.
 
 ## Rules that must always hold
 1. When my frame is told that a showing is shared, both frames hold that picture, and it starts at the same instant on each.
@@ -61,6 +62,7 @@
 - Any showing of a fresh picture has the reason `heart` if my partner has given it one, and otherwise `new`.
 - A fresh picture that the frame holds is *due* if no showing of it has begun there since it last became fresh, or if the latest began at least two hours before. The first kind goes first, most recently fresh first, and then the one that has waited longest. In a tie, the one that was sent first wins. Showings count as they do for rotation.
 - Outside shared hours, each quarter that surprises and anniversaries leave goes to the first due picture. But if a fresh picture has been shown there later than every *ordinary* one (neither fresh, surprise nor today's anniversary), it goes to the ordinary one that has waited longest. Only pictures that the frame holds are compared.
+- That ordinary picture also gets the quarter if the other frame lacks it, the frames have other pictures to share, and it's the only quarter that's left in that stretch outside shared hours. Otherwise it might never come round.
 - In shared hours, the first due picture other than that quarter's shared one gets the last five minutes, unless a surprise or an anniversary does.
 - Only showings still to begin are given to due pictures. One that's on the screen stays, but a surprise or an anniversary may interrupt it.
 - `download` lists surprises, then fresh pictures, most recently fresh first, then the rest, oldest first.

@@ -289,10 +289,12 @@ fn Situation.choose_alone(self, start: Minute, rotation: Rotation) -> Size? {
     else @most_neglected(rotation, :this_frame, _ => true)
 }
 
+const give_way_minutes = 2 * 60
+
 // Surprises and anniversaries would take every turn between them. So while a surprise is waiting,
 // anniversaries sit out the first half hour of every two hours.
 fn Situation.do_anniversaries_give_way(self, start: Minute) -> Bool {
-  start.floor_mod(120) < 30 and @candidates.any(it => it.is_surprise)
+  start.floor_mod(give_way_minutes) < 30 and @candidates.any(it => it.is_surprise)
 }
 
 // The picture that's owed a place in the turn at `start`, ahead of the ordinary rotation.
@@ -439,7 +441,30 @@ fn Situation.fresh_or_older(self, start: Minute, rotation: Rotation) -> Size? {
     }
   }
 
-  if last_fresh > last_ordinary { older } else { due }
+  if last_fresh > last_ordinary or @is_only_turn_for(older, start) { older } else { due }
+}
+
+// A picture that the other frame lacks can't come round in shared hours. If this frame has so
+// little time to itself that only one turn is free, fresh pictures could take that every day.
+fn Situation.is_only_turn_for(self, older: Size, start: Minute) -> Bool {
+  other = @other else return false
+  if @candidates[older].is_on_other_frame or not @candidates.any(it => it.can_be_shared()) {
+    return false
+  }
+
+  today = @routine.clock_at(start).date
+  has_surprise = @candidates.any(it => it.is_surprise)
+  has_anniversary = @candidates.any(it => it.has_anniversary(today))
+  between_free_turns = match (has_surprise, has_anniversary) {
+    (false, false) => turn_minutes
+    (true, false) | (false, true) => 2 * turn_minutes
+    (true, true) => give_way_minutes
+  }
+
+  [start - between_free_turns, start + between_free_turns].all(turn => {
+    not @routine.is_awake_throughout(turn, turn + turn_minutes)
+      or other.routine.is_awake_throughout(turn, turn + turn_minutes)
+  })
 }
 
 // The first fresh picture that's due for a showing at `start`, if that's still to come.

@@ -352,3 +352,13 @@ test "a fresh picture gets only an aside that's still to begin" {
   playlist = in_london("2027-03-01T{now}", many_on_both() + [fresh("x")]).with_tokyo().plan()
   expect playlist.for_reason(:new)[0].start == utc("2027-03-01T{expected}")
 }
+
+test "a fresh picture leaves a lone turn to one that the other frame lacks, and to no other" {
+  (wakes_at, is_on_other_frame) = (each("07:15", "07:30"), each(false, true))
+  other = OtherFrame { routine: routine_in("Europe/London", "23:00", wakes_at) }
+  candidates = [Candidate { id: "old", is_on_other_frame }] + on_both(["a"]) + [fresh("x")]
+  playlist = Situation { ..in_london("2027-03-02T03:00", candidates), other }.plan()
+  expect playlist.first_ids(1)
+    == if wakes_at == "07:15" and not is_on_other_frame { ["old"] } else { ["x"] }
+  expect playlist.for_reason(:new)[0].start <= utc("2027-03-02T07:25")
+}
