@@ -11,10 +11,12 @@ data Login is Json { name: Text, password: Text }
 data Joined is Json { token: Text }
 data Paired is Json { key: Text }
 data Row is Json { id: Text }
-data Pictures is Json { pictures: List<Row> }
+data Mark is Json { partner_id: Text, at: Moment }
+data Picture is Json { hearts: List<Mark>, last_shown: List<Mark> }
+data Pictures is Json { pictures: List<Picture> }
 data Shown is Json { picture_id: Text, at: Moment }
-data Report is Json { held: List<Text>, shown: List<Shown> }
-data Showing is Json { starts_at: Moment, picture_id: Text, shared: Bool }
+data Report is Json { held: List<Text>, shown: List<Shown>, tapped: List<Text> }
+data Showing is Json { starts_at: Moment, picture_id: Text, shared: Bool, reason: Text }
 data Instructions is Json { download: List<Row>, playlist: List<Showing> }
 
 const largest_picture = 20 << 20
@@ -53,32 +55,80 @@ fn png(size: Size) -> List<u8> {
   file
 }
 
-// Every picture has today's anniversary and the longest caption.
-fn upload(sender: web.Client, couple_id: Str, size: Size) -> Text {
-  (today, caption) = (time.date(Clock.now() + 9h), "🌅".repeat(200))
+// Every picture has the longest caption. With today's anniversary, it isn't fresh.
+fn upload(sender: web.Client, couple_id: Str, size: Size, has_anniversary: Bool = true) -> Text {
+  anniversary: Text = if has_anniversary { "{time.date(Clock.now() + 9h)}" } else { "" }
+  caption = "🌅".repeat(200)
   sender.post(
-    "/couples/{couple_id}/pictures?anniversary={today}&caption={caption}",
+    "/couples/{couple_id}/pictures?anniversary={anniversary}&caption={caption}",
     :bytes("image/png", png(size)),
   ).parse_json<Row>().id
 }
 
-fn check_in(frame: web.Client, held: List<Text>) -> Instructions {
+fn check_in(frame: web.Client, held: List<Text>, tapped: List<Text> = []) -> Instructions {
   shown = held.map(picture_id => Shown { picture_id, at: Clock.now() - 24h })
   began = Clock.monotonic()
-  told = frame.post_json<Instructions>("/frame/check-in", json.encode(Report { held, shown }))
-  Log.line("a check-in with {held.size} pictures took {Clock.monotonic() - began}")
+  told =
+    frame.post_json<Instructions>("/frame/check-in", json.encode(Report { held, shown, tapped }))
+  took = Clock.monotonic() - began
+  Log.line("a check-in with {held.size} pictures and {tapped.size} taps took {took}")
   told
 }
 
-fn main() {
-  var server = start()
-  (ann, bo) = (sign_up("ann"), sign_up("bo"))
+// These have no reason, since a picture can be fresh on just one frame.
+fn shared_showings(told: Instructions) -> List<(Moment, Text)> {
+  told.playlist.filter(it => it.shared).map(it => (it.starts_at, it.picture_id))
+}
+
+fn list(member: web.Client, couple_id: Str) -> List<Picture> {
+  began = Clock.monotonic()
+  pictures = member.get_json<Pictures>("/couples/{couple_id}/pictures").pictures
+  Log.line("a listing of {pictures.size} pictures took {Clock.monotonic() - began}")
+  pictures
+}
+
+// Returns the couple's id, and each partner's frame.
+fn make_couple(ann: web.Client, bo: web.Client) -> (Text, web.Client, web.Client) {
   id = ann.post_json<Row>("/couples", hours).id
   _ = ann.post("/couples/{id}/invitations", :json(`{"name":"bo","role":"partner"}`))
   _ = bo.post("/couples/{id}/accept", :json(hours))
   anns = client(ann.post_json<Paired>("/couples/{id}/frame", `{}`).key)
   bos = client(bo.post_json<Paired>("/couples/{id}/frame", `{}`).key)
+  (id, anns, bos)
+}
 
+// A full collection is fresh on Ann's frame. Then it all gets both hearts, and Bo takes his away.
+fn try_fresh_collection(ann: web.Client, bo: web.Client) {
+  (id, anns, bos) = make_couple(ann, bo)
+  _ = tasks.map_index(uploads_at_once, first => {
+    for _ in first..full_collection by uploads_at_once {
+      _ = upload(bo, id, 100, has_anniversary: false)
+    }
+  })
+
+  held = check_in(anns, []).download.map(row => row.id)
+  check(check_in(anns, held).playlist.all(it => it.reason == "new"), "a picture isn't new")
+  _ = check_in(bos, held, tapped: held)
+  check(check_in(anns, held).playlist.all(it => it.reason == "heart"), "a heart isn't shown")
+  _ = check_in(anns, held, tapped: held)
+  check(
+    list(ann, id).count(it => it.hearts.size == 2 and it.last_shown.size == 2) == full_collection,
+    "a heart or a showing isn't listed",
+  )
+
+  bo_id = list(ann, id)[0].hearts[0].partner_id
+  began = Clock.monotonic()
+  _ = bo.request("/couples/{id}/people/{bo_id}", web.Request { method: "DELETE" })
+  Log.line("leaving took {Clock.monotonic() - began}")
+  check(list(ann, id).all(it => it.hearts.size == 1), "a heart outlasts its partner")
+}
+
+fn main() {
+  var server = start()
+  (ann, bo) = (sign_up("ann"), sign_up("bo"))
+  try_fresh_collection(ann, bo)
+
+  (id, anns, bos) = make_couple(ann, bo)
   large = upload(ann, id, largest_picture)
   _ = tasks.map_index(uploads_at_once, first => {
     for _ in first + 1..full_collection by uploads_at_once { _ = upload(bo, id, 100) }
@@ -86,12 +136,9 @@ fn main() {
 
   held = check_in(anns, []).download.map(row => row.id)
   check(held.size == full_collection, "a picture isn't offered")
-  check(
-    ann.get_json<Pictures>("/couples/{id}/pictures").pictures.size == held.size,
-    "a picture isn't listed",
-  )
+  check(list(ann, id).size == held.size, "a picture isn't listed")
   _ = check_in(bos, held)
-  promised = check_in(anns, held).playlist.filter(showing => showing.shared)
+  promised = shared_showings(check_in(anns, held))
 
   // The pictures and the playlists are really on the disk.
   _ = exec.stop(server, :kill, 0s)
@@ -100,7 +147,7 @@ fn main() {
   check(fetched.body == png(largest_picture), "the large picture is damaged")
 
   // A turn may have ended since the promise.
-  kept = check_in(bos, held).playlist
+  kept = shared_showings(check_in(bos, held))
   check(
     promised.size >= 87 and promised[2..].all(showing => kept.has(showing)),
     "the frames are out of step",
