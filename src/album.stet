@@ -245,6 +245,9 @@ pub fn Album.follow_recipient(edit self, viewer: Viewer, routine: Routine) {
     }
 
     invariant every i in 0..done { @has_followed(old self, rows[i].0, viewer, routine) }
+    invariant every other: (Text, Text) {
+      identical(@pictures.row(other)?.hearts, (old @pictures).row(other)?.hearts)
+    }
 
     var surprise = picture.surprise else continue
     if surprise.recipient_id != viewer.member_id { continue }
@@ -271,6 +274,10 @@ spec fn Album.has_followed(
 
 // When someone leaves, the surprises for them go, and so do any from them that are still hidden.
 pub fn Album.withdraw_surprises(edit self, couple_id: Str, member_id: Str, now: Moment) {
+  claim every key: (Text, Text) {
+    @pictures.row(key) is none or identical(@pictures.row(key), (old @pictures).row(key))
+  }
+
   for (key, picture) in @pictures.all().under(couple_id).to_list() {
     surprise = picture.surprise else continue
     is_hidden_gift = picture.sender_id == member_id and not surprise.is_revealed(now)
@@ -280,12 +287,39 @@ pub fn Album.withdraw_surprises(edit self, couple_id: Str, member_id: Str, now: 
 
 // A partner's hearts go when they leave.
 pub fn Album.withdraw_hearts(edit self, couple_id: Str, partner_id: Str) {
-  for (key, picture) in @pictures.all().under(couple_id).to_list() {
-    if not picture.hearts.has(partner_id) { continue }
-    @pictures.put(key, Picture {
-      ..picture,
-      hearts: picture.hearts.filter((id, _) => id != partner_id),
-    })
+  claim every id: Text { @stored(couple_id, id)?.hearts.has(partner_id) != true }
+  claim every key: (Text, Text) {
+    is_after_leaving(@pictures.row(key), (old @pictures).row(key), key.0 == couple_id, partner_id)
+  }
+
+  keys = @pictures.all().under(couple_id).keys()
+  prove every id: Text {
+    if @stored(couple_id, id) is not none { keys.has((couple_id, id)) }
+  }
+
+  for done, key in keys {
+    invariant every i in 0..done { @pictures.row(keys[i])?.hearts.has(partner_id) != true }
+    invariant every it: (Text, Text) {
+      is_after_leaving(@pictures.row(it), (old @pictures).row(it), it.0 == couple_id, partner_id)
+    }
+
+    var picture = @pictures.get(key) else panic("no picture is removed here")
+    if picture.hearts.swap_remove(partner_id) is not none { @pictures.put(key, picture) }
+  }
+}
+
+// Whether `row` is the row that was there, but for a heart that it may have lost in that couple.
+spec fn is_after_leaving(
+  row: Picture?,
+  old_row: Picture?,
+  is_theirs: Bool,
+  leaver_id: Text,
+) -> Bool {
+  was = old_row else return row is none
+  picture = row else return false
+  identical(picture, Picture { ..was, hearts: picture.hearts }) and every id: Text {
+    picture.hearts.get(id) == was.hearts.get(id)
+      or (is_theirs and id == leaver_id and not picture.hearts.has(id))
   }
 }
 
@@ -338,17 +372,21 @@ pub fn Album.has_new_hearts_only_from(
   @pictures.all_changes(before.pictures, ((couple_id, _), old_picture, new_picture) => {
     picture = new_picture else return true
     was = old_picture else return picture.hearts.is_empty()
-    picture.hearts.all((partner_id, at) => {
-      is_out_of_sight =
-        was.surprise is some(it) and (it.recipient_id != partner_id or now < it.reveal_at)
-      was.hearts.has(partner_id)
-        or (frame_key is some(key)
-          and key.0 == couple_id
-          and key.1 == partner_id
-          and at == now
-          and not is_out_of_sight)
-    })
+    giver_id = if frame_key?.0 == couple_id { frame_key?.1 } else { none }
+    picture.has_new_hearts_only_from(was, giver_id, now)
   })
+}
+
+fn Picture.has_new_hearts_only_from(self, was: Picture, giver_id: Text?, now: Moment) -> Bool {
+  claim if every id: Text { was.hearts.has(id) or not @hearts.has(id) } { result }
+
+  is_in_sight =
+    not (was.surprise is some(it) and (it.recipient_id != giver_id or now < it.reveal_at))
+  for id, at in @hearts {
+    if not (was.hearts.has(id) or (id == giver_id and at == now and is_in_sight)) { return false }
+  }
+
+  true
 }
 
 // Whether every picture that remains has the hearts that it had `before`, with the same dates,
