@@ -60,7 +60,7 @@
 - A picture in the collection is *fresh* on my frame for 72 hours from when someone else sent it, or from when my partner gave it a heart, whichever is later. Only what happened after my frame was paired counts, and a frame from before there were hearts was paired long ago.
 - Once it has my heart, it's never fresh for me. A waiting surprise isn't fresh, and nor is a picture on its anniversary. The 72 hours and the date are judged at each showing's start, and for `download`, at the check-in.
 - Any showing of a fresh picture has the reason `heart` if my partner has given it one, and otherwise `new`.
-- A fresh picture that the frame holds is *due* if no showing of it has begun there since it last became fresh, or if the latest began at least two hours before. The first kind goes first, most recently fresh first, and then the one that has waited longest. In a tie, the one that was sent first wins. Showings count as they do for rotation.
+- A fresh picture that the frame holds is *due* if no showing of it has begun there since it last became fresh, or if the latest began at least two hours before. The first kind goes first, most recently fresh first, and then the one that has waited longest. In a tie, as between hearts from one check-in, the one that was sent first wins. Showings count as they do for rotation.
 - Outside shared hours, each quarter that surprises and anniversaries leave goes to the first due picture. But if a fresh picture has been shown there later than every *ordinary* one (neither fresh, surprise nor today's anniversary), it goes to the ordinary one that has waited longest. Only pictures that the frame holds are compared.
 - That ordinary picture also gets the quarter if the other frame lacks it, the frames have other pictures to share, and it's the only quarter that's left in that stretch outside shared hours. Otherwise it might never come round.
 - In shared hours, the first due picture other than that quarter's shared one gets the last five minutes, unless a surprise or an anniversary does.
