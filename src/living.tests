@@ -106,7 +106,8 @@ fn World.new(places: [Place], start: Str) -> World {
 fn World.send(edit self, sender: Who, anniversary: time.Date? = none) {
   query = if anniversary is some(date) { "anniversary={date}" } else { "" }
   id = @home.upload(@people[sender], query)
-  @album.push(Sent { id, sender, at: Clock.now(), anniversary })
+  at = @home.described_to(@people[sender], id).added_at
+  @album.push(Sent { id, sender, at, anniversary })
 }
 
 // Returns none if a surprise like this has to be refused.
@@ -138,7 +139,8 @@ fn World.send_surprise(edit self, sender: Who, named: Side? = none, clock: WallC
   gift = expected else return
   expect reply.text_at("surprise.recipient_id") == @people[gift.recipient].id
   expect time.parse(reply.text_at("surprise.reveal_at")) == gift.reveal_at
-  @album.push(Sent { id: reply.text_at("id"), sender, at: Clock.now(), anniversary: none, gift })
+  at = time.parse(reply.text_at("added_at")) else panic("that's a time")
+  @album.push(Sent { id: reply.text_at("id"), sender, at, anniversary: none, gift })
 }
 
 // They may try this on a picture that they can't see.
