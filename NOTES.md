@@ -1,8 +1,8 @@
 # Notes
 
 ## Open questions about the spec
-- **What's the `reason` of a showing whose picture becomes fresh while it's on the screen?** The ticket judges freshness at a showing's start, but its case 5 gives `heart` to P1, which began at 09:00 and got its heart at 09:05. The program follows the case, so the reason changes at once. That showing still began too early to keep the picture from being due.
-- **May an older picture keep a frame's only unshared quarter?** The ticket gives it to a due picture. But if one partner wakes just a quarter of an hour before the other, a picture that only their frame holds then never comes round while others keep arriving, which breaks rules 5 and 11. So it keeps that quarter (see Fresh pictures), and the fresh one has its five minutes in shared hours.
+- **Should a hidden surprise match someone else's upload?** The ticket says so, but the 200 would tell them of it, which breaks rule 3. So before its reveal time it matches only its sender's uploads, and anyone else's goes into the collection. That includes the other partner and relatives, who have never been able to tell that there's a surprise either. If rule 3 is only for the recipient, theirs could be repeats.
+- **What should a repeat of a picture that its sender can't see get?** The ticket would describe it to them and let them caption it, which for a relative breaks rule 6. A second copy would break rule 13. So it gets 200 with `{}`, and changes nothing. They do learn that the couple has that very file. The same goes for a revealed surprise that's neither from them nor for them.
 
 ## Rules that must always hold
 1. When my frame is told that a showing is shared, both frames hold that picture, and it starts at the same instant on each.
@@ -17,6 +17,8 @@
 10. A picture has my heart only if my own frame tapped it when it could see it, and reporting a tap again changes nothing.
 11. However many pictures are fresh, our frames stay in step, surprises and anniversaries keep their turns, and the older pictures keep coming round.
 12. Hearts, `last_shown` and fresh showings tell nobody of a hidden surprise that's for them.
+13. Sending the same file to the collection twice adds one picture at most, even if both arrive at once.
+14. A repeat changes nothing but a missing caption or anniversary.
 
 ## Other rules
 ### Playlists
@@ -50,6 +52,12 @@
 - A reveal time that the clocks skip comes as late as it would have without the jump. One that they repeat comes the first time. A date alone means its midnight.
 - Only `&` separates an upload's fields. So in `caption=Hi;local_time=…`, the time is part of the caption.
 
+### Repeats
+- An upload to the collection is a *repeat* if the couple has a picture with exactly its bytes, whoever sent that, in the collection or waiting as a surprise. Someone else's hidden surprise doesn't count, and nor does a deleted picture.
+- It repeats the oldest match that its sender may see, or in a tie, the one that's listed first.
+- It supplies a caption or an anniversary that the picture lacks, even one that was removed on purpose. A caption of only spaces counts as none.
+- Leaving a surprise is never a repeat, and once it's tapped it's a picture of its own. Copies that are already stored stay.
+
 ### Hearts and listings
 - A tap on a picture that the frame may see gives it that partner's heart, dated at the check-in that first reports it. So does the tap that opens a surprise. The frame needn't still hold the picture. Any other tap does nothing.
 - A partner gives a picture one heart at most. Hearts outlast a frame, but go when their partner leaves the couple, and don't return if they rejoin.
@@ -59,10 +67,10 @@
 ### Fresh pictures
 - A picture in the collection is *fresh* on my frame for 72 hours from when someone else sent it, or from when my partner gave it a heart, whichever is later. Only what happened after my frame was paired counts, and a frame from before there were hearts was paired long ago.
 - Once it has my heart, it's never fresh for me. A waiting surprise isn't fresh, and nor is a picture on its anniversary. The 72 hours and the date are judged at each showing's start, and for `download`, at the check-in.
-- Any showing of a fresh picture has the reason `heart` if my partner has given it one, and otherwise `new`.
+- Any showing of a fresh picture has the reason `heart` if my partner has given it one, and otherwise `new`. A showing's reason changes as soon as its picture becomes fresh, even if it's on the screen, but it began too early to keep the picture from being due.
 - A fresh picture that the frame holds is *due* if no showing of it has begun there since it last became fresh, or if the latest began at least two hours before. The first kind goes first, most recently fresh first, and then the one that has waited longest. In a tie, as between hearts from one check-in, the one that was sent first wins. Showings count as they do for rotation.
 - Outside shared hours, each quarter that surprises and anniversaries leave goes to the first due picture. But if a fresh picture has been shown there later than every *ordinary* one (neither fresh, surprise nor today's anniversary), it goes to the ordinary one that has waited longest. Only pictures that the frame holds are compared.
-- That ordinary picture also gets the quarter if the other frame lacks it, the frames have other pictures to share, and it's the only quarter that's left in that stretch outside shared hours. Otherwise it might never come round.
+- A picture that the other frame lacks keeps the only unshared quarter. That is, the ordinary picture that has waited longest goes before a due one if the other frame lacks it, the frames have other pictures to share, and it's the only quarter that's left in that stretch outside shared hours. Otherwise it might never come round.
 - In shared hours, the first due picture other than that quarter's shared one gets the last five minutes, unless a surprise or an anniversary does.
 - Only showings still to begin are given to due pictures. One that's on the screen stays, but a surprise or an anniversary may interrupt it.
 - `download` lists surprises, then fresh pictures, most recently fresh first, then the rest, oldest first.
@@ -79,5 +87,5 @@
 
 ### Limits
 - A picture may have 20 MiB, and a caption 200 characters. Each sender may store 10 GiB in each couple.
-- A collection takes no more uploads at 5,000 pictures. Each sender may have 50 surprises waiting in a couple.
+- A collection takes no more uploads at 5,000 pictures, but a repeat still gets its 200. Each sender may have 50 surprises waiting in a couple.
 - A couple may have 100 people and invitations, and a member may belong to 50 couples.
