@@ -149,10 +149,11 @@ fn Member.repeating(self) -> Member {
 test "a stranger who invites Ann and thinks better of it doesn't spoil her retry" {
   with_server(() => {
     (home, other) = (new_home(), new_home("other-"))
-    id = home.upload(home.ann.repeating())
+    id = home.send(home.ann.repeating(), png()).text_at("id")
     expect send_invitation(other.ann.client, other.path, "ann", "relative").status() == 201
     expect other.remove(by: other.ann, whom: home.ann) == 204
-    expect home.upload(home.ann.repeating()) == id
+    retried = home.send(home.ann.repeating(), png())
+    expect retried.status() == 201 and retried.text_at("id") == id
   })
 }
 

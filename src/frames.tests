@@ -13,7 +13,7 @@ fn report_held(frame: TestClient, held: List<Text>) -> Reply {
 test "a frame is told what to download and what to discard" {
   with_server(() => {
     home = new_home()
-    (frame, id) = (home.pair(home.ann), home.upload(home.bo))
+    (frame, id) = (home.pair(home.ann), home.send(home.bo, png()).text_at("id"))
     first = report_held(frame, [])
     expect first.text_at("download.0.id") == id and first.int_at("download.0.size") == png().size
     expect first.text_at("download.0.sha256") == codec.hex(sha256.sha256(png()))

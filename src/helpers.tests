@@ -1,5 +1,6 @@
 // What the scenes share. A scene runs the real server on a simulated network, disk and clock, and
 // starts on Monday 2027-03-01, just after 09:00 UTC.
+import codec
 import json
 import server/scenarios { Reply, TestClient, anonymous, as_user }
 import ./check_ins { Instructions, Report, ShowingView }
@@ -71,11 +72,17 @@ pub fn Member.delete_busy_account(self) -> Int {
 }
 
 // The server looks only at a file's first bytes.
-pub fn png() -> List<u8> { concat([[0x89], "PNG\r\n", [0x1a], "\npretend pixels"]) }
+pub fn png(subject: Str = "") -> List<u8> {
+  concat([[0x89], "PNG\r\n", [0x1a], "\npretend pixels of {subject}"])
+}
 
-// Adds a picture to the collection, and returns its id.
+pub fn Home.send(self, sender: Member, file: [u8], query: Str = "") -> Reply {
+  sender.client.call_with_bytes("POST", "{@path}/pictures?{query}", file)
+}
+
+// Adds a photo that's unlike any other to the collection, and returns its id.
 pub fn Home.upload(self, sender: Member, query: Str = "") -> Text {
-  sender.client.call_with_bytes("POST", "{@path}/pictures?{query}", png()).text_at("id")
+  @send(sender, png(codec.hex(Random.bytes(16))), query).text_at("id")
 }
 
 pub fn Home.listed_for(self, member: Member) -> List<Text> {

@@ -2,12 +2,22 @@
 import server/access_test { Customer }
 import server/request_search
 import server/scenarios { day, wait }
-import ./helpers { new_home, sign_up, sync, with_server }
+import ./helpers { new_home, png, sign_up, sync, with_server }
 
 fn set_up_customer(name: Str) -> Customer {
   home = new_home("{name}-")
   (aunt, former) = (home.add_relative("{name}-aunt"), home.add_relative("{name}-former"))
-  for sender in [home.ann, aunt, former] { _ = home.upload(sender, "caption={name}+at+home") }
+
+  // The access test has others send the first photo to their own couples. If only this one had it,
+  // the test would take its hash for an id, and their copies for this couple's rows.
+  for (sender, subject) in [
+    (home.ann, "a lake"),
+    (aunt, "{name} asleep"),
+    (former, "{name} awake"),
+  ] {
+    expect home.send(sender, png(subject), "caption={name}+at+home").status() == 201
+  }
+
   _ = home.leave_surprise(home.ann, "caption={name}+in+secret")
   frame = home.pair(home.bo)
   _ = sync(frame)

@@ -7,7 +7,7 @@ with scenarios
 test "a picture comes back byte for byte after a power failure" {
   with_server(() => {
     home = new_home()
-    id = home.upload(home.ann, "caption=At+the+lake")
+    id = home.send(home.ann, png(), "caption=At+the+lake").text_at("id")
     power_loss()
     start([])
 
@@ -61,10 +61,10 @@ test "whatever fails, an acknowledged picture is kept and a retry doesn't save i
   with_server(() => {
     home = new_home()
     replies = simulate(() => tasks.map_index(2, i => upload_with_key(home, i)))
-    for reply in replies {
+    for i, reply in replies {
       if reply.end is :status(201) {
         file = home.bo.client.get("{home.path}/pictures/{reply.text_at("id")}/file")
-        expect file.bytes() == png()
+        expect file.bytes() == png("{i}")
       }
     }
 
@@ -75,7 +75,7 @@ test "whatever fails, an acknowledged picture is kept and a retry doesn't save i
 
 fn upload_with_key(home: helpers.Home, key: Int) -> scenarios.Reply {
   client = home.ann.client.with_header("idempotency-key", "key-{key}")
-  client.call_with_bytes("POST", "{home.path}/pictures", png())
+  client.call_with_bytes("POST", "{home.path}/pictures", png("{key}"))
 }
 
 // ## Slips in a query

@@ -49,19 +49,20 @@ fn sign_up(name: Str) -> web.Client {
   client(client().post_json<Joined>("/join", json.encode(login)).token)
 }
 
-fn png(size: Size) -> List<u8> {
-  var file = concat([[0x89], "PNG\r\n", [0x1a], "\n"])
+// Each number makes a different photo.
+fn png(number: Int, size: Size = 100) -> List<u8> {
+  var file = concat([[0x89], "PNG\r\n", [0x1a], "\n{number}"])
   file.grow_to(size, 0)
   file
 }
 
 // Every picture has the longest caption. With today's anniversary, it isn't fresh.
-fn upload(sender: web.Client, couple_id: Str, size: Size, has_anniversary: Bool = true) -> Text {
+fn upload(sender: web.Client, couple_id: Str, file: [u8], has_anniversary: Bool = true) -> Text {
   anniversary: Text = if has_anniversary { "{time.date(Clock.now() + 9h)}" } else { "" }
   caption = "🌅".repeat(200)
   sender.post(
     "/couples/{couple_id}/pictures?anniversary={anniversary}&caption={caption}",
-    :bytes("image/png", png(size)),
+    :bytes("image/png", file),
   ).parse_json<Row>().id
 }
 
@@ -101,8 +102,8 @@ fn make_couple(ann: web.Client, bo: web.Client) -> (Text, web.Client, web.Client
 fn try_fresh_collection(ann: web.Client, bo: web.Client) {
   (id, anns, bos) = make_couple(ann, bo)
   _ = tasks.map_index(uploads_at_once, first => {
-    for _ in first..full_collection by uploads_at_once {
-      _ = upload(bo, id, 100, has_anniversary: false)
+    for n in first..full_collection by uploads_at_once {
+      _ = upload(bo, id, png(n), has_anniversary: false)
     }
   })
 
@@ -129,9 +130,9 @@ fn main() {
   try_fresh_collection(ann, bo)
 
   (id, anns, bos) = make_couple(ann, bo)
-  large = upload(ann, id, largest_picture)
+  large = upload(ann, id, png(0, largest_picture))
   _ = tasks.map_index(uploads_at_once, first => {
-    for _ in first + 1..full_collection by uploads_at_once { _ = upload(bo, id, 100) }
+    for n in first + 1..full_collection by uploads_at_once { _ = upload(bo, id, png(n)) }
   })
 
   held = check_in(anns, []).download.map(row => row.id)
@@ -144,7 +145,7 @@ fn main() {
   _ = exec.stop(server, :kill, 0s)
   server = start()
   fetched = bos.request("/frame/pictures/{large}", web.Request { max_body: largest_picture })
-  check(fetched.body == png(largest_picture), "the large picture is damaged")
+  check(fetched.body == png(0, largest_picture), "the large picture is damaged")
 
   // A turn may have ended since the promise.
   kept = shared_showings(check_in(bos, held))
