@@ -64,11 +64,16 @@ spec fn Picture.would_spoil_surprise(self, viewer: Viewer) -> Bool {
 
 // Surprises are counted apart from the collection, and by sender, so that a limit can't give one
 // away.
-data PictureIndexes { collection: store.Index<Text>, surprises_from: store.Index<(Text, Text)> }
+data PictureIndexes {
+  collection: store.Index<Text>,
+  surprises_from: store.Index<(Text, Text)>,
+  sha256: store.Index<(Text, Text)>,
+}
 
 PictureIndexes is store.Indexes<(Text, Text), Picture> {
   fn add_keys(edit self, key: (Text, Text), picture: Picture) {
     (couple_id, _) = key
+    @sha256.add((couple_id, picture.file.sha256))
     if picture.surprise is none {
       @collection.add(couple_id)
     } else {
@@ -142,6 +147,18 @@ pub fn Album.list(self, viewer: Viewer) -> List<(Text, Picture)> {
 
   visible.sort_by(((_, picture)) => picture.added_at)
   visible
+}
+
+// The couple's pictures whose files have this hash, with their keys.
+fn Album.copies(self, couple_id: Str, sha256: Str) -> List<((Text, Text), Picture)> {
+  @pictures.all_with_key(it => it.sha256, (couple_id, sha256)).to_list()
+}
+
+// The oldest picture that the viewer may see whose file has this hash, with its id.
+pub fn Album.oldest_copy(self, viewer: Viewer, sha256: Str) -> (Text, Picture)? {
+  visible = @copies(viewer.couple_id, sha256).filter(((_, it)) => it.is_visible_to(viewer))
+  ((_, id), picture) = try visible.min_by(((key, it)) => (it.added_at, key.1))
+  (id, picture)
 }
 
 pub const max_pictures = 5_000  // in one couple's collection

@@ -75,12 +75,15 @@ fn view(id: Str, picture: Picture, frames: Map<Text, Frame>) -> PictureView {
 
 fn oldest_first(marks: [Mark]) -> List<Mark> { marks.sorted_by(mark => mark.at) }
 
+fn frames_of(state: State, couple_id: Str) -> Map<Text, Frame> {
+  Map.of_pairs(state.frames.all().under(couple_id).map(row => (row.key().1, row.value())))
+}
+
 fn list(caller: SignedIn<Text>, request: Request, couple_id: Str) -> PictureList {
   now = Clock.now()
   database.read(request, state => {
     viewer = access.member(state, couple_id, caller.id, now)
-    frames =
-      Map.of_pairs(state.frames.all().under(couple_id).map(row => (row.key().1, row.value())))
+    frames = frames_of(state, couple_id)
     pictures = state.album.list(viewer).map(((id, picture)) => view(id, picture, frames))
     PictureList { pictures }
   })
@@ -190,6 +193,11 @@ fn receive(
     },
     (state, tx, file, file_type) => {
       viewer = access.member(state, couple_id, tx.user_id, tx.now)
+      if wish is none and state.album.oldest_copy(viewer, file.sha256) is some((kept_id, kept)) {
+        // The library deletes the new file, since no row holds it.
+        return http.json_of(200, view(kept_id, kept, frames_of(state, couple_id)))
+      }
+
       picture = Picture {
         file,
         media_type: file_type.media_type,
