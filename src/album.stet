@@ -14,6 +14,14 @@ pub type Caption = Text where it.char_count() <= 200, "must be at most 200 chara
 pub data Details { caption: Caption = "", anniversary: time.Date? = none }
 pub Details is Json
 
+fn Details.completed_by(self, offered: Details) -> Details {
+  takes_caption = @caption.is_blank() and not offered.caption.is_blank()
+  Details {
+    caption: if takes_caption { offered.caption } else { @caption },
+    anniversary: @anniversary else offered.anniversary,
+  }
+}
+
 // A picture is in the couple's collection unless it's a surprise that hasn't been tapped.
 pub data Picture {
   file: attachments.File,
@@ -201,6 +209,14 @@ pub fn Album.remove(edit self, viewer: Viewer, id: Str) {
   )
 
   if @find(viewer, id) is not none { @pictures.remove((viewer.couple_id, id)) }
+}
+
+// Gives the oldest copy that the sender may see any details that it lacks, and returns it.
+pub fn Album.repeat(edit self, sender: Viewer, sha256: Str, offered: Details) -> (Text, Picture)? {
+  (id, picture) = try @oldest_copy(sender, sha256)
+  details = picture.details.completed_by(offered)
+  if details != picture.details { @set_details(sender, id, details) }
+  (id, Picture { ..picture, details })
 }
 
 // A tap on a picture that a frame may see gives it that partner's heart, and moves a surprise to

@@ -193,7 +193,8 @@ fn receive(
     },
     (state, tx, file, file_type) => {
       viewer = access.member(state, couple_id, tx.user_id, tx.now)
-      if wish is none and state.album.oldest_copy(viewer, file.sha256) is some((kept_id, kept)) {
+      if wish is none
+          and state.album.repeat(viewer, file.sha256, details) is some((kept_id, kept)) {
         // The library deletes the new file, since no row holds it.
         return http.json_of(200, view(kept_id, kept, frames_of(state, couple_id)))
       }

@@ -1,11 +1,13 @@
 // Sending a photo that the couple already has.
 import json
 import tasks
+import time
 import server/scenarios { Reply, becomes_true, count_files_containing, day, kill, start, wait }
 import ./check_ins { Report }
 import ./frame { PastShowing }
 import ./helpers { Home, hours_in, new_home, png, send_report, sync, with_server }
 import ./pictures { PictureView }
+import ./places { instant }
 
 with scenarios
 
@@ -49,6 +51,32 @@ test "a couple keeps a photo once, even after a restart" {
     second_id = home.ann.client.post("/couples", hours_in("UTC")).text_at("id")
     second = Home { ..home, path: "/couples/{second_id}" }
     expect added(second.send(home.ann, photo)).id != lake.id
+  })
+}
+
+test "a repeat supplies a missing caption or anniversary, and replaces neither" {
+  with_server(() => {
+    home = new_home()
+    cy = home.add_relative("cy")
+    var picture = added(home.send(cy, photo))
+    picture.caption = "Wedding"
+    expect repeated(home.send(cy, photo, "caption=Wedding")) == picture
+
+    wait(1h)
+    picture.anniversary = time.date(instant("2019-06-14T00:00"))
+    expect repeated(home.send(home.bo, photo, "caption=Us&anniversary=2019-06-14")) == picture
+    expect repeated(home.send(home.ann, photo, "anniversary=2020-01-01")) == picture
+    expect home.send(home.ann, photo, "captoin=Us").status() == 400
+    expect picture.sender_id == cy.id and home.listing(home.ann) == [picture]
+  })
+}
+
+test "a caption of only spaces counts as none" {
+  with_server(() => {
+    home = new_home()
+    picture = added(home.send(home.ann, photo, each("caption=", "caption=+")))
+    expect repeated(home.send(home.ann, photo, "caption=++")) == picture
+    expect repeated(home.send(home.ann, photo, "caption=Us")).caption == "Us"
   })
 }
 
