@@ -162,6 +162,15 @@ fn Album.copies(self, couple_id: Str, sha256: Str) -> List<((Text, Text), Pictur
   @pictures.all_with_key(it => it.sha256, (couple_id, sha256)).to_list()
 }
 
+// Whether sending the file with this hash to the collection would be a repeat. Someone else's
+// hidden surprise doesn't count, since the reply would give it away.
+pub fn Album.is_repeat(self, sender: Viewer, sha256: Str) -> Bool {
+  @copies(sender.couple_id, sha256).any(((_, picture)) => {
+    is_hidden = picture.surprise is some(it) and not it.is_revealed(sender.now)
+    not is_hidden or picture.is_visible_to(sender)
+  })
+}
+
 // The oldest picture that the viewer may see whose file has this hash, with its id.
 pub fn Album.oldest_copy(self, viewer: Viewer, sha256: Str) -> (Text, Picture)? {
   visible = @copies(viewer.couple_id, sha256).filter(((_, it)) => it.is_visible_to(viewer))

@@ -193,10 +193,8 @@ fn receive(
     },
     (state, tx, file, file_type) => {
       viewer = access.member(state, couple_id, tx.user_id, tx.now)
-      if wish is none
-          and state.album.repeat(viewer, file.sha256, details) is some((kept_id, kept)) {
-        // The library deletes the new file, since no row holds it.
-        return http.json_of(200, view(kept_id, kept, frames_of(state, couple_id)))
+      if wish is none and state.album.is_repeat(viewer, file.sha256) {
+        return accept_repeat(edit state, viewer, file.sha256, details)
       }
 
       picture = Picture {
@@ -212,6 +210,13 @@ fn receive(
       Created(view(id, picture, frames: Map())).respond()  // No frame has shown it yet.
     },
   )
+}
+
+// The library deletes a repeat's file, since no row holds it. A sender who may not see the picture
+// is told nothing about it.
+fn accept_repeat(edit state: State, sender: Viewer, sha256: Str, details: Details) -> Response {
+  (id, picture) = state.album.repeat(sender, sha256, details) else return http.json(200, `{}`)
+  http.json_of(200, view(id, picture, frames_of(state, sender.couple_id)))
 }
 
 fn describe(

@@ -3,9 +3,10 @@ import json
 import tasks
 import time
 import server/scenarios { Reply, becomes_true, count_files_containing, day, kill, start, wait }
+import server/two_worlds
 import ./check_ins { Report }
 import ./frame { PastShowing }
-import ./helpers { Home, hours_in, new_home, png, send_report, sync, with_server }
+import ./helpers { Home, Member, hours_in, new_home, png, send_report, sync, with_server }
 import ./pictures { PictureView }
 import ./places { instant }
 
@@ -25,7 +26,7 @@ fn added(reply: Reply) -> PictureView { picture_in(reply, 201) }
 fn repeated(reply: Reply) -> PictureView { picture_in(reply, 200) }
 
 // Leaves the photo for when Bo next wakes, which is in 13 hours.
-fn Home.surprise_bo(self, sender: helpers.Member) -> Reply {
+fn Home.surprise_bo(self, sender: Member) -> Reply {
   sender.client.call_with_bytes("POST", "{@path}/surprises?recipient_id={@bo.id}", photo)
 }
 
@@ -163,5 +164,64 @@ test "whatever fails, a photo that both partners send at once is kept once" {
 
     expect home.listed_for(home.ann) == [id]
     expect home.bo.client.get("{home.path}/pictures/{id}/file").bytes() == photo
+  })
+}
+
+// ## Pictures that the sender can't see
+
+const with_details = "caption=Mine&anniversary=2019-06-14"
+
+test "a relative's repeat of someone else's picture neither shows it, changes it nor copies it" {
+  with_server(() => {
+    home = new_home()
+    cy = home.add_relative("cy")
+    picture = added(home.send(each(home.ann, home.add_relative("di")), photo))
+    reply = home.send(cy, photo, with_details)
+    expect reply.status() == 200 and reply.body == `{}`
+    expect home.listing(cy).is_empty() and home.listing(home.ann) == [picture]
+
+    // Once he has a copy of his own, he repeats that, though it isn't the oldest.
+    gift = added(home.surprise_bo(cy))
+    expect repeated(home.send(cy, photo, with_details)).id == gift.id
+    expect home.listing(home.ann) == [picture]
+  })
+}
+
+test "sending a hidden surprise's photo doesn't tell anyone else that there's a surprise" {
+  set_time_limit(5m)
+  is_from_recipient = each(true, false)
+  two_worlds.run(with_server, worlds => {
+    home = new_home()
+    (frame, cy, di) = (home.pair(home.bo), home.add_relative("cy"), home.add_relative("di"))
+    _ = home.upload(home.ann)  // A server's first upload takes longer, which shows in `added_at`.
+    _ = worlds.secretly(
+      owner: cy.client,
+      outsiders: [home.bo.client, frame, home.ann.client, di.client],
+      () => home.surprise_bo(cy),
+    )
+
+    _ = added(home.send(if is_from_recipient { home.bo } else { home.ann }, photo))
+    for sender in [di, home.bo, home.ann] { _ = home.send(sender, photo, with_details) }
+  })
+}
+
+test "a surprise matches other people's uploads from its reveal time" {
+  with_server(() => {
+    home = new_home()
+    cy = home.add_relative("cy")
+    gift = added(home.surprise_bo(cy))
+    wait(12h + 59m)
+    for sender in [home.bo, home.ann, home.add_relative("di")] {
+      own = added(home.send(sender, photo, with_details))
+      expect repeated(home.send(sender, photo)) == own
+      expect sender.client.delete("{home.path}/pictures/{own.id}").status() == 204
+    }
+
+    // Ann still can't see it, since it's neither from her nor for her.
+    wait(1m)
+    reply = home.send(home.ann, photo, with_details)
+    expect reply.status() == 200 and reply.body == `{}`
+    expect repeated(home.send(home.bo, photo)) == gift
+    expect home.listing(home.ann).is_empty() and home.listing(cy) == [gift]
   })
 }
