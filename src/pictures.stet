@@ -125,7 +125,18 @@ fn add_picture(
 ) {
   refuse_unknown_fields(request, picture_fields)
   details = Details { caption: new.caption, anniversary: new.anniversary }
-  receive(caller, edit out, request, couple_id, details, wish: none)
+  receive(caller, edit out, request, couple_id, details, wish: none) catch error.Error(refusal) {
+    // A file that's too large or isn't a picture is no repeat, so a full collection comes first.
+    if refusal.status is 413 | 415 {
+      now = Clock.now()
+      database.read(
+        request,
+        state => check_room(state, access.member(state, couple_id, caller.id, now)),
+      )
+    }
+
+    fail refusal
+  }
 }
 
 type RecipientId = Text where not it.is_blank(), "can't be blank"
@@ -155,9 +166,13 @@ fn add_surprise(
   receive(caller, edit out, request, couple_id, details, wish)
 }
 
+fn check_room(state: State, sender: Viewer) {
+  if not state.album.has_room(sender) { fail error.conflict(code: "too_many_pictures") }
+}
+
 // Fails unless the sender may add this picture, and returns the surprise that it's to be, if any.
 fn admit(state: State, sender: Viewer, wish: Wish?) -> Surprise? {
-  if not state.album.has_room(sender) { fail error.conflict(code: "too_many_pictures") }
+  check_room(state, sender)
   wanted = try wish
   if not state.album.has_room_for_surprise(sender) {
     fail error.conflict(code: "too_many_surprises")
@@ -186,7 +201,9 @@ fn receive(
     database,
     (state, tx) => {
       viewer = access.member(state, couple_id, tx.user_id, tx.now)
-      _ = admit(state, viewer, wish)
+
+      // An upload to the collection may be a repeat, which needs no room.
+      if wish is not none { _ = admit(state, viewer, wish) }
 
       // Each sender has their own quota of bytes, since a shared one could give a surprise away.
       "{couple_id}/{viewer.member_id}"

@@ -124,6 +124,43 @@ fn try_fresh_collection(ann: web.Client, bo: web.Client) {
   check(list(ann, id).all(it => it.hearts.size == 1), "a heart outlasts its partner")
 }
 
+fn send(sender: web.Client, couple_id: Str, route: Str, file: [u8]) -> web.Response {
+  request = web.Request { method: "POST", body: :bytes("image/png", file) }
+  :response(response) =
+    sender.send("/couples/{couple_id}/{route}", request) else panic("an upload got no reply")
+  response
+}
+
+// A full collection takes all of its photos again, and nothing else.
+fn try_repeats(ann: web.Client, couple_id: Str, large_id: Str) {
+  for (route, file) in [
+    ("pictures", png(full_collection)),
+    ("pictures", copy "<svg></svg>".bytes),
+    ("surprises", png(1)),
+  ] {
+    refused = send(ann, couple_id, route, file)
+    check(
+      refused.status == 409 and refused.body.contains("too_many_pictures"),
+      "a full collection doesn't say so",
+    )
+  }
+
+  large = send(ann, couple_id, "pictures", png(0, largest_picture))
+  check(
+    large.status == 200 and large.parse_json<Row>().id == large_id,
+    "the large picture isn't a repeat",
+  )
+
+  began = Clock.monotonic()
+  _ = tasks.map_index(uploads_at_once, first => {
+    for n in first + 1..full_collection by uploads_at_once {
+      check(send(ann, couple_id, "pictures", png(n)).status == 200, "a repeat is refused")
+    }
+  })
+
+  Log.line("sending a full collection again took {Clock.monotonic() - began}")
+}
+
 fn main() {
   var server = start()
   (ann, bo) = (sign_up("ann"), sign_up("bo"))
@@ -153,6 +190,9 @@ fn main() {
     promised.size >= 87 and promised[2..].all(showing => kept.has(showing)),
     "the frames are out of step",
   )
+
+  try_repeats(ann, id, large)
+  check(list(ann, id).size == full_collection, "a repeat has added a picture")
 
   check(ann.request("/me", web.Request { method: "DELETE" }).ok(), "Ann can't leave")
   check(exec.stop(server, :term, 10s) is :exited(0), "the server didn't stop cleanly")
