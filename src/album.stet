@@ -376,6 +376,17 @@ pub fn Album.changes_only_couples(self, before: Album, is_allowed: fn(Str) -> Bo
   @pictures.all_changes(before.pictures, ((couple_id, _), _, _) => is_allowed(couple_id))
 }
 
+// Whether every picture that has been sent to a collection since `before` is the only one there
+// with its file.
+pub fn Album.adds_no_copies(self, before: Album) -> Bool {
+  @pictures.all_changes(before.pictures, (key, old_picture, new_picture) => {
+    picture = new_picture else return true
+    if old_picture is not none or picture.surprise is not none { return true }
+    @copies(key.0, picture.file.sha256)
+      .all(((other_key, other)) => { other_key == key or other.surprise is not none })
+  })
+}
+
 // Whether every surprise that has joined a collection since `before` passes the test, which is
 // given its couple's id.
 pub fn Album.opens_only(self, before: Album, is_allowed: fn(Str, Surprise) -> Bool) -> Bool {

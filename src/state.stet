@@ -119,6 +119,11 @@ pub State is saved_state.Stored {
       only_own_album,
     )
 
+    no_copies = album.adds_no_copies(before.album)
+    kept_no_copies =
+      tx.keeps_rule("a file that's in a collection isn't added to it again", no_copies)
+    proved require kept_no_copies
+
     only_recipient_opens = album.opens_only(before.album, (couple_id, surprise) => {
       calling_frame == (couple_id, surprise.recipient_id) and tx.now >= surprise.reveal_at
     })

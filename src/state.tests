@@ -21,10 +21,10 @@ fn partner(name: Str) -> Person {
   Person { name, hours }
 }
 
-fn add_picture(edit state: State, id: Str, wish: Wish? = none) {
+fn add_picture(edit state: State, id: Str, wish: Wish? = none, copy_of: Str? = none) {
   ann = access.partner(state, "us", "ann", midnight)
   state.album.add(ann, id, Picture {
-    file: attachments.fake_file(),
+    file: attachments.fake_file(copy_of else id),
     media_type: "image/png",
     sender_id: "ann",
     added_at: midnight,
@@ -93,6 +93,29 @@ test "only its recipient's frame opens a surprise, once it's revealed" {
   expect is_allowed("bo's frame", morning, open_gift)
   expect not is_allowed("bo's frame", morning - 1ms, open_gift)
   expect not is_allowed(each("ann", "bo", "ann's frame"), morning, open_gift)
+}
+
+test "a file that's in a collection isn't added to it again" {
+  var before = ann_and_bo()
+  expect is_allowed("bo", midnight, state => add_picture(edit state, "copy", copy_of: "gift"))
+  expect not is_allowed("ann", morning, state => {
+    for id in ["first", "second"] { add_picture(edit state, id, copy_of: "lake") }
+  })
+
+  add_picture(edit before, "copy", copy_of: "gift")
+  expect not is_allowed_from(
+    before,
+    "ann",
+    morning,
+    state => add_picture(edit state, "new", copy_of: "gift"),
+  )
+  expect is_allowed_from(
+    before,
+    "ann",
+    morning,
+    state => add_picture(edit state, "new", Wish {}, copy_of: "gift"),
+  )
+  expect is_allowed_from(before, "bo's frame", morning, open_gift)
 }
 
 // Replaces Ann's gift with a changed copy.
