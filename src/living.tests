@@ -6,7 +6,7 @@ import time
 import server/scenarios { TestClient, day, move_clock, power_loss }
 import ./check_ins { Instructions, Report, ShowingView }
 import ./frame { PastShowing }
-import ./helpers { Home, Member, log_in, new_home, send_report, with_server }
+import ./helpers { Home, Member, log_in, new_home, png, send_report, with_server }
 import ./pictures { Mark }
 import ./places { Place, WallClock, instant, start_of_minute }
 
@@ -26,11 +26,14 @@ type Gift { recipient: Side, clock: WallClock, chosen: Moment, reveal_at: Moment
 
 type Heart { side: Side, at: Moment }
 
+// Every surprise is the family's favorite photo, which they also send to the collection.
 type Sent {
   id: Text,
   sender: Who,
   at: Moment,
   anniversary: time.Date?,
+  caption: Text = "",
+  is_favorite: Bool = false,
   gift: Gift? = none,
   hearts: List<Heart> = [],
 }
@@ -110,6 +113,30 @@ fn World.send(edit self, sender: Who, anniversary: time.Date? = none) {
   @album.push(Sent { id, sender, at, anniversary })
 }
 
+fn World.send_favorite(edit self, sender: Who, caption: Text, anniversary: time.Date?) {
+  now = Clock.now()
+  date: Text = if anniversary is some(it) { "{it}" } else { "" }
+  reply = @home.send(@people[sender], png(), "caption={caption}&anniversary={date}")
+  if edit @album.first_where(it => it.is_favorite and it.is_listed_for(sender, now)) is some(sent) {
+    expect reply.status() == 200 and reply.text_at("id") == sent.id
+    if sent.caption == "" { sent.caption = caption }
+    if sent.anniversary is none { sent.anniversary = anniversary }
+  } else if @album.any(it => it.is_favorite and [0, 1].any(side => it.is_for_frame(side, now))) {
+    expect reply.status() == 200 and reply.body == `{}`
+  } else {
+    expect reply.status() == 201
+    at = time.parse(reply.text_at("added_at")) else panic("that's a time")
+    @album.push(Sent {
+      id: reply.text_at("id"),
+      sender,
+      at,
+      anniversary,
+      caption,
+      is_favorite: true,
+    })
+  }
+}
+
 // Returns none if a surprise like this has to be refused.
 fn World.gift_from(self, sender: Who, named: Side?, clock: WallClock?) -> Gift? {
   now = Clock.now()
@@ -140,7 +167,14 @@ fn World.send_surprise(edit self, sender: Who, named: Side? = none, clock: WallC
   expect reply.text_at("surprise.recipient_id") == @people[gift.recipient].id
   expect time.parse(reply.text_at("surprise.reveal_at")) == gift.reveal_at
   at = time.parse(reply.text_at("added_at")) else panic("that's a time")
-  @album.push(Sent { id: reply.text_at("id"), sender, at, anniversary: none, gift })
+  @album.push(Sent {
+    id: reply.text_at("id"),
+    sender,
+    at,
+    anniversary: none,
+    is_favorite: true,
+    gift,
+  })
 }
 
 // They may try this on a picture that they can't see.
@@ -236,6 +270,9 @@ fn World.check_listings(self) {
     expect listing.map(it => it.id).sorted() == expected.map(it => it.id).sorted()
     for sent in expected {
       listed = listing.first_where(it => it.id == sent.id) else panic("it's listed")
+      expect listed.sender_id == @people[sent.sender].id and listed.added_at == sent.at
+      expect listed.caption == sent.caption and listed.anniversary == sent.anniversary
+      expect listed.surprise?.reveal_at == sent.gift?.reveal_at
       expect listed.hearts
         == sent.hearts.map(it => Mark { partner_id: @people[it.side].id, at: it.at })
 
@@ -394,6 +431,7 @@ type Step =
   | lose_a_picture(Side)
   | send(Who)
   | send_anniversary(Who)
+  | send_favorite(sender: Who, caption: u8?, has_anniversary: Bool)
   | send_surprise(Who, Side?, Minutes?)
   | date_newest(Who)
   | delete_a_picture(Who, u8)
@@ -436,6 +474,10 @@ fn World.take_step(edit self, step: Step) {
     :lose_a_picture(side) => _ = @devices[side].held.pop()
     :send(sender) => @send(sender)
     :send_anniversary(sender) => @send(sender, anniversary: time.date(Clock.now() + 12h))
+    :send_favorite(sender, caption, has_anniversary) => {
+      anniversary = if has_anniversary { time.date(Clock.now() + 12h) } else { none }
+      @send_favorite(sender, caption.map(n => "{n}") else "", anniversary)
+    }
     :send_surprise(sender, named, minutes) => {
       // This is ahead of UTC, so it may have passed for a recipient in the east.
       clock = minutes.map(it => WallClock { in_utc: start_of_minute(Clock.now()) + it * 1m })
@@ -466,6 +508,28 @@ test "every reply keeps the rules, whatever happens between check-ins" (
     }
 
     world.wait_until(Clock.now())
+  })
+}
+
+// The steps above seldom pile up several copies of the favorite.
+test "every reply keeps the rules while a family passes one photo round" (seed: u64) {
+  set_time_limit(5m)
+  with_server(() => {
+    var world = World([:london, :tokyo], "2027-03-27T09:00"), rng = random.new(seed)
+    for round in 0..40 {
+      who = Who(rng.below(3))
+      caption = if rng.below(3) == 0 { u8(round) } else { none }
+      skip_end_of_minute()
+      world.take_step(match rng.below(10) {
+        0 | 1 => :send_surprise(who, none, none)
+        2 | 3 | 4 => :delete_a_picture(who, u8(round))
+        5 => :wait_for_reveal
+        6 => :tap_everything(who % 2, loses_reply: false)
+        else => :send_favorite(who, caption, has_anniversary: rng.below(3) == 0)
+      })
+
+      world.check_listings()
+    }
   })
 }
 
