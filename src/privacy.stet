@@ -5,24 +5,34 @@ import ./access { Viewer }
 import ./album { Album, Picture }
 
 // Add a field for each new question.
-data Answers { found: Picture?, is_listed: Bool, has_room: Bool, has_room_for_surprise: Bool }
+data Answers {
+  found: Picture?,
+  is_listed: Bool,
+  has_room: Bool,
+  has_room_for_surprise: Bool,
+  is_repeat: Bool,
+  oldest_copy: (Text, Picture)?,
+}
 
-fn answers(album: Album, viewer: Viewer, id: Text) -> Answers {
+fn answers(album: Album, viewer: Viewer, id: Text, sha256: Text) -> Answers {
   Answers {
     found: album.find(viewer, id),
     is_listed: album.list(viewer).any(entry => entry.0 == id),
     has_room: album.has_room(viewer),
     has_room_for_surprise: album.has_room_for_surprise(viewer),
+    is_repeat: album.is_repeat(viewer, sha256),
+    oldest_copy: album.oldest_copy(viewer, sha256),
   }
 }
 
 // The answers are the same once the sender has deleted the surprise. The viewer may be the
-// recipient or their frame, and may ask about any id, including the surprise's. `fails nothing`
-// rules out a refusal that gives it away.
+// recipient or their frame, and may ask about any id or file, including the surprise's.
+// `fails nothing` rules out a refusal that gives it away.
 pub fn hidden_surprise_changes_no_answer(
   edit album: Album,
   viewer: Viewer,
   asked_id: Text,
+  asked_sha256: Text,
   sender: Viewer,
   id: Text,
 ) -> ProofOnly<Bool> fails nothing {
@@ -34,8 +44,17 @@ pub fn hidden_surprise_changes_no_answer(
     and surprise.recipient_id == viewer.member_id
     and viewer.now < surprise.reveal_at
 
-  with_surprise = answers(album, viewer, asked_id)
+  with_surprise = answers(album, viewer, asked_id, asked_sha256)
   album.remove(sender, id)
-  without = answers(album, viewer, asked_id)
+  without = answers(album, viewer, asked_id, asked_sha256)
+  prove if is_hidden {
+    every other: Text {
+      identical(album.meant_for(viewer, other), (old album).meant_for(viewer, other))
+    }
+  }
+
+  prove if is_hidden { with_surprise.is_repeat == without.is_repeat }
+  prove if is_hidden { with_surprise.oldest_copy?.0 == without.oldest_copy?.0 }
+  prove if is_hidden { identical(with_surprise.oldest_copy, without.oldest_copy) }
   proof_only(not is_hidden or identical(with_surprise, without))
 }
