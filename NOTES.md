@@ -87,5 +87,5 @@
 
 ### Limits
 - A picture may have 20 MiB, and a caption 200 characters. Each sender may store 10 GiB in each couple.
-- A collection takes no more uploads at 5,000 pictures, but a repeat still gets its 200. Each sender may have 50 surprises waiting in a couple.
+- A collection takes no more uploads at 5,000 pictures. A repeat still gets its 200, as it does once its sender has stored their 10 GiB. Each sender may have 50 surprises waiting in a couple.
 - A couple may have 100 people and invitations, and a member may belong to 50 couples.
