@@ -3,7 +3,7 @@ import server/scenarios { day, wait }
 import server/two_worlds
 import ./check_ins { Report }
 import ./frame { PastShowing }
-import ./helpers { hours_in, new_home, send_report, sync, with_server }
+import ./helpers { hours_in, log_in, new_home, send_report, sync, with_server }
 
 with scenarios
 
@@ -212,7 +212,8 @@ test "a surprise stays in rotation until its recipient taps it, and then is shar
       expect send_report(bos, tap).playlist.all(it => it.reason == :rotation)
     }
 
-    expect not home.bo.client.get("{home.path}/pictures").contains("surprise")
+    listed = log_in("bo").get("{home.path}/pictures")  // His first session has expired.
+    expect listed.contains(id) and not listed.contains("surprise")
     wait(day)
     expect sync(anns).any(it => it.picture_id == id and it.shared)
   })
