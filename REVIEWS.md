@@ -38,3 +38,41 @@ The ticket, README.md or NOTES.md allows each of these. I saw each happen, and e
    - A frame that checks in a minute before a reveal isn't offered the surprise, so a daily one gets it a day late.
    - A recipient who has moved west can see a surprise early on their new clock, by setting their old zone for a moment.
    - Showings were still called shared 47 hours after the other frame last checked in.
+
+## 2027-01-08, a second review, at 98196fc
+Four more bugs. The two above are still open, and I didn't try them again. The people and their hours are as above, unless I say otherwise.
+
+### What I tried
+- **Stored data:** picture files and the journal cut short, changed or missing, folders reached through links, two servers on one folder, and data written at d3503b6, 1cb876a and 53fda52. Also a kill while an ended couple's 5,000 pictures were being deleted, and a server whose memory is full.
+- **The built server:** odd edits, names, ids and report dates, a frame's key on people's routes, and HEAD, range and conditional requests for a hidden surprise. Also a 20 MiB download that took two minutes, a deletion during one, 64 downloads at once, and a 1.2 GB album sent three times.
+- **Rotation on frames that are on whenever their owner is awake,** on a scratch copy whose clock I could set. I ran 200 random couples for 40 days, with short waking hours, files that won't display and check-ins up to two days apart, and their pictures came round evenly. Another 150 ran for 21 days, half of them with daily anniversaries, and led to bug 4 and item 1 below.
+
+Bugs 1 and 3 were seen on the built server, and bugs 2 and 4 in scenarios on the committed code.
+
+### Bugs
+**1. Sending a photo again after the server has lost its file gets 200, and the good copy is thrown away.**
+- **Input:** Ann sends 30 photos. With the server stopped, remove data/blobs, as a partial restore would. Start it, and have her send the same 30 again. It's the same for one file in data/blobs that's cut short, changed or removed.
+- **Right answer:** she can fetch the photos afterward, or her uploads fail. A repeat is of bytes that the couple already has, and it no longer has these. Sending the album again is what anyone would try, and the 200 tells her that it's safe to clear her phone.
+- **What it did:** all 30 got 200 with their pictures, and **no file was kept.** All 30 downloads still got 503. Deleting a picture before sending it gets 201, but loses its hearts and details. At 53fda52, before repeats, the same uploads could all be fetched.
+
+**2. A surprise or an anniversary takes every quarter on a frame whose reports come one check-in late.**
+- **Input:** Ann has the only frame. It holds 10 plain pictures and an untapped surprise. It checks in a second after each quarter begins, and then shows what the reply has for that quarter. It reports each showing once it has left the screen, so the one from 09:00 is reported at 09:30, with its right time.
+- **Right answer:** the surprise gets about every other quarter, and the 10 keep coming round (rules 5 and 8). NOTES.md allows for late reports. Its rule that a late report frees a miss does allow what happened, so that line disagrees with those rules.
+- **What it did:** the surprise got **all 896 quarters of 14 days,** and none of the 10 was shown. An anniversary in its place got all 64 of its day. The surprise also gets all 896 if the frame reports promptly, but dates each showing a second early. With prompt and exact reports it gets 448, and all 10 are shown.
+
+**3. A server whose memory is full can fail to delete a deleted account's pictures, and so stays full.**
+- **Input:** start it with `STET_MEMORY=67108864`. Ann's couple has 20 pictures and a frame. Six other members, who each have a partner, also start couples of their own. They send tiny, different pictures to those at the same time, up to 5,000 in each, until they get 507. After 15 seconds, each sends `DELETE /me`, and gets 204.
+- **Right answer:** they leave their couples, and their pictures go, as NOTES.md says they do when the last partner leaves. The server then has room again. README.md warns that it can be filled, but nobody can reach these pictures any more to delete them.
+- **What it did:** five minutes later **all 34,766 files were still there, and Ann's frame still got 507.** The log said that a job was stuck, and `/healthz` gave 200. After a restart her frame could check in, but the files stayed, and her upload got 507. With 512 MiB and the longest captions, all 170,760 files stayed, and the six deleted accounts were still listed as partners, even after a restart.
+- **How often:** in four of seven runs, with 64 to 512 MiB. A restart cured one of the four. In another run, straight after the server filled, removing a relative and leaving a couple both got 507.
+
+**4. A frame with short waking hours can show nothing but a surprise and anniversaries.**
+- **Input:** Bo has the only frame, and is quiet from 09:00 to 07:30, as README.md advises for one that's on only at breakfast. It holds 10 plain pictures, a picture with an anniversary for each day, and a surprise that he doesn't tap. It checks in daily, and reports every showing.
+- **Right answer:** the 10 come round (rule 5). README.md says that every picture does, "among daily anniversaries and an untapped surprise".
+- **What it did:** once the surprise arrived, **none of the 10 was shown in 59 mornings.** All 10 are shown if his hours are half an hour earlier.
+
+### For the owner to decide
+1. **A few new photos a day are enough to stop the older ones.** Item 7 above took 80 a day. On a frame that's awake from 18:00 to 22:00, with an anniversary each day, 7 are enough. It showed none of its 10 older pictures in the last 87 days of 90.
+2. **A frame whose clock is two seconds fast can lose its surprise altogether.** It changes the picture on its own quarter, and at once checks in and reports that. Each reply then took the surprise off the screen, so it kept 0 of 192 quarters, against 96 with a true clock. README.md warns of reports that are dated ahead, but a reader wouldn't expect seconds to matter.
+3. **A slip of the server's clock outlasts its correction.** On the scratch copy, the clock was 30 days ahead for an hour, and the frame set its own by it. In the 20 days after it was put right, the surprise that was shown in that hour never came up.
+4. **A partner who leaves can keep a way in.** Bo invites a second account of his as a relative, and then leaves. Until Ann removes it, it sees her new time zone and hours, and its pictures go on her frame as `new`. Should README.md tell her to go through the relatives?
