@@ -1,8 +1,9 @@
 // Sending a photo again after the server has lost its file.
 import json
-import server/scenarios { kill, main_host, start }
+import server/scenarios { kill, main_host, move_clock, start }
 import ./check_ins { Report }
 import ./helpers { Home, Member, new_home, png, send_report, with_server }
+import ./pictures { PictureView }
 
 with scenarios
 
@@ -53,6 +54,55 @@ test "a repeat brings back a lost file, and the picture keeps its details and he
       expect frame.get("/frame/pictures/{id}").bytes() == photo
       expect home.listing(home.ann) == [lake] and home.listing(cy).is_empty()
       start([])
+    }
+  })
+}
+
+type Who = ann | bo | cy
+type Subject = lake | wedding
+
+type Step =
+  | send(Who, Subject)
+  | leave_surprise(Who, Subject)
+  | tap_surprises
+  | damage(Damage, Subject)
+
+// What a person sees of their couple's copies of a photo. Each test photo has its own caption.
+fn Home.copies_seen_by(self, member: Member, subject: Subject) -> List<PictureView> {
+  @listing(member).filter(it => it.caption == subject.name)
+}
+
+test "once an upload gets 200 or 201, the couple has a good copy" (steps: List<Step>) {
+  set_time_limit(5m)
+  with_server(() => {
+    home = new_home()
+    people = [home.ann, home.bo, home.add_relative("cy")]
+    frames = [home.pair(home.ann), home.pair(home.bo)]
+    var gifts = List<Text>()
+    for step in [Step.send(:bo, :lake), Step.damage(:removed, :lake)] + steps {
+      match step {
+        :send(who, subject) => {
+          (sender, file) = (people[Int(who)], png(subject.name))
+          expect home.send(sender, file, "caption={subject}").status() is 200 | 201
+
+          // That goes for each copy in the collection, and each that the sender can see.
+          shared = home.copies_seen_by(home.ann, subject).filter(it => it.surprise is none)
+          seen = home.copies_seen_by(sender, subject)
+          expect not (shared + seen).is_empty()
+          for picture in shared { expect home.can_fetch(home.ann, picture.id, file) }
+          for picture in seen { expect home.can_fetch(sender, picture.id, file) }
+        }
+        :leave_surprise(who, subject) => {
+          path = "{home.path}/surprises?caption={subject}"
+          reply = people[Int(who)].client.call_with_bytes("POST", path, png(subject.name))
+          if reply.status() == 201 { gifts.push(reply.text_at("id")) }
+        }
+        :tap_surprises => {
+          move_clock(24h)
+          for frame in frames { _ = send_report(frame, Report { held: [], tapped: gifts }) }
+        }
+        :damage(damage, subject) => damage.apply(png(subject.name))
+      }
     }
   })
 }
