@@ -211,6 +211,7 @@ pub fn Album.oldest_copy(self, viewer: Viewer, sha256: Str) -> (Text, Picture)? 
 
 pub const max_pictures = 5_000  // in one couple's collection
 pub const max_surprises = 50    // from one sender, waiting to be tapped
+pub const max_gib = 10          // from one sender, since a shared quota could give a surprise away
 
 pub fn Album.has_room(self, viewer: Viewer) -> Bool {
   @pictures.count_by(it => it.collection, viewer.couple_id) < max_pictures
@@ -218,6 +219,16 @@ pub fn Album.has_room(self, viewer: Viewer) -> Bool {
 
 pub fn Album.has_room_for_surprise(self, viewer: Viewer) -> Bool {
   @pictures.count_by(it => it.surprises_from, (viewer.couple_id, viewer.member_id)) < max_surprises
+}
+
+// A picture counts against whoever first sent it, and not whoever has repeated it since.
+pub fn Album.has_room_for_bytes(self, viewer: Viewer, size: Size) -> Bool {
+  var total: Int = size
+  for row in @pictures.all().under(viewer.couple_id) {
+    total += row.read(it => if it.sender_id == viewer.member_id { it.file.blob.size } else { 0 })
+  }
+
+  total <= max_gib << 30
 }
 
 pub fn Album.add(edit self, viewer: Viewer, id: Str, take picture: Picture) {

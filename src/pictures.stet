@@ -11,7 +11,7 @@ import server/http { Created, Reply, Request, Response, SignedIn }
 import server/rules
 import server/verbs { Verbs }
 import ./access { Viewer }
-import ./album { Caption, Details, Picture }
+import ./album { Caption, Details, Picture, max_gib }
 import ./frame { Frame }
 import ./hours { moment_of }
 import ./state { State, database }
@@ -204,8 +204,6 @@ fn receive(
 
       // An upload to the collection may be a repeat, which needs no room.
       if wish is not none { _ = admit(state, viewer, wish) }
-
-      // Each sender has their own quota of bytes, since a shared one could give a surprise away.
       "{couple_id}/{viewer.member_id}"
     },
     (state, tx, file, file_type) => {
@@ -221,6 +219,13 @@ fn receive(
         added_at: tx.now,
         details,
         surprise: admit(state, viewer, wish),
+      }
+
+      if not state.album.has_room_for_bytes(viewer, file.blob.size) {
+        fail error.forbidden(
+          "you may store only {max_gib} GiB of pictures in a couple",
+          code: "over_quota",
+        )
       }
 
       state.album.add(viewer, id, picture)

@@ -1,4 +1,5 @@
 // The stored data, and the rules that every change has to follow.
+import system
 import server/api_keys
 import server/attachments
 import server/saved_state { Tx }
@@ -43,8 +44,9 @@ pub State is store.Tables
 
 pub const database = saved_state.Database<State>.new()
 
+// The album has its own quota of bytes, which a repeat doesn't count toward.
 pub const store_options: saved_state.Options = saved_state.Options {
-  files: attachments.Options { max_bytes_per_owner: 10 << 30 },
+  files: attachments.Options { max_bytes_per_owner: system.no_limit },
 }
 
 // The "team" that server/api_keys keeps a frame's key under.

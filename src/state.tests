@@ -197,6 +197,20 @@ test "a full collection has no room, and hidden surprises don't count toward it"
   })
 }
 
+test "each sender may store 10 GiB in a couple, counting their surprises" {
+  var state = ann_and_bo()
+  (ann, bo) =
+    (access.partner(state, "us", "ann", midnight), access.partner(state, "us", "bo", midnight))
+  gift = state.album.find(ann, "gift") else panic("Ann has sent it")
+  large = Picture { ..gift, file: attachments.fake_file("x".repeat(2 << 20)), surprise: none }
+  for n in 0..5_000 { state.album.add(ann, "{n}", large) }
+
+  left = (10 << 30) - 5_000 * (2 << 20) - "gift".size
+  expect state.album.has_room_for_bytes(ann, left)
+  expect not state.album.has_room_for_bytes(ann, left + 1)
+  expect state.album.has_room_for_bytes(bo, 10 << 30)
+}
+
 test "an ended couple's pictures are deleted in batches" {
   _ = is_allowed("ann", morning, state => {
     for n in 0..600 { add_picture(edit state, "{n}") }
