@@ -18,7 +18,8 @@
 11. However many pictures are fresh, our frames stay in step, surprises and anniversaries keep their turns, and the older pictures keep coming round.
 12. Hearts, `last_shown` and fresh showings tell nobody of a hidden surprise that's for them.
 13. Sending the same file to the collection twice adds one picture at most, even if both arrive at once.
-14. A repeat changes nothing but a missing caption or anniversary.
+14. A repeat changes nothing but a missing caption or anniversary, and a missing or damaged file.
+15. When my upload gets 200 or 201, the couple has a good copy of that photo.
 
 ## Other rules
 ### Playlists
@@ -55,6 +56,7 @@
 ### Repeats
 - An upload to the collection is a *repeat* if the couple has a picture with exactly its bytes, whoever sent that, in the collection or waiting as a surprise. Someone else's hidden surprise doesn't count, and nor does a deleted picture.
 - It repeats the oldest match that its sender may see, or in a tie, the one that's listed first.
+- Its file replaces that of every picture that it matches, whoever sends it. Each picture still counts toward its first sender's 10 GiB.
 - It supplies a caption or an anniversary that the picture lacks, even one that was removed on purpose. A caption of only spaces counts as none.
 - Leaving a surprise is never a repeat, and once it's tapped it's a picture of its own. Copies that are already stored stay.
 

@@ -174,8 +174,14 @@ fn Album.copies(self, couple_id: Str, sha256: Str) -> List<((Text, Text), Pictur
   @pictures.all_with_key(it => it.sha256, (couple_id, sha256)).to_list()
 }
 
-// Whether sending the file with this hash to the collection would be a repeat. Someone else's
-// hidden surprise doesn't count, since the reply would give it away.
+// Whether an upload of its file to the collection repeats this picture. Someone else's hidden
+// surprise doesn't count, since the reply would give it away.
+fn Picture.is_repeated_by(self, sender: Viewer) -> Bool {
+  is_hidden = @surprise is some(it) and not it.is_revealed(sender.now)
+  not is_hidden or @is_visible_to(sender)
+}
+
+// Whether sending the file with this hash to the collection would be a repeat.
 pub fn Album.is_repeat(self, sender: Viewer, sha256: Str) -> Bool {
   claim result == any id: Text {
     @stored(sender.couple_id, id) is some(picture)
@@ -184,10 +190,7 @@ pub fn Album.is_repeat(self, sender: Viewer, sha256: Str) -> Bool {
         or not (picture.surprise is some(it) and sender.now < it.reveal_at))
   }
 
-  @copies(sender.couple_id, sha256).any(((_, picture)) => {
-    is_hidden = picture.surprise is some(it) and not it.is_revealed(sender.now)
-    not is_hidden or picture.is_visible_to(sender)
-  })
+  @copies(sender.couple_id, sha256).any(((_, picture)) => picture.is_repeated_by(sender))
 }
 
 // The oldest picture that the viewer may see whose file has this hash, with its id.
@@ -260,6 +263,38 @@ pub fn Album.remove(edit self, viewer: Viewer, id: Str) {
   )
 
   if @find(viewer, id) is not none { @pictures.remove((viewer.couple_id, id)) }
+}
+
+// Gives a repeat's file to each picture that it matches, in case the stored one is lost or damaged.
+pub fn Album.renew_files(edit self, sender: Viewer, file: attachments.File) {
+  claim every key: (Text, Text) { @has_renewed(old self, key, sender, file) }
+
+  copies = @copies(sender.couple_id, file.sha256)
+  for done, (key, picture) in copies {
+    invariant every other: (Text, Text) {
+      identical(@pictures.row(other), (old @pictures).row(other))
+        or @has_renewed(old self, other, sender, file)
+    }
+
+    invariant every i in 0..done { @has_renewed(old self, copies[i].0, sender, file) }
+
+    if picture.is_repeated_by(sender) { @pictures.put(key, Picture { ..picture, file }) }
+  }
+}
+
+// The row has the new file if the upload repeats it, and nothing else about it has changed.
+spec fn Album.has_renewed(
+  self,
+  before: Album,
+  key: (Text, Text),
+  sender: Viewer,
+  file: attachments.File,
+) -> Bool {
+  was = before.pictures.row(key) else return @pictures.row(key) is none
+  is_match = key.0 == sender.couple_id
+    and was.file.sha256 == file.sha256
+    and was.is_repeated_by(sender)
+  identical(@pictures.row(key), some(if is_match { Picture { ..was, file } } else { was }))
 }
 
 // Gives the oldest copy that the sender may see any details that it lacks, and returns it.

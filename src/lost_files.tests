@@ -1,8 +1,8 @@
 // Sending a photo again after the server has lost its file.
 import json
-import server/scenarios { kill, main_host, move_clock, start }
+import server/scenarios { kill, main_host, move_clock, set_disk_fault, start }
 import ./check_ins { Report }
-import ./helpers { Home, Member, new_home, png, send_report, with_server }
+import ./helpers { Home, Member, log_in, new_home, png, send_report, with_server }
 import ./pictures { PictureView }
 
 with scenarios
@@ -58,6 +58,19 @@ test "a repeat brings back a lost file, and the picture keeps its details and he
   })
 }
 
+test "a repeat that can't be stored is refused" {
+  with_server(() => {
+    home = new_home()
+    id = home.send(home.ann, photo).text_at("id")
+    Damage.removed.apply(photo)
+    set_disk_fault(:full)
+    expect home.send(home.ann, photo).status() == 507
+
+    set_disk_fault(:ok)
+    expect home.send(home.ann, photo).status() == 200 and home.can_fetch(home.ann, id, photo)
+  })
+}
+
 type Who = ann | bo | cy
 type Subject = lake | wedding
 
@@ -67,7 +80,7 @@ type Step =
   | tap_surprises
   | damage(Damage, Subject)
 
-// What a person sees of their couple's copies of a photo. Each test photo has its own caption.
+// Each of these photos is sent with its subject as its caption.
 fn Home.copies_seen_by(self, member: Member, subject: Subject) -> List<PictureView> {
   @listing(member).filter(it => it.caption == subject.name)
 }
@@ -76,7 +89,7 @@ test "once an upload gets 200 or 201, the couple has a good copy" (steps: List<S
   set_time_limit(5m)
   with_server(() => {
     home = new_home()
-    people = [home.ann, home.bo, home.add_relative("cy")]
+    var people = [home.ann, home.bo, home.add_relative("cy")]
     frames = [home.pair(home.ann), home.pair(home.bo)]
     var gifts = List<Text>()
     for step in [Step.send(:bo, :lake), Step.damage(:removed, :lake)] + steps {
@@ -86,10 +99,10 @@ test "once an upload gets 200 or 201, the couple has a good copy" (steps: List<S
           expect home.send(sender, file, "caption={subject}").status() is 200 | 201
 
           // That goes for each copy in the collection, and each that the sender can see.
-          shared = home.copies_seen_by(home.ann, subject).filter(it => it.surprise is none)
+          shared = home.copies_seen_by(people[0], subject).filter(it => it.surprise is none)
           seen = home.copies_seen_by(sender, subject)
           expect not (shared + seen).is_empty()
-          for picture in shared { expect home.can_fetch(home.ann, picture.id, file) }
+          for picture in shared { expect home.can_fetch(people[0], picture.id, file) }
           for picture in seen { expect home.can_fetch(sender, picture.id, file) }
         }
         :leave_surprise(who, subject) => {
@@ -99,6 +112,7 @@ test "once an upload gets 200 or 201, the couple has a good copy" (steps: List<S
         }
         :tap_surprises => {
           move_clock(24h)
+          for edit person in people { person.client = log_in(person.client.name) }
           for frame in frames { _ = send_report(frame, Report { held: [], tapped: gifts }) }
         }
         :damage(damage, subject) => damage.apply(png(subject.name))

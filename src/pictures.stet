@@ -209,7 +209,7 @@ fn receive(
     (state, tx, file, file_type) => {
       viewer = access.member(state, couple_id, tx.user_id, tx.now)
       if wish is none and state.album.is_repeat(viewer, file.sha256) {
-        return accept_repeat(edit state, viewer, file.sha256, details)
+        return accept_repeat(edit state, viewer, file, details)
       }
 
       picture = Picture {
@@ -234,10 +234,11 @@ fn receive(
   )
 }
 
-// The library deletes a repeat's file, since no row holds it. A sender who may not see the picture
-// is told nothing about it.
-fn accept_repeat(edit state: State, sender: Viewer, sha256: Str, details: Details) -> Response {
-  (id, picture) = state.album.repeat(sender, sha256, details) else return http.json(200, `{}`)
+// A change can't read the stored file to see whether it's good, so a repeat always replaces it, and
+// the library deletes the old one. A sender who may not see the picture is told nothing about it.
+fn accept_repeat(edit state: State, sender: Viewer, file: attachments.File, details: Details) -> Response {
+  state.album.renew_files(sender, file)
+  (id, picture) = state.album.repeat(sender, file.sha256, details) else return http.json(200, `{}`)
   http.json_of(200, view(id, picture, frames_of(state, sender.couple_id)))
 }
 
