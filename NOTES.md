@@ -56,7 +56,7 @@
 ### Repeats
 - An upload to the collection is a *repeat* if the couple has a picture with exactly its bytes, whoever sent that, in the collection or waiting as a surprise. Someone else's hidden surprise doesn't count, and nor does a deleted picture.
 - It repeats the oldest match that its sender may see, or in a tie, the one that's listed first.
-- Its file replaces that of every picture that it matches, whoever sends it. Each picture still counts toward its first sender's 10 GiB.
+- Its file replaces that of every picture that it matches, whoever sends it. That changes the file's `etag`, but each picture still counts toward its first sender's 10 GiB.
 - It supplies a caption or an anniversary that the picture lacks, even one that was removed on purpose. A caption of only spaces counts as none.
 - Leaving a surprise is never a repeat, and once it's tapped it's a picture of its own. Copies that are already stored stay.
 

@@ -3,13 +3,13 @@ import error
 import json
 import server/account
 import server/api_keys
-import server/attachments
 import server/http { Request, Response, SignedIn }
 import server/members
 import server/verbs { Verbs }
 import ./access
 import ./check_ins { Report }
 import ./frame { Frame }
+import ./pictures
 import ./state { database, key_owner }
 
 pub fn add_routes(edit router: http.Router<Text>) {
@@ -64,9 +64,7 @@ fn check_in(caller: SignedIn<Text>, request: Request, report: Report) -> Respons
 
 fn download(caller: SignedIn<Text>, edit out: http.Stream, request: Request, picture_id: Str) {
   now = Clock.now()
-  picture = database.read(request, state => {
+  pictures.send_file(request, edit out, state => {
     error.found(state.album.find(access.frame(state, caller.id, now), picture_id))
   })
-
-  attachments.show(request, database.upload_folder(), picture.file, picture.media_type, edit out)
 }

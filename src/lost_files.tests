@@ -1,5 +1,6 @@
 // Sending a photo again after the server has lost its file.
 import json
+import tasks
 import server/scenarios { kill, main_host, move_clock, set_disk_fault, start }
 import ./check_ins { Report }
 import ./helpers { Home, Member, log_in, new_home, png, send_report, with_server }
@@ -68,6 +69,22 @@ test "a repeat that can't be stored is refused" {
 
     set_disk_fault(:ok)
     expect home.send(home.ann, photo).status() == 200 and home.can_fetch(home.ann, id, photo)
+  })
+}
+
+test "a download works while a repeat replaces its file" {
+  with_server(() => {
+    home = new_home()
+    id = home.send(home.ann, photo).text_at("id")
+    (status, fetched) = simulate(
+      only: [],
+      () => tasks.all(
+        () => home.send(home.ann, photo).status(),
+        () => List.filled_by(5, _ => home.can_fetch(home.bo, id, photo)),
+      ),
+    )
+
+    expect status == 200 and not fetched.has(false)
   })
 }
 

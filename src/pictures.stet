@@ -97,11 +97,25 @@ fn download(
   picture_id: Str,
 ) {
   now = Clock.now()
-  picture = database.read(request, state => {
+  send_file(request, edit out, state => {
     error.found(state.album.find(access.member(state, couple_id, caller.id, now), picture_id))
   })
+}
 
-  attachments.show(request, database.upload_folder(), picture.file, picture.media_type, edit out)
+// A repeat may replace a picture's file between finding it and opening it, so this then looks again.
+pub fn send_file(request: Request, edit out: http.Stream, find: pure fn(State) -> Picture fails error.Error) {
+  var picture = database.read(request, state => find(state))
+  loop {
+    attachments.show(request, database.upload_folder(), picture.file, picture.media_type, edit out) catch failure {
+      if out.status() != 0 { fail failure }
+      latest = database.read(request, state => find(state))
+      if latest.file == picture.file { fail failure }
+      picture = latest
+      continue
+    }
+
+    return
+  }
 }
 
 // The library ignores a query's unknown fields, so a slip could otherwise lose a reveal time.
