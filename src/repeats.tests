@@ -225,3 +225,27 @@ test "a surprise matches other people's uploads from its reveal time" {
     expect home.listing(home.ann).is_empty() and home.listing(cy) == [gift]
   })
 }
+
+test "my photo doesn't vanish with someone else's revealed surprise" {
+  bo_leaves = each(false, true)
+  with_server(() => {
+    home = new_home()
+    cy = home.add_relative("cy")
+    gift = added(home.surprise_bo(cy))
+    wait(day)
+    wedding = added(home.send(home.ann, photo, "caption=Wedding&anniversary=2019-06-14"))
+    expect wedding.caption == "Wedding"
+    expect wedding.anniversary == time.date(instant("2019-06-14T00:00"))
+    expect home.listing(cy) == [gift] and repeated(home.send(home.ann, photo)) == wedding
+
+    if bo_leaves {
+      expect home.remove(by: home.bo, whom: home.bo) == 204
+    } else {
+      expect cy.client.delete("{home.path}/pictures/{gift.id}").status() == 204
+    }
+
+    wait(5m)  // Any file that's no longer held has gone by now.
+    expect home.listing(home.ann) == [wedding]
+    expect home.ann.client.get("{home.path}/pictures/{wedding.id}/file").bytes() == photo
+  })
+}
