@@ -291,9 +291,8 @@ spec fn Album.has_renewed(
   file: attachments.File,
 ) -> Bool {
   was = before.pictures.row(key) else return @pictures.row(key) is none
-  is_match = key.0 == sender.couple_id
-    and was.file.sha256 == file.sha256
-    and was.is_repeated_by(sender)
+  is_match =
+    key.0 == sender.couple_id and was.file.sha256 == file.sha256 and was.is_repeated_by(sender)
   identical(@pictures.row(key), some(if is_match { Picture { ..was, file } } else { was }))
 }
 

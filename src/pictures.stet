@@ -102,11 +102,22 @@ fn download(
   })
 }
 
-// A repeat may replace a picture's file between finding it and opening it, so this then looks again.
-pub fn send_file(request: Request, edit out: http.Stream, find: pure fn(State) -> Picture fails error.Error) {
+// A repeat may replace a picture's file between finding it and opening it, so this then looks
+// again.
+pub fn send_file(
+  request: Request,
+  edit out: http.Stream,
+  find: pure fn(State) -> Picture fails error.Error,
+) {
   var picture = database.read(request, state => find(state))
   loop {
-    attachments.show(request, database.upload_folder(), picture.file, picture.media_type, edit out) catch failure {
+    attachments.show(
+      request,
+      database.upload_folder(),
+      picture.file,
+      picture.media_type,
+      edit out,
+    ) catch failure {
       if out.status() != 0 { fail failure }
       latest = database.read(request, state => find(state))
       if latest.file == picture.file { fail failure }
@@ -250,7 +261,12 @@ fn receive(
 
 // A change can't read the stored file to see whether it's good, so a repeat always replaces it, and
 // the library deletes the old one. A sender who may not see the picture is told nothing about it.
-fn accept_repeat(edit state: State, sender: Viewer, file: attachments.File, details: Details) -> Response {
+fn accept_repeat(
+  edit state: State,
+  sender: Viewer,
+  file: attachments.File,
+  details: Details,
+) -> Response {
   state.album.renew_files(sender, file)
   (id, picture) = state.album.repeat(sender, file.sha256, details) else return http.json(200, `{}`)
   http.json_of(200, view(id, picture, frames_of(state, sender.couple_id)))
