@@ -1,6 +1,6 @@
-// Proves that a hidden surprise makes no difference to what the album tells its recipient. The
-// album's table is private, so these are all the questions that a route can ask of it. Nothing
-// calls this code.
+// Proves that a waiting surprise makes no difference to what the album tells someone who can't see
+// it. So it isn't given away, and no photo of theirs depends on it. The album's table is private,
+// so these are all the questions that a route can ask of it. Nothing calls this code.
 import ./access { Viewer }
 import ./album { Album, Picture }
 
@@ -25,8 +25,8 @@ fn answers(album: Album, viewer: Viewer, id: Text, sha256: Text) -> Answers {
   }
 }
 
-// The answers are the same once the sender has deleted the surprise. The viewer may be the
-// recipient or their frame, and may ask about any id or file, including the surprise's.
+// The answers are the same once the sender has deleted the surprise. The viewer may be any other
+// person or frame, and may ask about any id or file, including the surprise's.
 // `fails nothing` rules out a refusal that gives it away.
 pub fn hidden_surprise_changes_no_answer(
   edit album: Album,
@@ -41,8 +41,7 @@ pub fn hidden_surprise_changes_no_answer(
   spec is_hidden = album.stored(sender.couple_id, id) is some(picture)
     and picture.sender_id != viewer.member_id
     and picture.surprise is some(surprise)
-    and surprise.recipient_id == viewer.member_id
-    and viewer.now < surprise.reveal_at
+    and (surprise.recipient_id != viewer.member_id or viewer.now < surprise.reveal_at)
 
   with_surprise = answers(album, viewer, asked_id, asked_sha256)
   album.remove(sender, id)
