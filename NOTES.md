@@ -1,8 +1,7 @@
 # Notes
 
 ## Open questions about the spec
-- **Should a hidden surprise match someone else's upload?** The ticket says so, but the 200 would tell them of it, which breaks rule 3. So before its reveal time it matches only its sender's uploads, and anyone else's goes into the collection. That includes the other partner and relatives, who have never been able to tell that there's a surprise either. If rule 3 is only for the recipient, theirs could be repeats.
-- **What should a repeat of a picture that its sender can't see get?** The ticket would describe it to them and let them caption it, which for a relative breaks rule 6. A second copy would break rule 13. So it gets 200 with `{}`, and changes nothing. They do learn that the couple has that very file. The same goes for a revealed surprise that's neither from them nor for them.
+None.
 
 ## Rules that must always hold
 1. When my frame is told that a showing is shared, both frames hold that picture, and it starts at the same instant on each.
@@ -54,7 +53,7 @@
 - Only `&` separates an upload's fields. So in `caption=Hi;local_time=…`, the time is part of the caption.
 
 ### Repeats
-- An upload to the collection is a *repeat* if the couple has a picture with exactly its bytes, whoever sent that, in the collection or waiting as a surprise. Someone else's hidden surprise doesn't count, and nor does a deleted picture.
+- An upload to the collection is a *repeat* if the couple has a picture with exactly its bytes, whoever sent that, in the collection or waiting as a surprise that the uploader can see. Any other waiting surprise doesn't count, revealed or not, and nor does a deleted picture.
 - It repeats the oldest match that its sender may see, or in a tie, the one that's listed first.
 - Its file replaces that of every picture that it matches, whoever sends it. That changes the file's `etag`, but each picture still counts toward its first sender's 10 GiB.
 - It supplies a caption or an anniversary that the picture lacks, even one that was removed on purpose. A caption of only spaces counts as none.

@@ -174,11 +174,10 @@ fn Album.copies(self, couple_id: Str, sha256: Str) -> List<((Text, Text), Pictur
   @pictures.all_with_key(it => it.sha256, (couple_id, sha256)).to_list()
 }
 
-// Whether an upload of its file to the collection repeats this picture. Someone else's hidden
-// surprise doesn't count, since the reply would give it away.
+// Whether an upload of its file to the collection repeats this picture. A surprise that the sender
+// can't see doesn't count, since the reply would give it away, and their photo would go with it.
 fn Picture.is_repeated_by(self, sender: Viewer) -> Bool {
-  is_hidden = @surprise is some(it) and not it.is_revealed(sender.now)
-  not is_hidden or @is_visible_to(sender)
+  @surprise is none or @is_visible_to(sender)
 }
 
 // Whether sending the file with this hash to the collection would be a repeat.
@@ -186,8 +185,7 @@ pub fn Album.is_repeat(self, sender: Viewer, sha256: Str) -> Bool {
   claim result == any id: Text {
     @stored(sender.couple_id, id) is some(picture)
       and picture.file.sha256 == sha256
-      and (picture.is_meant_for(sender)
-        or not (picture.surprise is some(it) and sender.now < it.reveal_at))
+      and (picture.surprise is none or picture.is_meant_for(sender))
   }
 
   @copies(sender.couple_id, sha256).any(((_, picture)) => picture.is_repeated_by(sender))

@@ -121,7 +121,7 @@ fn World.send_favorite(edit self, sender: Who, caption: Text, anniversary: time.
     expect reply.status() == 200 and reply.text_at("id") == sent.id
     if sent.caption == "" { sent.caption = caption }
     if sent.anniversary is none { sent.anniversary = anniversary }
-  } else if @album.any(it => it.is_favorite and [0, 1].any(side => it.is_for_frame(side, now))) {
+  } else if @album.any(it => it.is_favorite and it.gift is none) {
     expect reply.status() == 200 and reply.body == `{}`
   } else {
     expect reply.status() == 201

@@ -205,22 +205,21 @@ test "sending a hidden surprise's photo doesn't tell anyone else that there's a 
   })
 }
 
-test "a surprise matches other people's uploads from its reveal time" {
+test "a surprise matches its recipient's uploads from its reveal time, and never a third person's" {
   with_server(() => {
     home = new_home()
-    cy = home.add_relative("cy")
+    (cy, di) = (home.add_relative("cy"), home.add_relative("di"))
     gift = added(home.surprise_bo(cy))
-    wait(12h + 59m)
-    for sender in [home.bo, home.ann, home.add_relative("di")] {
-      own = added(home.send(sender, photo, with_details))
-      expect repeated(home.send(sender, photo)) == own
-      expect sender.client.delete("{home.path}/pictures/{own.id}").status() == 204
+    others: List<Member> = [home.ann, di]
+    for (pause, senders) in [(12h + 59m, others + [home.bo]), (1m, others)] {
+      wait(pause)
+      for sender in senders {
+        own = added(home.send(sender, photo, with_details))
+        expect repeated(home.send(sender, photo)) == own
+        expect sender.client.delete("{home.path}/pictures/{own.id}").status() == 204
+      }
     }
 
-    // Ann still can't see it, since it's neither from her nor for her.
-    wait(1m)
-    reply = home.send(home.ann, photo, with_details)
-    expect reply.status() == 200 and reply.body == `{}`
     expect repeated(home.send(home.bo, photo)) == gift
     expect home.listing(home.ann).is_empty() and home.listing(cy) == [gift]
   })
