@@ -19,6 +19,7 @@ None.
 13. Sending the same file to the collection twice adds one picture at most, even if both arrive at once.
 14. A repeat changes nothing but a missing caption or anniversary, and a missing or damaged file.
 15. When my upload gets 200 or 201, the couple has a good copy of that photo.
+16. Late reports never let a surprise or an anniversary keep my other pictures off the screen.
 
 ## Other rules
 ### Playlists
@@ -28,7 +29,8 @@ None.
 - A showing is *missed* if it's in the playlist that the frame was last given, it ends after that check-in and no later than this one, and no report of that picture so far counts at or after its start. A picture's first miss since its latest reported showing, or ever, costs it nothing. Each further one counts as a showing on that frame, at its start. A miss never stands for a tap.
 - Which miss is free goes by when the showings were, and not by when they're reported. So repeating an old report earns no new free miss, and a late report frees the first miss after it, even one that had been counted.
 - A picture's misses are forgiven if it's missed again a week or more after they began to count, while the frame is silent, and the frame has reported another picture since they began. It's silent from one check-in until its next check-in or reported showing. So one that goes on checking in with its screen off isn't forgiven, and needs quiet hours for that time.
-- Waiting surprises get every other quarter between them, and so do the day's anniversaries. A surprise's own anniversary doesn't count until it's tapped.
+- A showing stays on the screen once it has begun, unless a surprise or an anniversary interrupts an ordinary or fresh one. One that the frame reports in the minute before its start has begun.
+- Waiting surprises get every other quarter between them, and so do the day's anniversaries. Even a free miss uses up their quarter, though it costs the picture no place among them. A surprise's own anniversary doesn't count until it's tapped.
 - While a surprise is waiting, anniversaries give up one quarter in every two hours, outside shared hours, so that the other pictures still come round.
 - If a day has more anniversaries than turns, those that have gone longest without a showing come first, and the rest miss that day.
 - An anniversary is a shared showing where it's that date for both partners and the quarter is still to be chosen. Otherwise, in shared hours, it gets the last five minutes as a surprise does. One that hasn't come up yet that day gets the next five that are free, even if the other anniversaries have had their share.

@@ -144,6 +144,7 @@ fn situation_of(
       and candidate.anniversary == picture.details.anniversary
       and candidate.freshness == freshness_of(picture, viewer.member_id, frame.paired_at)
       and candidate.last_shown == frame.when_last_shown(candidate.id)
+      and candidate.last_missed == frame.when_last_missed(candidate.id)
   }
 
   claim if result.other is some(other) {
@@ -195,6 +196,7 @@ fn candidate_for(viewer: Viewer, frame: Frame, id: Str, picture: Picture) -> Can
     freshness: freshness_of(picture, viewer.member_id, frame.paired_at),
     last_shown: frame.when_last_shown(id),
     last_reported: frame.when_last_reported(id),
+    last_missed: frame.when_last_missed(id),
   }
 }
 

@@ -36,6 +36,8 @@ pub fn Frame.when_last_reported(self, picture_id: Str) -> Minute {
 
 fn Frame.misses_of(self, picture_id: Str) -> Misses { @misses.get(picture_id) else Misses {} }
 
+pub fn Frame.when_last_missed(self, picture_id: Str) -> Minute { @misses_of(picture_id).latest }
+
 // A picture's first miss since its latest reported showing is free, since a reply may have been
 // lost. Each further one counts as a showing, so that a file that won't display gives up its place.
 pub fn Frame.when_last_shown(self, picture_id: Str) -> Minute {

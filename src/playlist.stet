@@ -51,6 +51,7 @@ pub data Candidate {
   freshness: Freshness? = none,
   last_shown: Minute = never_shown,  // reported, or missed and counted
   last_reported: Minute = never_shown,
+  last_missed: Minute = never_shown,  // even if that miss was free
   is_on_other_frame: Bool = false,
   last_shown_on_other_frame: Minute = never_shown,
 }
@@ -147,10 +148,11 @@ spec fn Situation.keeps_surprises_coming(self, start: Minute, showings: [Showing
   if @is_owed_surprise(start) {
     any candidate in @candidates {
       candidate.is_surprise
-        and (candidate.last_shown >= start - turn_minutes or any showing in showings {
-          showing.picture_id == candidate.id
-            and start - turn_minutes <= showing.start < start + turn_minutes
-        })
+        and (max(candidate.last_shown, candidate.last_missed) >= start - turn_minutes
+          or any showing in showings {
+            showing.picture_id == candidate.id
+              and start - turn_minutes <= showing.start < start + turn_minutes
+          })
     }
   }
 }
@@ -219,7 +221,7 @@ fn Situation.plan_turn(self, start: Minute, edit rotation: Rotation) -> List<Sho
   claim if @is_owed_surprise(start) {
     any i, candidate in @candidates {
       candidate.is_surprise
-        and ((old rotation).here[i] >= start - turn_minutes
+        and (max((old rotation).here[i], candidate.last_missed) >= start - turn_minutes
           or any showing in result { showing.picture_id == candidate.id })
     }
   }
@@ -266,16 +268,19 @@ fn Situation.choose_aside(
 fn Situation.choose_alone(self, start: Minute, rotation: Rotation) -> Size? {
   proved require @is_tracked_by(rotation)
 
-  // In a turn that's still to come, only a featured picture goes ahead of one that has waited
-  // longer, unless a fresh one is due.
-  claim if start > @now and @due_fresh(start, rotation) is none and result is some(chosen) {
+  // In a turn that the frame hasn't begun, only a featured picture goes ahead of one that has
+  // waited longer, unless a fresh one is due.
+  claim if @on_screen(start) is none
+      and @due_fresh(start, rotation) is none
+      and result is some(chosen) {
     @candidates[chosen].is_surprise
       or @candidates[chosen].has_anniversary(@routine.clock_at(start).date)
       or every minute in rotation.here { rotation.here[chosen] <= minute }
   }
 
   current = @on_screen(start)
-  if current is some(i) and @reason(i, start) is :surprise | :anniversary { return current }
+  if current is some(i) and @reason(i, start) == :surprise { return current }
+  if current is some(i) and @reason(i, start) == :anniversary and start <= @now { return current }
 
   featured = if @do_anniversaries_give_way(start) {
     @due_among(start, rotation, it => it.is_surprise)
@@ -306,7 +311,8 @@ fn Situation.featured(self, start: Minute, rotation: Rotation) -> Size? {
     else @due_among(start, rotation, it => it.has_anniversary(today))
 }
 
-// A group of featured pictures gets every other turn, so that the rest aren't crowded out.
+// A group of featured pictures gets every other turn, so that the rest aren't crowded out. Even a
+// free miss uses up the group's turn, since its report may only be late.
 fn Situation.due_among(
   self,
   start: Minute,
@@ -316,7 +322,8 @@ fn Situation.due_among(
   proved require @is_tracked_by(rotation)
 
   for i, candidate in @candidates {
-    if rotation.here[i] >= start - turn_minutes and is_in_group(candidate) { return none }
+    last_turn = max(rotation.here[i], candidate.last_missed)
+    if last_turn >= start - turn_minutes and is_in_group(candidate) { return none }
   }
 
   @most_neglected(rotation, :this_frame, is_in_group)
@@ -397,11 +404,12 @@ fn Situation.shareable_in(self, playlist: Playlist, start: Minute) -> Size? {
   @candidates.find_where(candidate => candidate.id == id and candidate.can_be_shared())
 }
 
-// The candidate that the frame has already begun to show from `start`.
+// The candidate that the frame has already begun to show from `start`. A frame whose clock is a
+// little fast begins one, and reports it, in the minute before.
 fn Situation.on_screen(self, start: Minute) -> Size? {
-  if start > @now { return none }
+  if start > @now + 1 { return none }
   id = try @previous.picture_starting_at(start)
-  @candidates.find_where(candidate => candidate.id == id)
+  @candidates.find_where(it => it.id == id and (start <= @now or it.last_reported >= @now))
 }
 
 fn Situation.show(

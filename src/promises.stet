@@ -80,7 +80,7 @@ pub spec fn Station.follows(
 }
 
 // If its frame holds a surprise and its owner is awake for the quarter at `start`, then that
-// quarter or the one before has a surprise.
+// quarter or the one before has a surprise, or had one that the frame reported or missed.
 pub spec fn Station.keeps_surprises_coming(
   self,
   start: Minute,
@@ -93,9 +93,10 @@ pub spec fn Station.keeps_surprises_coming(
         and @is_awake(start, start + 15) {
       any id: Text {
         album.has_surprise(couple_id, id)
-          and (@frame.when_last_shown(id) >= start - 15 or any showing in @frame.playlist.showings {
-            showing.picture_id == id and start - 15 <= showing.start < start + 15
-          })
+          and (max(@frame.when_last_shown(id), @frame.when_last_missed(id)) >= start - 15
+            or any showing in @frame.playlist.showings {
+              showing.picture_id == id and start - 15 <= showing.start < start + 15
+            })
       }
     }
   }
