@@ -25,6 +25,7 @@ pub data Habit {
   clock_ahead: Duration = 0s,
   reports_after: Duration = 15m,  // from a showing's start, at the least
   dates_ahead: Duration = 0s,
+  cannot_display: List<Text> = [],
 }
 
 // Only a showing that's on the screen two minutes after its start counts as `seen`.
@@ -43,6 +44,7 @@ fn Device.play_until(edit self, clock: Moment) {
     if watched_at > clock { break }
     if @seen.last() is some(last) and showing.starts_at <= last.starts_at { continue }
     if not (@habit.on_from <= (watched_at.seconds() % 86_400) * 1s < @habit.on_until) { continue }
+    if @habit.cannot_display.has(showing.picture_id) { continue }
     @seen.push(showing)
     @unreported.push(PastShowing { picture_id: showing.picture_id, at: showing.starts_at })
   }
