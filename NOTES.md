@@ -25,11 +25,11 @@ None.
 ### Playlists
 - A frame learns of any change, such as new quiet hours, a deleted picture or one that the other frame has lost, at its next check-in.
 - The picture changes every quarter of an hour. A quarter that's partly in quiet hours stays dark.
-- Unless a fresh picture is due, the one that has gone longest without a showing comes next. In shared hours, that's on either frame. A past showing counts if the frame reports it. One that's dated up to a day ahead counts as now, each time that it's reported, and a later one is ignored.
+- Unless a fresh picture is due or an overlooked one has the lot, the one that has gone longest without a showing comes next. In shared hours, that's on either frame. A past showing counts if the frame reports it. One that's dated up to a day ahead counts as now, each time that it's reported, and a later one is ignored.
 - A showing is *missed* if it's in the playlist that the frame was last given, it ends after that check-in and no later than this one, and no report of that picture so far counts at or after its start. A picture's first miss since its latest reported showing, or ever, costs it nothing. Each further one counts as a showing on that frame, at its start. A miss never stands for a tap.
 - Which miss is free goes by when the showings were, and not by when they're reported. So repeating an old report earns no new free miss, and a late report frees the first miss after it, even one that had been counted.
-- A picture's misses are forgiven if it's missed again a week or more after they began to count, while the frame is silent, and the frame has reported another picture since they began. It's silent from one check-in until its next check-in or reported showing. So one that goes on checking in with its screen off isn't forgiven, and needs quiet hours for that time.
-- A showing stays on the screen once it has begun, unless a surprise or an anniversary interrupts an ordinary or fresh one. One that the frame reports in the minute before its start has begun.
+- A picture is *overlooked* on a frame from a day after its misses began to count, until it's reported. Each quarter has a *lot*, which goes round the frame's pictures, from a different start each day. If the picture with the lot is ordinary and overlooked (in shared hours, on either frame), it takes the place of the one that has waited longest, unless that has never been shown.
+- A showing that the frame reports in the minute before its start is taken to be on the screen already, so that check-in doesn't replace it.
 - Waiting surprises get every other quarter between them, and so do the day's anniversaries. Even a free miss uses up their quarter, though it costs the picture no place among them. A surprise's own anniversary doesn't count until it's tapped.
 - While a surprise is waiting, anniversaries give up one quarter in every two hours, outside shared hours, so that the other pictures still come round.
 - If a day has more anniversaries than turns, those that have gone longest without a showing come first, and the rest miss that day.

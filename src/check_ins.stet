@@ -107,9 +107,7 @@ pub fn check_in(edit state: State, viewer: Viewer, report: Report) -> Instructio
   pictures = pictures_for(state.album, viewer)
   var frame = state.frames.get(viewer.frame_key()) else panic("this frame has just signed in")
   frame.record(report.held, report.shown, Set.of(pictures.keys()), viewer.now)
-  last_check_in = frame.checked_in_at
   frame.record_misses(minute_of(viewer.now))
-  frame.forgive_time_off(last_check_in, report.shown)
   frame.playlist = situation_of(state, viewer, frame, pictures).plan()
   state.frames.put(viewer.frame_key(), frame)
 
@@ -174,6 +172,7 @@ fn situation_of(
     if other is some((theirs, _)) {
       candidate.is_on_other_frame = theirs.held.has(id)
       candidate.last_shown_on_other_frame = theirs.when_last_shown(id)
+      candidate.is_overlooked_on_other_frame = theirs.is_overlooking(id, minute_of(viewer.now))
     }
 
     candidates.push(candidate)
@@ -197,6 +196,7 @@ fn candidate_for(viewer: Viewer, frame: Frame, id: Str, picture: Picture) -> Can
     last_shown: frame.when_last_shown(id),
     last_reported: frame.when_last_reported(id),
     last_missed: frame.when_last_missed(id),
+    is_overlooked: frame.is_overlooking(id, minute_of(viewer.now)),
   }
 }
 

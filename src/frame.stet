@@ -47,6 +47,13 @@ pub fn Frame.when_last_shown(self, picture_id: Str) -> Minute {
   if misses.previous > reported { misses.latest } else { reported }
 }
 
+// Either the picture won't display, or it keeps coming up while the frame is off. A report that's
+// merely late doesn't take a day.
+pub fn Frame.is_overlooking(self, picture_id: Str, now: Minute) -> Bool {
+  misses = @misses_of(picture_id)
+  misses.previous > @when_last_reported(picture_id) and misses.counted_from <= now - 24 * 60
+}
+
 // A frame whose playlist ran out over a day ago is taken to be unplugged. The other frame would
 // otherwise be limited to its old pictures for good.
 pub fn Frame.is_in_touch(self, now: Minute) -> Bool { now < @playlist.until + 24 * 60 }
@@ -155,25 +162,4 @@ pub fn Frame.record_misses(edit self, now: Minute) {
   }
 
   @checked_in_at = now
-}
-
-const week_minutes = 7 * 24 * 60
-
-// If a frame is off for the same hours each day, some pictures can get every turn in those hours.
-// So one that has just been missed while the frame was silent starts afresh, if its misses have
-// counted for a week in which the frame has reported others.
-pub fn Frame.forgive_time_off(edit self, last_check_in: Minute, shown: [PastShowing]) {
-  claim every id: Text {
-    @when_last_reported(id) == (old self).when_last_reported(id)
-      and @when_last_shown(id) <= (old self).when_last_shown(id)
-  }
-
-  latest_report = @last_reported.values().max() else return
-  reports = shown.map(showing => minute_of(showing.at))
-  silent_until = reports.filter(minute => minute > last_check_in).min() else @checked_in_at
-  @misses.retain((_, misses) => {
-    not (last_check_in < misses.latest < silent_until
-      and misses.counted_from + week_minutes <= misses.latest
-      and misses.counted_from < latest_report)
-  })
 }

@@ -35,18 +35,11 @@ test "a showing that had ended by the last check-in isn't missed" {
   expect frame.play(15, 30) == if checked_in_at < 10 { 15 } else { never_shown }
 }
 
-test "misses are forgiven only after a week, on a frame that reports others and has been off" {
-  (start, other_report) = (each(15 + week_minutes - 15, 15 + week_minutes), each(0, 30))
+test "a picture is overlooked a day after its misses begin to count, until it's reported" {
   var frame = Frame { caller_id: "" }
-  expect frame.play(0, 15) == never_shown and frame.play(15, 30) == 15
-  expect frame.play(start, start + 15) == start
-
-  frame.last_reported["b"] = other_report
-  last_check_in = each(60, start + 1)
-  frame.forgive_time_off(60, [PastShowing { picture_id: "b", at: moment_of(75) }])
-  expect frame.when_last_shown("a") == start
-
-  frame.forgive_time_off(last_check_in, [])
-  is_forgiven = (start, other_report, last_check_in) == (15 + week_minutes, 30, 60)
-  expect frame.when_last_shown("a") == if is_forgiven { never_shown } else { start }
+  expect frame.play(0, 15) == never_shown and not frame.is_overlooking("a", 10_000)
+  expect frame.play(15, 30) == 15 and frame.play(600, 615) == 600
+  expect not frame.is_overlooking("a", 15 + 1_439) and frame.is_overlooking("a", 15 + 1_440)
+  expect frame.play(1_500, 1_515, reports: [1_500]) == 1_500
+  expect not frame.is_overlooking("a", 10_000)
 }

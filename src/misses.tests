@@ -138,8 +138,7 @@ test "every picture is seen on a frame that's switched on only in the evenings" 
   })
 }
 
-// Hours pass with nothing to report, so this frame often seems to have been off.
-test "forgiving misses doesn't let files that won't display take over again" {
+test "lots don't let files that won't display take over" {
   set_time_limit(5m)
   between_check_ins = each(2h, 24h)
   with_server(() => {
@@ -185,25 +184,28 @@ fn History.miss(edit self, id: Str, at: Moment) {
   if @misses_since_report(id).size == 2 { @began_to_count[id] = at }
 }
 
-fn History.is_forgiven(self, id: Str, last_check_in: Moment) -> Bool {
-  if @misses_since_report(id).size < 2 { return false }
-  began = @began_to_count.get(id) else panic("its second miss counted")
-  missed_at = @latest_showing(id)
-  missed_at >= began + 7 * 24h
-    and missed_at > last_check_in
-    and not @reports.any(it => last_check_in < it.at <= missed_at)
-    and @reports.any(it => it.at > began)
+fn History.is_overlooked(self, id: Str, now: Moment) -> Bool {
+  @misses_since_report(id).size >= 2 and now >= @began_to_count[id] + 24h
+}
+
+// Four pictures have five places. This says which has the lot for a quarter.
+fn lot_at(start: Moment) -> Int {
+  turned = F64(start.seconds() / 86_400) * 0.618034
+  first = ((turned - turned.floor()) * 5.0).to_int() else panic("that's under 5")
+  (first + 3 * (start.seconds() % 86_400 / 900)) % 5
 }
 
 // A frame may report any showings that have begun, however late, and as often as it likes.
 type Visit { minutes_later: u8, reports: List<u8> }
 
-test "the picture whose report or counted miss is oldest comes next" (visits: List<Visit>) {
+test "the picture whose report or counted miss is oldest comes next, unless one has the lot" (
+  visits: List<Visit>,
+) {
   set_time_limit(5m)
   compare_with_model(visits)
 }
 
-test "that holds over eight days of late reports, by when some misses are forgiven" {
+test "that holds over eight days of late reports, by when some pictures are overlooked" {
   visit = Visit { minutes_later: 163, reports: [32, 100, 117, 114, 105, 110] }
   compare_with_model(List.filled(74, visit))
 }
@@ -227,14 +229,26 @@ fn compare_with_model(visits: [Visit]) {
         }
       }
 
-      forgiven = device.held.filter(id => history.is_forgiven(id, last_check_in))
-      history.misses.retain(it => not forgiven.has(it.picture_id))
+      var last_shown = Map.of(device.held, id => (id, history.latest_showing(id)))
+      for showing in told.playlist.first_items(4) {
+        // The picture on the screen stays there.
+        on_screen = device.playlist.first_where(it => it.starts_at == showing.starts_at)
+        lot = device.held.get(lot_at(showing.starts_at))
+        longest = device.held.sorted_by(id => last_shown[id])[0]
+        expected = if showing.starts_at <= told.now and on_screen is some(it) {
+          it.picture_id
+        } else if lot is some(id)
+            and history.is_overlooked(id, told.now)
+            and last_shown[longest] > Moment.epoch() {
+          id
+        } else {
+          longest
+        }
 
-      // The picture on the screen stays there.
-      on_screen = device.playlist.first_where(it => it.starts_at <= told.now < it.ends_at)
-      expected =
-        device.held.sorted_by(id => (on_screen?.picture_id != id, history.latest_showing(id)))
-      expect told.playlist.first_items(4).map(it => it.picture_id) == expected
+        expect showing.picture_id == expected
+        last_shown[expected] = showing.starts_at
+      }
+
       device.playlist = told.playlist
     }
   })

@@ -52,8 +52,10 @@ pub data Candidate {
   last_shown: Minute = never_shown,  // reported, or missed and counted
   last_reported: Minute = never_shown,
   last_missed: Minute = never_shown,  // even if that miss was free
+  is_overlooked: Bool = false,
   is_on_other_frame: Bool = false,
   last_shown_on_other_frame: Minute = never_shown,
+  is_overlooked_on_other_frame: Bool = false,
 }
 
 fn Candidate.can_be_shared(self) -> Bool { @is_on_other_frame and not @is_surprise }
@@ -269,12 +271,13 @@ fn Situation.choose_alone(self, start: Minute, rotation: Rotation) -> Size? {
   proved require @is_tracked_by(rotation)
 
   // In a turn that the frame hasn't begun, only a featured picture goes ahead of one that has
-  // waited longer, unless a fresh one is due.
+  // waited longer, unless a fresh one is due or an overlooked one has the lot.
   claim if @on_screen(start) is none
       and @due_fresh(start, rotation) is none
       and result is some(chosen) {
     @candidates[chosen].is_surprise
       or @candidates[chosen].has_anniversary(@routine.clock_at(start).date)
+      or (@candidates[chosen].is_overlooked and chosen == @lot(start))
       or every minute in rotation.here { rotation.here[chosen] <= minute }
   }
 
@@ -291,7 +294,7 @@ fn Situation.choose_alone(self, start: Minute, rotation: Rotation) -> Size? {
   featured
     else current
     else @fresh_or_older(start, rotation)
-    else @most_neglected(rotation, :this_frame, _ => true)
+    else @next_in_line(start, rotation, :this_frame, _ => true)
 }
 
 const give_way_minutes = 2 * 60
@@ -350,7 +353,7 @@ fn Situation.choose_together(
     else @due_among(start, rotation, it => {
       it.can_be_shared() and it.has_anniversary(our_date) and it.has_anniversary(their_date)
     })
-    else @most_neglected(rotation, :either_frame, it => it.can_be_shared()))
+    else @next_in_line(start, rotation, :either_frame, it => it.can_be_shared()))
   (chosen, start > @now and start >= other.playlist.until)
 }
 
@@ -449,7 +452,7 @@ fn Situation.fresh_or_older(self, start: Minute, rotation: Rotation) -> Size? {
 
   due = try @due_fresh(start, rotation)
   (moment, today) = (moment_of(start), @routine.clock_at(start).date)
-  older = @most_neglected(rotation, :this_frame, it => it.reason(moment, today) == :rotation)
+  older = @next_in_line(start, rotation, :this_frame, it => it.reason(moment, today) == :rotation)
     else return due
 
   var last_fresh = never_shown, last_ordinary = never_shown
@@ -530,6 +533,49 @@ fn Situation.due_fresh(self, start: Minute, rotation: Rotation, except: Size? = 
   }
 
   newest else longest_waiting
+}
+
+// ## Lots
+// On a frame that's off at the same time each day, the rotation can give some pictures only the
+// turns when it's off. Lots bring those round at every time of day. They come no more often than
+// the rotation does, so it hardly matters if the picture is really a file that won't display.
+
+// The position of the candidate that has the lot for the turn at `start`, or one past the last.
+fn Situation.lot(self, start: Minute) -> Int {
+  // Each day starts 0.618 of the way on from the last. That's the golden ratio, which keeps the
+  // starts evenly spread, however many days are looked at.
+  places = @candidates.size / 2 * 2 + 1
+  first = (start.floor_div(24 * 60) * 618_034).floor_mod(1_000_000) * places / 1_000_000
+
+  // Each turn goes just over half way round the odd number of places. So the lot moves on by one in
+  // two turns, and skips nobody if a surprise takes every other turn.
+  turn = start.floor_mod(24 * 60) / turn_minutes
+  (first + turn * (places / 2 + 1)) % places
+}
+
+// The eligible candidate that has gone longest without being shown, unless an ordinary one that's
+// overlooked has the lot. Nothing goes ahead of one that has never been shown.
+fn Situation.next_in_line(
+  self,
+  start: Minute,
+  rotation: Rotation,
+  on: Screens,
+  is_eligible: pure fn(Candidate) -> Bool,
+) -> Size? {
+  proved require @is_tracked_by(rotation)
+
+  longest = try @most_neglected(rotation, on, is_eligible)
+  if rotation.last_shown(longest, on) == never_shown { return longest }
+
+  position = @lot(start)
+  candidate = @candidates.get(position) else return longest
+  is_overlooked =
+    candidate.is_overlooked or (on == :either_frame and candidate.is_overlooked_on_other_frame)
+  if is_overlooked and is_eligible(candidate) and @reason(position, start) == :rotation {
+    position
+  } else {
+    longest
+  }
 }
 
 // ## Neglect

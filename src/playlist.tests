@@ -51,6 +51,12 @@ test "a check-in doesn't change the picture on the screen" {
   expect later.plan().first_ids(2) == ["a", "new"]
 }
 
+test "lots give overlooked pictures a turn each, but not ahead of one that has never been shown" {
+  overlooked = List.filled_by(8, i => Candidate { id: "{i}", last_shown: 0, is_overlooked: true })
+  ids = in_london("2027-03-01T09:00", overlooked + held(["new"])).plan().first_ids(10)
+  expect ids[0] == "new" and overlooked.all(it => ids.has(it.id))
+}
+
 test "a full collection is shown through before any picture is repeated" {
   set_time_limit(5m)
   var situation = in_london("2027-03-01T00:00", List.filled_by(5_000, i => Candidate { id: "{i}" }))
