@@ -72,12 +72,17 @@ test "a surprise's sender sees its showings, once it's revealed" {
   })
 }
 
-test "a listing can be read, however long ago a frame dates a showing" {
+test "a frame that has lost its clock isn't listed at an impossible date" {
   with_server(() => {
     home = new_home()
-    (frame, id) = (home.pair(home.ann), home.upload(home.bo))
-    body = `{"held":[],"shown":[{"picture_id":"ID","at":"0000-01-01T00:00:00+14:00"}]}`
-    expect frame.post("/frame/check-in", body.replace("ID", id)).status() == 200
-    expect home.last_shown(id).map(it => it.at) == [instant("0000-01-01T00:00") - 14h]
+    (frame, id) = (home.pair(home.bo), home.upload(home.ann))
+    for at in ["0000-01-01T00:00:00+14:00", "1970-01-01T00:03:00Z"] {
+      body = `{"held":[],"shown":[{"picture_id":"ID","at":"AT"}]}`.replace("AT", at)
+      expect frame.post("/frame/check-in", body.replace("ID", id)).status() == 200
+      expect home.last_shown(id).is_empty()
+    }
+
+    report(frame, id, instant("2027-03-01T09:00"))
+    expect home.last_shown(id) == [mark(home.bo, "09:00")]
   })
 }
