@@ -3,7 +3,7 @@ import ./check_ins { Report }
 import ./frame { PastShowing }
 import ./helpers { Home, Member, new_home, png, send_report, with_server }
 import ./pictures { Mark }
-import ./places { instant }
+import ./places { instant, start_of_minute }
 
 with scenarios
 
@@ -84,5 +84,26 @@ test "a frame that has lost its clock isn't listed at an impossible date" {
 
     report(frame, id, instant("2027-03-01T09:00"))
     expect home.last_shown(id) == [mark(home.bo, "09:00")]
+  })
+}
+
+// A showing's date is near a day before its picture was sent, or any number of hours before that.
+type Offset = Int where -3 <= it <= 3
+type HoursBefore = Int where 0 <= it <= 17_000_000
+
+test "a listing has the latest showing, unless that's over a day before the picture was sent" (
+  dates: List<(Offset, HoursBefore?)>,
+) {
+  with_server(() => {
+    home = new_home()
+    (frame, id) = (home.pair(home.bo), home.upload(home.ann))
+    day_before = start_of_minute(home.described_to(home.ann, id).added_at) - 24h
+    var possible = List<Moment>()
+    for (minutes, hours_before) in dates {
+      at = day_before + minutes * 1m - (hours_before else 0) * 1h
+      report(frame, id, at)
+      if at >= day_before { possible.push(at) }
+      expect home.last_shown(id).map(it => it.at) == possible.sorted().last_items(1)
+    }
   })
 }
