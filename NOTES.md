@@ -65,7 +65,7 @@ None.
 - A tap on a picture that the frame may see gives it that partner's heart, dated at the check-in that first reports it. So does the tap that opens a surprise. The frame needn't still hold the picture. Any other tap does nothing.
 - A partner gives a picture one heart at most. Hearts outlast a frame, but go when their partner leaves the couple, and don't return if they rejoin.
 - Whoever may see a picture gets its `hearts` and `last_shown`, oldest first. So the sender of a waiting surprise sees when it was shown.
-- `last_shown` has the latest showing that each partner's present frame has reported, as it counts for rotation, to the minute. Misses aren't listed.
+- `last_shown` has the latest showing that each partner's present frame has reported, as it counts for rotation, to the minute. Misses aren't listed, and nor is a showing whose minute is more than a day before the one in which its picture was sent, though that still counts for rotation.
 
 ### Fresh pictures
 - A picture in the collection is *fresh* on my frame for 72 hours from when someone else sent it, or from when my partner gave it a heart, whichever is later. Only what happened after my frame was paired counts, and a frame from before there were hearts was paired long ago.

@@ -13,7 +13,7 @@ import server/verbs { Verbs }
 import ./access { Viewer }
 import ./album { Caption, Details, Picture, max_gib }
 import ./frame { Frame }
-import ./hours { moment_of }
+import ./hours { minute_of, moment_of }
 import ./state { State, database }
 import ./surprise { Surprise, Wish }
 
@@ -68,7 +68,11 @@ fn view(id: Str, picture: Picture, frames: Map<Text, Frame>) -> PictureView {
     }),
     hearts: oldest_first(picture.hearts.map((partner_id, at) => Mark { partner_id, at })),
     last_shown: oldest_first(frames.filter_map((partner_id, frame) => {
-      Mark { partner_id, at: moment_of(try frame.last_reported.get(id)) }
+      // A frame that has lost its clock may report any date. One in the wrong zone is under a day
+      // out.
+      shown = try frame.last_reported.get(id)
+      if shown < minute_of(picture.added_at - 24h) { return none }
+      Mark { partner_id, at: moment_of(shown) }
     })),
   }
 }
