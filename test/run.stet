@@ -140,7 +140,9 @@ fn try_repeats(ann: web.Client, couple_id: Str, large_id: Str) {
   ] {
     refused = send(ann, couple_id, route, file)
     check(
-      refused.status == 409 and refused.body.contains("too_many_pictures"),
+      refused.status == 409
+        and refused.body.contains("too_many_pictures")
+        and refused.body.contains("the collection is full at 5,000 pictures"),
       "a full collection doesn't say so",
     )
   }
