@@ -1,6 +1,7 @@
 // Who is asking, and what they may do. Handlers don't test the caller themselves.
 import error
 import ./couple { Couple }
+import ./refusal
 import ./state { State }
 
 pub type Standing = partner | relative | frame
@@ -27,7 +28,7 @@ pub fn member(state: State, couple_id: Str, member_id: Str, now: Moment) -> View
 
 pub fn partner(state: State, couple_id: Str, member_id: Str, now: Moment) -> Viewer {
   viewer = member(state, couple_id, member_id, now)
-  if viewer.standing != :partner { fail error.forbidden(code: "partners_only") }
+  if viewer.standing != :partner { fail refusal.forbidden(code: "partners_only") }
   viewer
 }
 

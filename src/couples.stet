@@ -9,6 +9,7 @@ import server/verbs { Verbs }
 import ./access
 import ./couple { Couple, Invitation, Person, Role }
 import ./hours { Hours }
+import ./refusal
 import ./state { State, database }
 
 pub fn add_routes(edit router: http.Router<Text>) {
@@ -62,7 +63,7 @@ fn show(caller: SignedIn<Text>, request: Request, couple_id: Str) -> CoupleView 
 }
 
 fn check_zone(hours: Hours) {
-  error.check(hours.has_known_zone(), "time_zone isn't an IANA name", code: "unknown_zone")
+  refusal.check(hours.has_known_zone(), "time_zone isn't an IANA name", code: "unknown_zone")
 }
 
 fn caller_name(tx: Tx) -> Text {
@@ -105,15 +106,15 @@ fn invite(
 ) -> Response {
   database.write(request, caller, (state, tx) => {
     var couple = access.partner(state, couple_id, tx.user_id, tx.now).couple(state)
-    invitee = tx.members.by_name(new.name) else fail error.bad_request(code: "unknown_member")
-    if couple.people.has(invitee.id) { fail error.conflict(code: "already_joined") }
+    invitee = tx.members.by_name(new.name) else fail refusal.bad_request(code: "unknown_member")
+    if couple.people.has(invitee.id) { fail refusal.conflict(code: "already_joined") }
     couple.remove(invitee.id)
     if new.role == :partner and not couple.has_room_for_partner() {
-      fail error.conflict(code: "two_partners_already")
+      fail refusal.conflict(code: "two_partners_already")
     }
 
     if couple.people.size + couple.invitations.size >= max_people {
-      fail error.conflict(code: "too_many_people")
+      fail refusal.conflict(code: "too_many_people")
     }
 
     couple.invitations[invitee.id] = Invitation {
@@ -138,7 +139,7 @@ fn accept(caller: SignedIn<Text>, request: Request, couple_id: Str, sent: Accept
     // A deleted account's invitations aren't removed until a moment later.
     _ = error.found(tx.members.get(invitation.invited_by))
     person = Person { name: invitation.name, hours: sent.hours }
-    error.check(person.role() == invitation.role, "a partner sends hours, and a relative doesn't")
+    refusal.check(person.role() == invitation.role, "a partner sends hours, and a relative doesn't")
     couple.remove(tx.user_id)
     couple.people[tx.user_id] = person
     state.couples.put(couple_id, couple)
@@ -150,7 +151,7 @@ fn remove(caller: SignedIn<Text>, request: Request, couple_id: Str, member_id: S
   database.write(request, caller, (state, tx) => {
     viewer = access.member(state, couple_id, tx.user_id, tx.now)
     couple = viewer.couple(state)
-    if not viewer.may_remove(couple, member_id) { fail error.forbidden(code: "not_allowed") }
+    if not viewer.may_remove(couple, member_id) { fail refusal.forbidden(code: "not_allowed") }
     if not (couple.people.has(member_id) or couple.invitations.has(member_id)) {
       fail error.not_found()
     }

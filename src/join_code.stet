@@ -1,9 +1,9 @@
 // The code that keeps strangers from signing up.
-import error
 import settings
 import sha256
 import server/account
 import server/http { Request }
+import ./refusal
 
 // Only a hash is kept, so no reply or log can have the code. If there's none, anyone may join.
 pub type JoinCode { hash: [u8; 32]? }
@@ -21,7 +21,7 @@ pub fn from_settings() -> JoinCode {
 
 pub fn JoinCode.check(self, request: Request) {
   hash = @hash else return
-  refusal = error.forbidden("join_code is missing or wrong", code: "bad_join_code")
-  sent = account.text_in(request, "join_code") catch _ { fail refusal }
-  if not sha256.constant_time_eq(hash, sha256.sha256(sent)) { fail refusal }
+  wrong = refusal.forbidden("join_code is missing or wrong", code: "bad_join_code")
+  sent = account.text_in(request, "join_code") catch _ { fail wrong }
+  if not sha256.constant_time_eq(hash, sha256.sha256(sent)) { fail wrong }
 }

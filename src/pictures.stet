@@ -14,6 +14,7 @@ import ./access { Viewer }
 import ./album { Caption, Details, Picture, max_gib }
 import ./frame { Frame }
 import ./hours { minute_of, moment_of }
+import ./refusal
 import ./state { State, database }
 import ./surprise { Surprise, Wish }
 
@@ -154,9 +155,9 @@ fn add_picture(
 ) {
   refuse_unknown_fields(request, picture_fields)
   details = Details { caption: new.caption, anniversary: new.anniversary }
-  receive(caller, edit out, request, couple_id, details, wish: none) catch error.Error(refusal) {
+  receive(caller, edit out, request, couple_id, details, wish: none) catch error.Error(failure) {
     // A file that's too large or isn't a picture is no repeat, so a full collection comes first.
-    if refusal.status is 413 | 415 {
+    if failure.status is 413 | 415 {
       now = Clock.now()
       database.read(
         request,
@@ -164,7 +165,7 @@ fn add_picture(
       )
     }
 
-    fail refusal
+    fail failure
   }
 }
 
@@ -196,7 +197,7 @@ fn add_surprise(
 }
 
 fn check_room(state: State, sender: Viewer) {
-  if not state.album.has_room(sender) { fail error.conflict(code: "too_many_pictures") }
+  if not state.album.has_room(sender) { fail refusal.conflict(code: "too_many_pictures") }
 }
 
 // Fails unless the sender may add this picture, and returns the surprise that it's to be, if any.
@@ -204,7 +205,7 @@ fn admit(state: State, sender: Viewer, wish: Wish?) -> Surprise? {
   check_room(state, sender)
   wanted = try wish
   if not state.album.has_room_for_surprise(sender) {
-    fail error.conflict(code: "too_many_surprises")
+    fail refusal.conflict(code: "too_many_surprises")
   }
 
   wanted.surprise(sender.couple(state), sender.member_id, sender.now)
@@ -251,7 +252,7 @@ fn receive(
       }
 
       if not state.album.has_room_for_bytes(viewer, file.blob.size) {
-        fail error.forbidden(
+        fail refusal.forbidden(
           "you may store only {max_gib} GiB of pictures in a couple",
           code: "over_quota",
         )

@@ -1,8 +1,8 @@
 // Who a surprise is for, and when they may see it.
-import error
 import zone
 import ./couple { Couple }
 import ./hours { Routine, minute_of, moment_of }
+import ./refusal
 
 // `local_time` is on the recipient's clock, and `earliest` is when that was going to be, in the
 // zone that they were in when the surprise was sent.
@@ -72,7 +72,7 @@ pub fn Wish.surprise(self, couple: Couple, sender_id: Str, now: Moment) -> Surpr
   routine = couple.routine_of(recipient_id)
   waking = routine.next_waking(minute_of(now))
   local_time = @local_time else routine.clock_at(waking)
-  error.check(
+  refusal.check(
     local_time.date.year <= last_reveal_year,
     "that's too far ahead",
     code: "reveal_too_far",
@@ -80,7 +80,7 @@ pub fn Wish.surprise(self, couple: Couple, sender_id: Str, now: Moment) -> Surpr
   reveal_at = if @local_time is none { moment_of(waking) } else { routine.moment_at(local_time) }
 
   // A mistyped year would otherwise spoil the surprise.
-  error.check(reveal_at > now, "that time has passed for the recipient", code: "reveal_in_past")
+  refusal.check(reveal_at > now, "that time has passed for the recipient", code: "reveal_in_past")
   Surprise { recipient_id, local_time, earliest: reveal_at, reveal_at }
 }
 
@@ -96,7 +96,7 @@ spec fn Wish.is_timed_by(self, surprise: Surprise, routine: Routine, now: Moment
 fn Wish.recipient(self, couple: Couple, sender_id: Str, now: Moment) -> Text {
   partner_ids = couple.partners_other_than(sender_id)
   if @recipient_id is some(id) {
-    error.check(
+    refusal.check(
       partner_ids.has(id),
       "the recipient must be a partner other than you",
       code: "bad_recipient",
@@ -104,11 +104,11 @@ fn Wish.recipient(self, couple: Couple, sender_id: Str, now: Moment) -> Text {
     return id
   }
 
-  error.check(
+  refusal.check(
     @local_time is none or partner_ids.size <= 1,
     "say whose clock that time is on",
     code: "recipient_needed",
   )
   partner_ids.min_by(id => couple.routine_of(id).next_waking(minute_of(now)))
-    else fail error.conflict("there's nobody to surprise yet", code: "no_partner")
+    else fail refusal.conflict("there's nobody to surprise yet", code: "no_partner")
 }
