@@ -28,7 +28,10 @@ pub fn member(state: State, couple_id: Str, member_id: Str, now: Moment) -> View
 
 pub fn partner(state: State, couple_id: Str, member_id: Str, now: Moment) -> Viewer {
   viewer = member(state, couple_id, member_id, now)
-  if viewer.standing != :partner { fail refusal.forbidden(code: "partners_only") }
+  if viewer.standing != :partner {
+    fail refusal.forbidden("only a partner may do that", code: "partners_only")
+  }
+
   viewer
 }
 

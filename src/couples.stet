@@ -106,15 +106,25 @@ fn invite(
 ) -> Response {
   database.write(request, caller, (state, tx) => {
     var couple = access.partner(state, couple_id, tx.user_id, tx.now).couple(state)
-    invitee = tx.members.by_name(new.name) else fail refusal.bad_request(code: "unknown_member")
-    if couple.people.has(invitee.id) { fail refusal.conflict(code: "already_joined") }
+    invitee = tx.members.by_name(new.name)
+      else fail refusal.bad_request("no member has that name", code: "unknown_member")
+    if couple.people.has(invitee.id) {
+      fail refusal.conflict("they already belong to this couple", code: "already_joined")
+    }
+
     couple.remove(invitee.id)
     if new.role == :partner and not couple.has_room_for_partner() {
-      fail refusal.conflict(code: "two_partners_already")
+      fail refusal.conflict(
+        "the couple has two partners, counting any who's invited",
+        code: "two_partners_already",
+      )
     }
 
     if couple.people.size + couple.invitations.size >= max_people {
-      fail refusal.conflict(code: "too_many_people")
+      fail refusal.conflict(
+        "the couple is full at {max_people} people and invitations",
+        code: "too_many_people",
+      )
     }
 
     couple.invitations[invitee.id] = Invitation {
@@ -151,7 +161,13 @@ fn remove(caller: SignedIn<Text>, request: Request, couple_id: Str, member_id: S
   database.write(request, caller, (state, tx) => {
     viewer = access.member(state, couple_id, tx.user_id, tx.now)
     couple = viewer.couple(state)
-    if not viewer.may_remove(couple, member_id) { fail refusal.forbidden(code: "not_allowed") }
+    if not viewer.may_remove(couple, member_id) {
+      fail refusal.forbidden(
+        "you may remove only yourself, or as a partner, a relative or an invitation",
+        code: "not_allowed",
+      )
+    }
+
     if not (couple.people.has(member_id) or couple.invitations.has(member_id)) {
       fail error.not_found()
     }

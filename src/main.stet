@@ -15,6 +15,7 @@ import ./frames
 import ./join_code
 import ./pictures
 import ./privacy
+import ./refusal
 import ./state { database, store_options }
 
 fn add_routes(edit router: http.Router<Text>) {
@@ -47,7 +48,7 @@ fn main() {
         port,
         http_config,
         sign_in,
-        http.coded_errors,
+        refusal.respond,
         add_routes,
         store: database.upkeep(),
       )

@@ -11,7 +11,7 @@ import server/http { Created, Reply, Request, Response, SignedIn }
 import server/rules
 import server/verbs { Verbs }
 import ./access { Viewer }
-import ./album { Caption, Details, Picture, max_gib }
+import ./album { Caption, Details, Picture, max_gib, max_surprises }
 import ./frame { Frame }
 import ./hours { minute_of, moment_of }
 import ./refusal
@@ -197,7 +197,9 @@ fn add_surprise(
 }
 
 fn check_room(state: State, sender: Viewer) {
-  if not state.album.has_room(sender) { fail refusal.conflict(code: "too_many_pictures") }
+  if not state.album.has_room(sender) {
+    fail refusal.conflict("the collection is full at 5,000 pictures", code: "too_many_pictures")
+  }
 }
 
 // Fails unless the sender may add this picture, and returns the surprise that it's to be, if any.
@@ -205,7 +207,10 @@ fn admit(state: State, sender: Viewer, wish: Wish?) -> Surprise? {
   check_room(state, sender)
   wanted = try wish
   if not state.album.has_room_for_surprise(sender) {
-    fail refusal.conflict(code: "too_many_surprises")
+    fail refusal.conflict(
+      "you already have {max_surprises} surprises waiting in this couple",
+      code: "too_many_surprises",
+    )
   }
 
   wanted.surprise(sender.couple(state), sender.member_id, sender.now)

@@ -1,6 +1,7 @@
 // Refusals, each of which says in a sentence what's wrong. The library's own functions would send
 // the code in its place, so package.stet lets only this module use them.
 import error { Error, Sentence }
+import server/http
 
 pub fn bad_request(take sentence: Sentence, take code: Sentence) -> Error {
   error.bad_request(sentence, code)
@@ -17,4 +18,14 @@ pub fn conflict(take sentence: Sentence, take code: Sentence) -> Error {
 // Refuses the request with 400 unless `holds`.
 pub fn check(holds: Bool, take sentence: Sentence, take code: Sentence = "") {
   if not holds { fail bad_request(sentence, code) }
+}
+
+// Makes the response to any failure. The library has no sentence for a name that it can't read.
+pub fn respond(request: http.Request, failure: Error) -> http.Response {
+  if failure.client_code() == "bad_name" and error.field_of(failure) == "name" {
+    worded = bad_request("is missing, or isn't plain text", code: "bad_name")
+    return http.coded_errors(request, error.with_field(worded, "name"))
+  }
+
+  http.coded_errors(request, failure)
 }
