@@ -1,101 +1,18 @@
 // Tries the built server on real sockets and files, with the largest picture and a full collection.
-// It runs in an empty folder, with the program's path in PROGRAM and its address in URL.
 import exec
-import json { Json }
-import settings
 import tasks
-import time
 import web
-
-data Login is Json { name: Text, password: Text }
-data Joined is Json { token: Text }
-data Paired is Json { key: Text }
-data Row is Json { id: Text }
-data Mark is Json { partner_id: Text, at: Moment }
-data Picture is Json { hearts: List<Mark>, last_shown: List<Mark> }
-data Pictures is Json { pictures: List<Picture> }
-data Shown is Json { picture_id: Text, at: Moment }
-data Report is Json { held: List<Text>, shown: List<Shown>, tapped: List<Text> }
-data Showing is Json { starts_at: Moment, picture_id: Text, shared: Bool, reason: Text }
-data Instructions is Json { download: List<Row>, playlist: List<Showing> }
+import ./support/calls {
+  Instructions, Row, check, check_in, list, make_couple, png, send, sign_up, start, upload,
+}
 
 const largest_picture = 20 << 20
 const full_collection = 5_000
 const uploads_at_once = 8
 
-// The two are awake together for 22 hours a day, which is the most work for the planner.
-const hours = `{"hours":{"time_zone":"Asia/Tokyo","quiet_from":"03:00","quiet_until":"05:00"}}`
-
-fn check(holds: Bool, problem: Str) {
-  if not holds { panic("{problem}") }
-}
-
-// Starts the server, and waits until it says that it's ready.
-fn start() -> exec.Child {
-  program = settings.program("PROGRAM") else panic("PROGRAM isn't set")
-  options = exec.Start { output: :pipe, overrides: exec.any_environment() }
-  :started(server) = exec.start(program, options) else panic("the server didn't start")
-  if Exec.stream(server, :output)?.next() is none { panic("the server didn't start") }
-  server
-}
-
-fn client(token: Text? = none) -> web.Client {
-  url = settings.url("URL") else panic("URL isn't set")
-  web.Client { site: web.site(url), auth: token.map(it => web.bearer_from_secret(copy it, url)) }
-}
-
-fn sign_up(name: Str) -> web.Client {
-  login = Login { name, password: "a long password" }
-  client(client().post_json<Joined>("/join", json.encode(login)).token)
-}
-
-// Each number makes a different photo.
-fn png(number: Int, size: Size = 100) -> List<u8> {
-  var file = concat([[0x89], "PNG\r\n", [0x1a], "\n{number}"])
-  file.grow_to(size, 0)
-  file
-}
-
-// Every picture has the longest caption. With today's anniversary, it isn't fresh.
-fn upload(sender: web.Client, couple_id: Str, file: [u8], has_anniversary: Bool = true) -> Text {
-  anniversary: Text = if has_anniversary { "{time.date(Clock.now() + 9h)}" } else { "" }
-  caption = "🌅".repeat(200)
-  sender.post(
-    "/couples/{couple_id}/pictures?anniversary={anniversary}&caption={caption}",
-    :bytes("image/png", file),
-  ).parse_json<Row>().id
-}
-
-fn check_in(frame: web.Client, held: List<Text>, tapped: List<Text> = []) -> Instructions {
-  shown = held.map(picture_id => Shown { picture_id, at: Clock.now() - 24h })
-  began = Clock.monotonic()
-  told =
-    frame.post_json<Instructions>("/frame/check-in", json.encode(Report { held, shown, tapped }))
-  took = Clock.monotonic() - began
-  Log.line("a check-in with {held.size} pictures and {tapped.size} taps took {took}")
-  told
-}
-
 // These have no reason, since a picture can be fresh on just one frame.
 fn shared_showings(told: Instructions) -> List<(Moment, Text)> {
   told.playlist.filter(it => it.shared).map(it => (it.starts_at, it.picture_id))
-}
-
-fn list(member: web.Client, couple_id: Str) -> List<Picture> {
-  began = Clock.monotonic()
-  pictures = member.get_json<Pictures>("/couples/{couple_id}/pictures").pictures
-  Log.line("a listing of {pictures.size} pictures took {Clock.monotonic() - began}")
-  pictures
-}
-
-// Returns the couple's id, and each partner's frame.
-fn make_couple(ann: web.Client, bo: web.Client) -> (Text, web.Client, web.Client) {
-  id = ann.post_json<Row>("/couples", hours).id
-  _ = ann.post("/couples/{id}/invitations", :json(`{"name":"bo","role":"partner"}`))
-  _ = bo.post("/couples/{id}/accept", :json(hours))
-  anns = client(ann.post_json<Paired>("/couples/{id}/frame", `{}`).key)
-  bos = client(bo.post_json<Paired>("/couples/{id}/frame", `{}`).key)
-  (id, anns, bos)
 }
 
 // A full collection is fresh on Ann's frame. Then it all gets both hearts, and Bo takes his away.
@@ -122,13 +39,6 @@ fn try_fresh_collection(ann: web.Client, bo: web.Client) {
   _ = bo.request("/couples/{id}/people/{bo_id}", web.Request { method: "DELETE" })
   Log.line("leaving took {Clock.monotonic() - began}")
   check(list(ann, id).all(it => it.hearts.size == 1), "a heart outlasts its partner")
-}
-
-fn send(sender: web.Client, couple_id: Str, route: Str, file: [u8]) -> web.Response {
-  request = web.Request { method: "POST", body: :bytes("image/png", file) }
-  :response(response) =
-    sender.send("/couples/{couple_id}/{route}", request) else panic("an upload got no reply")
-  response
 }
 
 // A full collection takes all of its photos again, and nothing else.
