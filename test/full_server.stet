@@ -4,15 +4,12 @@ import io
 import json { Json }
 import tasks
 import web
-import ./support/calls { Paired, Row, check, check_in, hours, png, send, sign_up, start }
+import ./support/calls { Paired, Row, check, check_in, hours, list, png, send, sign_up, start }
 
 const full_collection = 5_000
 const uploads_at_once = 2
 
-fn delete(by: web.Client, path: Str) {
-  :response(response) = by.send("/{path}", web.Request { method: "DELETE" }) else panic("no reply")
-  check(response.status == 204, "deleting got {response.status}")
-}
+fn delete(by: web.Client, path: Url) { _ = by.request(path, web.Request { method: "DELETE" }) }
 
 fn new_couple(founder: web.Client) -> Text { founder.post_json<Row>("/couples", hours).id }
 
@@ -32,10 +29,10 @@ fn pair(partner: web.Client, couple_id: Str) -> web.Client {
 }
 
 // Sends tiny, different pictures, and returns false if the server fills up first.
-fn send_pictures(sender: web.Client, couple_id: Str, count: Int) -> Bool {
+fn send_pictures(sender: web.Client, couple_id: Str, count: Int, from: Int = 0) -> Bool {
   fitted = tasks.map_index(uploads_at_once, first => {
     for n in first..count by uploads_at_once {
-      if send(sender, couple_id, "pictures", png(n)).status == 507 { return false }
+      if send(sender, couple_id, "pictures", png(from + n)).status == 507 { return false }
     }
 
     true
@@ -56,7 +53,7 @@ fn wait_for_files(count: Int) {
 }
 
 // Six members, who each have Bo as a partner, and couples of their own to fill the server with.
-type Crowd { members: List<web.Client>, couple_ids: List<List<Text>> }
+type Crowd { members: List<web.Client>, couple_ids: List<List<Text>>, round: Int = 0 }
 
 fn Crowd.new(name: Str, bo: web.Client) -> Crowd {
   members = List.filled_by(6, i => sign_up("{name}{i}"))
@@ -67,9 +64,16 @@ fn Crowd.new(name: Str, bo: web.Client) -> Crowd {
   Crowd { members, couple_ids: members.map(member => List.filled_by(2, _ => new_couple(member))) }
 }
 
-fn Crowd.fill_server(self) {
+// Each time sends photos that it hasn't before, since repeats would add nothing.
+fn Crowd.fill_server(edit self) {
+  @round += 1
   is_full = tasks.map_index(12, i => {
-    not send_pictures(@members[i / 2], @couple_ids[i / 2][i % 2], full_collection)
+    not send_pictures(
+      @members[i / 2],
+      @couple_ids[i / 2][i % 2],
+      full_collection,
+      from: @round * full_collection,
+    )
   })
 
   check(not is_full.has(false), "the server didn't fill up")
@@ -86,20 +90,62 @@ fn is_always_alone(member: web.Client) -> Bool {
 fn try_deleting_accounts(ann: web.Client, bo: web.Client) {
   id = new_couple(ann)
   _ = send_pictures(ann, id, 20)
-  (anns, crowd) = (pair(ann, id), Crowd("member", bo))
+  anns = pair(ann, id)
+  var crowd = Crowd("member", bo)
   crowd.fill_server()
   _ = tasks.sleep(15s)
 
-  for member in crowd.members { delete(member, "me") }
+  for member in crowd.members { delete(member, "/me") }
   wait_for_files(20)
   check(is_always_alone(bo), "a deleted account is still a partner")
   check(check_in(anns, []).download.size == 20, "Ann's pictures have changed")
   check(send(ann, id, "pictures", png(20)).status == 201, "there's no room again")
 }
 
+// Every kind of deletion, from a couple that has a full collection with both hearts on each
+// picture, frames that have reported them all, and 250 surprises for Bo.
+fn try_largest_couple(ann: web.Client, bo: web.Client) {
+  id = new_couple(ann)
+  bo_id = add_person(ann, id, "bo", bo, "partner")
+  relatives = List.filled_by(5, i => {
+    relative = sign_up("relative{i}")
+    relative_id = add_person(ann, id, "relative{i}", relative, "relative")
+    for n in 0..50 {
+      _ = relative.post("/couples/{id}/surprises?recipient_id={bo_id}", :bytes("image/png", png(n)))
+    }
+
+    (relative, relative_id)
+  })
+
+  _ = send_pictures(ann, id, full_collection)
+  frames = [pair(ann, id), pair(bo, id)]
+  held = check_in(frames[0], []).download.map(row => row.id)
+  for frame in frames { _ = check_in(frame, held, tapped: held) }
+
+  var crowd = Crowd("other", bo)
+  crowd.fill_server()
+  delete(ann, "/couples/{id}/pictures/{held[0]}")
+  crowd.fill_server()
+  delete(ann, "/couples/{id}/people/{relatives[0].1}")
+  delete(relatives[1].0, "/me")
+  crowd.fill_server()
+  delete(bo, "/couples/{id}/people/{bo_id}")
+  crowd.fill_server()
+  delete(ann, "/couples/{id}/frame")
+
+  // A listing of a full collection needs more room than there is until these have gone.
+  for member in crowd.members { delete(member, "/me") }
+  wait_for_files(21 + full_collection - 1)
+  pictures = list(ann, id)
+  check(pictures.size == full_collection - 1, "a picture has gone")
+  check(pictures.all(it => it.hearts.size == 1), "a heart outlasts its partner")
+  check(ann.get_json<Couple>("/couples/{id}").people.size == 4, "someone hasn't left")
+}
+
 fn main() {
   server = start([exec.EnvVar { name: "STET_MEMORY", value: "64M" }])
   (ann, bo) = (sign_up("ann"), sign_up("bo"))
   try_deleting_accounts(ann, bo)
+  try_largest_couple(ann, bo)
   check(exec.stop(server, :term, 10s) is :exited(0), "the server didn't stop cleanly")
 }

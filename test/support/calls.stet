@@ -22,7 +22,9 @@ pub data Instructions is Json { download: List<Row>, playlist: List<Showing> }
 pub const hours = `{"hours":{"time_zone":"Asia/Tokyo","quiet_from":"03:00","quiet_until":"05:00"}}`
 
 pub fn check(holds: Bool, problem: Str) {
-  if not holds { panic("{problem}") }
+  if holds { return }
+  Log.line("{problem}")  // A built program's panic leaves out its values.
+  panic("a check failed")
 }
 
 // Starts the server, and waits until it says that it's ready.
