@@ -410,43 +410,71 @@ spec fn Album.has_followed(
   }
 }
 
-// When someone leaves, the surprises for them go, and so do any from them that are still hidden.
-pub fn Album.withdraw_surprises(edit self, couple_id: Str, member_id: Str, now: Moment) {
+// When someone leaves, any surprises from them that are still hidden go.
+pub fn Album.withdraw_hidden_surprises(edit self, couple_id: Str, sender_id: Str, now: Moment) {
   claim every key: (Text, Text) {
     @pictures.row(key) is none or identical(@pictures.row(key), (old @pictures).row(key))
   }
 
-  for (key, picture) in @pictures.all().under(couple_id).to_list() {
-    surprise = picture.surprise else continue
-    is_hidden_gift = picture.sender_id == member_id and not surprise.is_revealed(now)
-    if is_hidden_gift or surprise.recipient_id == member_id { @pictures.remove(key) }
+  for key in @pictures.all_with_key(it => it.surprises_from, (couple_id, sender_id)).keys() {
+    if @pictures.get(key)?.surprise is some(it) and not it.is_revealed(now) {
+      @pictures.remove(key)
+    }
   }
 }
 
-// A partner's hearts go when they leave.
-pub fn Album.withdraw_hearts(edit self, couple_id: Str, partner_id: Str) {
-  claim every id: Text { @stored(couple_id, id)?.hearts.has(partner_id) != true }
+fn Picture.has_trace_of(self, partner_id: Str) -> Bool {
+  @hearts.has(partner_id) or @surprise?.recipient_id == partner_id
+}
+
+// A partner's hearts go when they leave, and so do the surprises for them. This does that for up to
+// `limit` pictures, and returns whether that was all of them.
+pub fn Album.withdraw_partner(edit self, couple_id: Str, partner_id: Str, limit: Int) -> Bool {
+  claim if result {
+    every id: Text { @stored(couple_id, id)?.has_trace_of(partner_id) != true }
+  }
+
   claim every key: (Text, Text) {
     is_after_leaving(@pictures.row(key), (old @pictures).row(key), key.0 == couple_id, partner_id)
   }
 
-  keys = @pictures.all().under(couple_id).keys()
-  prove every id: Text {
-    if @stored(couple_id, id) is not none { keys.has((couple_id, id)) }
-  }
-
-  for done, key in keys {
-    invariant every i in 0..done { @pictures.row(keys[i])?.hearts.has(partner_id) != true }
+  for key in @first_traces(couple_id, partner_id, limit) {
     invariant every it: (Text, Text) {
       is_after_leaving(@pictures.row(it), (old @pictures).row(it), it.0 == couple_id, partner_id)
     }
 
-    var picture = @pictures.get(key) else panic("no picture is removed here")
-    if picture.hearts.swap_remove(partner_id) is not none { @pictures.put(key, picture) }
+    var picture = @pictures.get(key) else panic("each key is found once")
+    if picture.surprise?.recipient_id == partner_id {
+      @pictures.remove(key)
+    } else {
+      _ = picture.hearts.swap_remove(partner_id)
+      @pictures.put(key, picture)
+    }
   }
+
+  @first_traces(couple_id, partner_id, 1).is_empty()
 }
 
-// Whether `row` is the row that was there, but for a heart that it may have lost in that couple.
+// This copies no pictures, since a full server hasn't the memory for that.
+fn Album.first_traces(self, couple_id: Str, partner_id: Str, limit: Int) -> List<(Text, Text)> {
+  claim every key in result { key.0 == couple_id }
+  claim if result.size < limit {
+    every id: Text {
+      if @stored(couple_id, id)?.has_trace_of(partner_id) == true { result.has((couple_id, id)) }
+    }
+  }
+
+  var keys = List<(Text, Text)>()
+  for row in @pictures.all().under(couple_id) {
+    if keys.size >= limit { break }
+    if row.read(it => it.has_trace_of(partner_id)) { keys.push(row.key()) }
+  }
+
+  keys
+}
+
+// Whether `row` is the row that was there. In the leaver's couple, it may have lost their heart, or
+// have gone if it was a surprise for them.
 spec fn is_after_leaving(
   row: Picture?,
   old_row: Picture?,
@@ -454,7 +482,7 @@ spec fn is_after_leaving(
   leaver_id: Text,
 ) -> Bool {
   was = old_row else return row is none
-  picture = row else return false
+  picture = row else return is_theirs and was.surprise?.recipient_id == leaver_id
   identical(picture, Picture { ..was, hearts: picture.hearts }) and every id: Text {
     picture.hearts.get(id) == was.hearts.get(id)
       or (is_theirs and id == leaver_id and not picture.hearts.has(id))

@@ -2,6 +2,7 @@
 import codec
 import error
 import json { Json }
+import tasks
 import server/http { Created, Reply, Request, Response, SignedIn }
 import server/jobs
 import server/saved_state { Tx }
@@ -25,6 +26,14 @@ pub fn add_routes(edit router: http.Router<Text>) {
       database,
       state => state.closed.times(it => it.next_batch),
       State.delete_closed_pictures,
+    )
+  })
+
+  router.background(() => {
+    jobs.when_due(
+      database,
+      state => state.departed.times(it => it.next_batch),
+      State.clear_up_after,
     )
   })
 }
@@ -148,6 +157,10 @@ fn accept(caller: SignedIn<Text>, request: Request, couple_id: Str, sent: Accept
 
     // A deleted account's invitations aren't removed until a moment later.
     _ = error.found(tx.members.get(invitation.invited_by))
+    if state.departed.has((couple_id, tx.user_id)) {
+      fail error.unavailable("their earlier hearts and surprises are still being removed")
+    }
+
     person = Person { name: invitation.name, hours: sent.hours }
     refusal.check(person.role() == invitation.role, "a partner sends hours, and a relative doesn't")
     couple.remove(tx.user_id)
@@ -158,7 +171,7 @@ fn accept(caller: SignedIn<Text>, request: Request, couple_id: Str, sent: Accept
 }
 
 fn remove(caller: SignedIn<Text>, request: Request, couple_id: Str, member_id: Str) -> Response {
-  database.write(request, caller, (state, tx) => {
+  response = database.write(request, caller, (state, tx) => {
     viewer = access.member(state, couple_id, tx.user_id, tx.now)
     couple = viewer.couple(state)
     if not viewer.may_remove(couple, member_id) {
@@ -178,4 +191,11 @@ fn remove(caller: SignedIn<Text>, request: Request, couple_id: Str, member_id: S
     if couple.people.has(member_id) { tx.withhold_stored_responses(member_id) }
     http.empty(204)
   })
+
+  // Many hearts take several changes, and they should all have gone by the reply.
+  while database.state().departed.has((couple_id, member_id)) and not tasks.is_canceled() {
+    _ = tasks.sleep(10ms)
+  }
+
+  response
 }

@@ -102,3 +102,20 @@ test "hearts outlast a frame, but go with their partner and don't come back" {
     expect home.hearts(id) == [anns]
   })
 }
+
+test "hearts that take several changes to withdraw have gone by the reply, or soon after a crash" {
+  set_time_limit(5m)
+  with_server(() => {
+    home = new_home()
+    ids = List.filled_by(51, _ => home.upload(home.ann))
+    _ = send_report(home.pair(home.bo), Report { held: [], tapped: ids })
+    path = "{home.path}/people/{home.bo.id}"
+    left = simulate(() => home.bo.client.delete(path))
+    if left.end is not :status(204) {
+      expect home.bo.client.delete(path).status() is 204 | 404
+      wait(2m)
+    }
+
+    expect home.listing(home.ann).count(it => it.hearts.is_empty()) == 51
+  })
+}

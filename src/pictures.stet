@@ -301,6 +301,7 @@ fn delete(caller: SignedIn<Text>, request: Request, couple_id: Str, picture_id: 
   database.write(request, caller, (state, tx) => {
     viewer = access.member(state, couple_id, tx.user_id, tx.now)
     _ = error.found(state.album.find(viewer, picture_id))
+    tx.allow_when_full()
     state.album.remove(viewer, picture_id)
     http.empty(204)
   })

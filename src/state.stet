@@ -31,13 +31,21 @@ pub ClosedIndexes is store.Indexes<Text, Moment> {
   fn add_keys(edit self, _couple_id: Text, due: Moment) { @next_batch.add(due) }
 }
 
-// Frames are keyed by their couple's id and their partner's. `closed` has the couples that have
-// ended, until their pictures are all deleted.
+pub data DepartedIndexes { next_batch: store.Due }
+
+pub DepartedIndexes is store.Indexes<(Text, Text), Moment> {
+  fn add_keys(edit self, _key: (Text, Text), due: Moment) { @next_batch.add(due) }
+}
+
+// Frames are keyed by their couple's id and their partner's. So is `departed`, which has the
+// partners who have left, until their hearts and the surprises for them are all gone. `closed` has
+// the couples that have ended, until their pictures are all deleted.
 pub type State {
   pub couples: store.Table<Text, Couple, store.InMemory, CoupleIndexes> = store.Table(),
   pub album: Album = Album(),
   pub frames: store.Table<(Text, Text), Frame, store.InMemory, FrameIndexes> = store.Table(),
   pub closed: store.Table<Text, Moment, store.InMemory, ClosedIndexes> = store.Table(),
+  pub departed: store.Table<(Text, Text), Moment, store.InMemory, DepartedIndexes> = store.Table(),
 }
 
 pub State is store.Tables
@@ -52,7 +60,12 @@ pub const store_options: saved_state.Options = saved_state.Options {
 // The "team" that server/api_keys keeps a frame's key under.
 pub fn key_owner(couple_id: Str, member_id: Str) -> Text { "{couple_id}/{member_id}" }
 
+// Deleting has to work on a full server, where a change may use only about 1% of the memory limit.
+// So each of these changes is allowed then, and touches at most this many pictures at a time.
+const batch_size = 50
+
 pub fn State.remove_frame(edit self, edit tx: Tx, couple_id: Str, member_id: Str) {
+  tx.allow_when_full()
   @frames.remove((couple_id, member_id))
   api_keys.revoke_team_keys(edit tx, key_owner(couple_id, member_id))
 }
@@ -60,26 +73,42 @@ pub fn State.remove_frame(edit self, edit tx: Tx, couple_id: Str, member_id: Str
 // Takes someone out of a couple. When its last partner goes, so does the couple.
 pub fn State.remove_person(edit self, edit tx: Tx, couple_id: Str, member_id: Str) {
   // A new table won't compile until it's listed here.
-  State { couples: _, album: _, frames: _, closed: _ } = self
+  State { couples: _, album: _, frames: _, closed: _, departed: _ } = self
+  tx.allow_when_full()
   var couple = @couples.get(couple_id) else panic("the caller has found this couple")
   couple.remove(member_id)
   @remove_frame(edit tx, couple_id, member_id)
-  @album.withdraw_surprises(couple_id, member_id, tx.now)
   if couple.partner_count() > 0 {
-    @album.withdraw_hearts(couple_id, member_id)
     @couples.put(couple_id, couple)
+    @album.withdraw_hidden_surprises(couple_id, member_id, tx.now)
+    @clear_up_after(edit tx, (couple_id, member_id))
   } else {
     @couples.remove(couple_id)
     @closed.insert(couple_id, tx.now)
   }
 }
 
-// A full album takes too long to delete in one change.
+// Withdraws a batch of a leaver's hearts and the surprises for them. A job does any others.
+pub fn State.clear_up_after(edit self, edit tx: Tx, key: (Text, Text)) {
+  (couple_id, member_id) = key
+  if @couples.get(couple_id)?.people.has(member_id) == true {
+    panic("nobody rejoins until this is done")
+  }
+
+  tx.allow_when_full()
+  if @album.withdraw_partner(couple_id, member_id, limit: batch_size) {
+    @departed.remove(key)
+  } else {
+    @departed.put(key, tx.now + 1ms)
+  }
+}
+
 pub fn State.delete_closed_pictures(edit self, edit tx: Tx, couple_id: Str) {
-  if @album.remove_some(couple_id, limit: 500) {
+  tx.allow_when_full()
+  if @album.remove_some(couple_id, limit: batch_size) {
     @closed.remove(couple_id)
   } else {
-    @closed.put(couple_id, tx.now + 1s)
+    @closed.put(couple_id, tx.now + 1ms)
   }
 }
 
@@ -98,7 +127,7 @@ pub State is saved_state.Stored {
 
   fn rules(before: State, after: State, edit tx: Tx) {
     // A new table won't compile until it's listed here.
-    State { couples, album, frames, closed: _ } = after
+    State { couples, album, frames, closed: _, departed: _ } = after
 
     only_its_people = couples.all_old_rows(before.couples, couple => {
       couple.people.has(tx.user_id) or couple.invitations.has(tx.user_id)
@@ -112,6 +141,7 @@ pub State is saved_state.Stored {
     calling_frame = before.frames.find(it => it.caller, tx.user_id).map(((key, _)) => key)
     only_own_album = album.changes_only_couples(before.album, couple_id => {
       before.closed.has(couple_id)
+        or before.departed.count_under(couple_id) > 0
         or before.couples.get(couple_id)?.people.has(tx.user_id) == true
         or calling_frame?.0 == couple_id
     })

@@ -173,7 +173,7 @@ test "a heart stays as it is until its partner leaves" {
     before,
     "bo",
     morning,
-    state => state.album.withdraw_hearts("us", "bo"),
+    state => _ = state.album.withdraw_partner("us", "bo", limit: 1),
   )
   expect not is_allowed_from(before, "bo's frame", morning + 1m, state => {
     change_picture(edit state, picture => picture.hearts["bo"] = morning + 1m)
@@ -213,14 +213,34 @@ test "each sender may store 10 GiB in a couple, counting their surprises" {
 
 test "an ended couple's pictures are deleted in batches" {
   _ = is_allowed("ann", morning, state => {
-    for n in 0..600 { add_picture(edit state, "{n}") }
+    for n in 0..59 { add_picture(edit state, "{n}") }
     ann = access.partner(state, "us", "ann", morning)
     var tx = saved_state.fake_tx("ann", morning)
     for name in ["bo", "ann"] { state.remove_person(edit tx, "us", name) }
 
     state.delete_closed_pictures(edit tx, "us")
-    expect state.album.list(ann).size == 100 and state.closed.has("us")
+    expect state.album.list(ann).size == 9 and state.closed.has("us")
     state.delete_closed_pictures(edit tx, "us")
     expect state.album.list(ann).is_empty() and not state.closed.has("us")
+  })
+}
+
+test "a partner's hearts and the surprises for them are withdrawn in batches" {
+  var state = ann_and_bo(), tx = saved_state.fake_tx("bo", morning)
+  for n in 0..60 {
+    add_picture(edit state, "{n}")
+    for name in ["ann", "bo"] {
+      state.album.tap(access.frame(state, "{name}'s frame", morning), "{n}")
+    }
+  }
+
+  state.remove_person(edit tx, "us", "bo")
+  expect state.departed.has(("us", "bo"))
+  expect is_allowed_from(state, "", morning, it => {
+    var job = saved_state.fake_tx("", morning)
+    it.clear_up_after(edit job, ("us", "bo"))
+    pictures = it.album.list(access.partner(it, "us", "ann", morning))
+    expect pictures.size == 60 and pictures.all(entry => entry.1.hearts.keys() == ["ann"])
+    expect not it.departed.has(("us", "bo"))
   })
 }
