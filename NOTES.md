@@ -20,6 +20,7 @@ None.
 14. A repeat changes nothing but a missing caption or anniversary, and a missing or damaged file.
 15. When my upload gets 200 or 201, the couple has a good copy of that photo.
 16. Late reports never let a surprise or an anniversary keep my other pictures off the screen.
+17. Deleting always works, however full the server's memory is.
 
 ## Other rules
 ### Playlists
@@ -85,6 +86,7 @@ None.
 - Whoever can see a picture may edit or delete it.
 - Only partners invite, and neither can remove the other. An invitation ends when its sender leaves.
 - When someone leaves or deletes their account, what they gave to the collection stays. Their frame's key and the invitations that they sent end at once. Surprises for them are deleted, and so are theirs that aren't revealed yet.
+- A partner's hearts and the surprises for them have gone by the reply to leaving, and shortly after the reply to deleting an account. Until then, their accepting a new invitation gets 503.
 - The collection belongs to the couple, so a later partner sees what an earlier one gave.
 - When the last partner leaves, the couple and all its pictures are deleted.
 

@@ -466,6 +466,12 @@ fn Album.first_traces(self, couple_id: Str, partner_id: Str, limit: Int) -> List
 
   var keys = List<(Text, Text)>()
   for row in @pictures.all().under(couple_id) {
+    invariant every id: Text {
+      if @stored(couple_id, id)?.has_trace_of(partner_id) == true {
+        keys.has((couple_id, id)) or _rest.rows_left().has((couple_id, id))
+      }
+    }
+
     if keys.size >= limit { break }
     if row.read(it => it.has_trace_of(partner_id)) { keys.push(row.key()) }
   }

@@ -2,11 +2,11 @@
 import json { Json }
 import ./access { Viewer }
 import ./album { Album, Picture }
-import ./frame { Frame, PastShowing }
+import ./frame { Frame, FrameRow, PastShowing }
 import ./freshness { freshness_of }
 import ./hours { Routine, minute_of, moment_of }
 import ./playlist { Candidate, OtherFrame, Reason, Showing, Situation }
-import ./promises { hours_of, other_station, quarter_start, station_of }
+import ./promises { frame_of, hours_of, other_station, quarter_start, station_of }
 import ./state { State }
 
 // `held` is every picture that the frame has, and not just the new ones.
@@ -50,13 +50,13 @@ pub fn check_in(edit state: State, viewer: Viewer, report: Report) -> Instructio
   claim state.album.has_tapped((old state).album, viewer, report.tapped)
 
   // The reply has the playlist that's saved for the other frame to follow.
-  claim state.frames.row(key) is some(saved)
+  claim frame_of(state, key) is some(saved)
     and result.playlist_ends_at.ms() == saved.playlist.until * 60_000
     and result.playlist.size == saved.playlist.showings.size
     and every i, showing in saved.playlist.showings { result.playlist[i].describes(showing) }
 
   // The frame is taken to hold just what it reported and is entitled to.
-  claim state.frames.row(key) is some(saved) and every id: Text {
+  claim frame_of(state, key) is some(saved) and every id: Text {
     saved.held.has(id) == (report.held.has(id) and state.album.meant_for(viewer, id) is not none)
   }
 
@@ -69,7 +69,7 @@ pub fn check_in(edit state: State, viewer: Viewer, report: Report) -> Instructio
   // Each showing suits this partner and their frame, and a shared one suits the other's too.
   claim station_of(state, viewer.couple_id, viewer.member_id) is some(ours)
     and every showing in ours.frame.playlist.showings { ours.can_show(showing) }
-  claim state.frames.row(key) is some(saved) and every showing in saved.playlist.showings {
+  claim frame_of(state, key) is some(saved) and every showing in saved.playlist.showings {
     if showing.is_shared {
       other_station(old state, viewer) is some(theirs)
         and theirs.can_show(showing)
@@ -105,11 +105,12 @@ pub fn check_in(edit state: State, viewer: Viewer, report: Report) -> Instructio
   }
 
   pictures = pictures_for(state.album, viewer)
-  var frame = state.frames.get(viewer.frame_key()) else panic("this frame has just signed in")
+  var frame = copy state.frames.get(viewer.frame_key())?.frame.value
+    else panic("this frame has just signed in")
   frame.record(report.held, report.shown, Set.of(pictures.keys()), viewer.now)
   frame.record_misses(minute_of(viewer.now))
   frame.playlist = situation_of(state, viewer, frame, pictures).plan()
-  state.frames.put(viewer.frame_key(), frame)
+  state.frames.put(viewer.frame_key(), FrameRow(frame))
 
   Instructions {
     now: viewer.now,
@@ -201,10 +202,10 @@ fn candidate_for(viewer: Viewer, frame: Frame, id: Str, picture: Picture) -> Can
 }
 
 // The other partner's frame and routine, if there's a frame to keep in step with.
-fn other_frame(state: State, viewer: Viewer) -> (Frame, Routine)? {
+fn other_frame(state: State, viewer: Viewer) -> (Frozen<Frame>, Routine)? {
   couple = viewer.couple(state)
   partner_id = try couple.other_partner(viewer.member_id)
-  frame = try state.frames.get((viewer.couple_id, partner_id))
+  frame = try state.frames.get((viewer.couple_id, partner_id))?.frame
   if frame.is_in_touch(minute_of(viewer.now)) {
     (frame, couple.routine_of(partner_id))
   } else {

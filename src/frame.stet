@@ -30,6 +30,17 @@ pub data Frame {
 
 pub Frame is store.Row { last_reported as "last_shown" }
 
+// A frame with a full collection takes over 1 MB. The rules copy each row that a change removes,
+// which a full server has no room for, so the row shares its frame instead.
+pub data FrameRow { frame: Frozen<Frame> }
+
+pub fn FrameRow.new(take frame: Frame) -> FrameRow { FrameRow { frame: Frozen.of(frame) } }
+
+pub FrameRow is store.Row {
+  version = 2
+  fn upgrade(take old: Frame) -> FrameRow { FrameRow(old) }
+}
+
 pub fn Frame.when_last_reported(self, picture_id: Str) -> Minute {
   @last_reported.get(picture_id) else never_shown
 }

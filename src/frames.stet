@@ -8,7 +8,7 @@ import server/members
 import server/verbs { Verbs }
 import ./access
 import ./check_ins { Report }
-import ./frame { Frame }
+import ./frame { Frame, FrameRow }
 import ./pictures
 import ./state { database, key_owner }
 
@@ -39,7 +39,8 @@ fn pair(caller: SignedIn<Text>, request: Request, couple_id: Str) -> Response {
         }
       }
 
-      state.frames.put(viewer.frame_key(), Frame { caller_id: "key:{key.id}", paired_at: tx.now })
+      frame = Frame { caller_id: "key:{key.id}", paired_at: tx.now }
+      state.frames.put(viewer.frame_key(), FrameRow(frame))
       http.json(201, json.object().finish())
     },
     rights: :team(key_owner(couple_id, caller.id)),

@@ -6,7 +6,7 @@ import ./access
 import ./album { Details, Picture }
 import ./check_ins { Report, ShowingView }
 import ./couple { Couple, Person }
-import ./frame { Frame, PastShowing }
+import ./frame { Frame, FrameRow, PastShowing }
 import ./hours_helpers { hours_of }
 import ./places { instant }
 import ./state { State }
@@ -120,7 +120,7 @@ pub fn Household.send_anniversary(edit self, id: Str, day: Int) {
 // The frame has downloaded everything by the time that the first day begins.
 pub fn Household.pair(edit self, owner: Str, habit: Habit) {
   paired_at = first_day - 1h
-  @state.frames.insert(("us", owner), Frame { caller_id: "{owner}'s frame", paired_at })
+  @state.frames.insert(("us", owner), FrameRow(Frame { caller_id: "{owner}'s frame", paired_at }))
   var device = Device { owner, habit }
   device.check_in(edit @state, paired_at)
   @devices.push(device)

@@ -53,7 +53,7 @@ pub data PictureList { pictures: List<PictureView> }
 pub PictureList is Json
 
 // `frames` has the couple's frames, by partner id.
-fn view(id: Str, picture: Picture, frames: Map<Text, Frame>) -> PictureView {
+fn view(id: Str, picture: Picture, frames: Map<Text, Frozen<Frame>>) -> PictureView {
   PictureView {
     id,
     sender_id: picture.sender_id,
@@ -80,8 +80,8 @@ fn view(id: Str, picture: Picture, frames: Map<Text, Frame>) -> PictureView {
 
 fn oldest_first(marks: [Mark]) -> List<Mark> { marks.sorted_by(mark => mark.at) }
 
-fn frames_of(state: State, couple_id: Str) -> Map<Text, Frame> {
-  Map.of_pairs(state.frames.all().under(couple_id).map(row => (row.key().1, row.value())))
+fn frames_of(state: State, couple_id: Str) -> Map<Text, Frozen<Frame>> {
+  Map.of_pairs(state.frames.all().under(couple_id).map(row => (row.key().1, row.value().frame)))
 }
 
 fn list(caller: SignedIn<Text>, request: Request, couple_id: Str) -> PictureList {

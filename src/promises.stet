@@ -13,10 +13,14 @@ pub spec fn hours_of(state: State, couple_id: Text, member_id: Text) -> Hours? {
   state.couples.row(couple_id)?.people.get(member_id)?.hours
 }
 
+pub spec fn frame_of(state: State, key: (Text, Text)) -> Frame? {
+  state.frames.row(key)?.frame.value
+}
+
 pub spec fn station_of(state: State, couple_id: Text, member_id: Text) -> Station? {
   Station {
     hours: try hours_of(state, couple_id, member_id),
-    frame: try state.frames.row((couple_id, member_id)),
+    frame: try frame_of(state, (couple_id, member_id)),
   }
 }
 

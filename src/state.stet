@@ -6,7 +6,7 @@ import server/saved_state { Tx }
 import server/store
 import ./album { Album }
 import ./couple { Couple }
-import ./frame { Frame }
+import ./frame { FrameRow }
 
 pub const max_couples_per_member = 50
 
@@ -21,8 +21,10 @@ pub CoupleIndexes is store.Indexes<Text, Couple> {
 
 pub data FrameIndexes { caller: store.Index<Text> }
 
-pub FrameIndexes is store.Indexes<(Text, Text), Frame> {
-  fn add_keys(edit self, _key: (Text, Text), frame: Frame) { @caller.add_unique(frame.caller_id) }
+pub FrameIndexes is store.Indexes<(Text, Text), FrameRow> {
+  fn add_keys(edit self, _key: (Text, Text), row: FrameRow) {
+    @caller.add_unique(row.frame.caller_id)
+  }
 }
 
 pub data ClosedIndexes { next_batch: store.Due }
@@ -43,7 +45,7 @@ pub DepartedIndexes is store.Indexes<(Text, Text), Moment> {
 pub type State {
   pub couples: store.Table<Text, Couple, store.InMemory, CoupleIndexes> = store.Table(),
   pub album: Album = Album(),
-  pub frames: store.Table<(Text, Text), Frame, store.InMemory, FrameIndexes> = store.Table(),
+  pub frames: store.Table<(Text, Text), FrameRow, store.InMemory, FrameIndexes> = store.Table(),
   pub closed: store.Table<Text, Moment, store.InMemory, ClosedIndexes> = store.Table(),
   pub departed: store.Table<(Text, Text), Moment, store.InMemory, DepartedIndexes> = store.Table(),
 }
@@ -147,7 +149,7 @@ pub State is saved_state.Stored {
     })
 
     tx.guard_rule(
-      "only a couple's own people and frames change its pictures, until it ends",
+      "only a couple's own people and frames change its pictures, except to clear up",
       only_own_album,
     )
 
@@ -185,8 +187,8 @@ pub State is saved_state.Stored {
     kept_hearts_stay = tx.keeps_rule("a heart stays as it is until its partner leaves", hearts_stay)
     proved require kept_hearts_stay
 
-    only_own_frame = frames.all_changes(before.frames, ((_, member_id), old_frame, _) => {
-      tx.user_id == member_id or tx.user_id == old_frame?.caller_id
+    only_own_frame = frames.all_changes(before.frames, ((_, member_id), old_row, _) => {
+      tx.user_id == member_id or tx.user_id == old_row?.frame.caller_id
     })
 
     tx.guard_rule("only a frame and its partner change it", only_own_frame)

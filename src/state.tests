@@ -5,6 +5,7 @@ import time
 import ./access
 import ./album { Details, Picture }
 import ./couple { Person }
+import ./frame { Frame }
 import ./hours { Hours }
 import ./surprise { Surprise, Wish }
 
@@ -41,7 +42,7 @@ fn ann_and_bo() -> State {
   })
 
   for name in ["ann", "bo"] {
-    state.frames.insert(("us", name), Frame { caller_id: "{name}'s frame" })
+    state.frames.insert(("us", name), FrameRow(Frame { caller_id: "{name}'s frame" }))
   }
 
   add_picture(edit state, "gift", Wish {})

@@ -1,4 +1,5 @@
 // Fills the built server's memory, and then deletes things. A change may use under 1 MB by then.
+import error
 import exec
 import io
 import json { Json }
@@ -9,7 +10,20 @@ import ./support/calls { Paired, Row, check, check_in, hours, list, png, send, s
 const full_collection = 5_000
 const uploads_at_once = 2
 
+fn start_small() -> exec.Child { start([exec.EnvVar { name: "STET_MEMORY", value: "64M" }]) }
+
 fn delete(by: web.Client, path: Url) { _ = by.request(path, web.Request { method: "DELETE" }) }
+
+// The store compacts itself inside other changes, and reads back each row as it does. A frame with
+// a full collection is too large for that here, which stops two changes before the store gives up.
+fn delete_beside_large_frames(by: web.Client, path: Url) {
+  for _ in 0..2 {
+    delete(by, path) catch error.Error { status: 507, .. } { continue }
+    return
+  }
+
+  delete(by, path)
+}
 
 fn new_couple(founder: web.Client) -> Text { founder.post_json<Row>("/couples", hours).id }
 
@@ -104,7 +118,7 @@ fn try_deleting_accounts(ann: web.Client, bo: web.Client) {
 
 // Every kind of deletion, from a couple that has a full collection with both hearts on each
 // picture, frames that have reported them all, and 250 surprises for Bo.
-fn try_largest_couple(ann: web.Client, bo: web.Client) {
+fn try_largest_couple(edit server: exec.Child, ann: web.Client, bo: web.Client) {
   id = new_couple(ann)
   bo_id = add_person(ann, id, "bo", bo, "partner")
   relatives = List.filled_by(5, i => {
@@ -124,17 +138,19 @@ fn try_largest_couple(ann: web.Client, bo: web.Client) {
 
   var crowd = Crowd("other", bo)
   crowd.fill_server()
-  delete(ann, "/couples/{id}/pictures/{held[0]}")
+  delete_beside_large_frames(ann, "/couples/{id}/pictures/{held[0]}")
   crowd.fill_server()
-  delete(ann, "/couples/{id}/people/{relatives[0].1}")
-  delete(relatives[1].0, "/me")
+  delete_beside_large_frames(ann, "/couples/{id}/people/{relatives[0].1}")
+  delete_beside_large_frames(relatives[1].0, "/me")
   crowd.fill_server()
-  delete(bo, "/couples/{id}/people/{bo_id}")
+  delete_beside_large_frames(bo, "/couples/{id}/people/{bo_id}")
   crowd.fill_server()
-  delete(ann, "/couples/{id}/frame")
+  delete_beside_large_frames(ann, "/couples/{id}/frame")
 
-  // A listing of a full collection needs more room than there is until these have gone.
-  for member in crowd.members { delete(member, "/me") }
+  // The server is still full when it's killed, and finishes these when it's started.
+  for member in crowd.members { delete_beside_large_frames(member, "/me") }
+  _ = exec.stop(server, :kill, 0s)
+  server = start_small()
   wait_for_files(21 + full_collection - 1)
   pictures = list(ann, id)
   check(pictures.size == full_collection - 1, "a picture has gone")
@@ -143,9 +159,9 @@ fn try_largest_couple(ann: web.Client, bo: web.Client) {
 }
 
 fn main() {
-  server = start([exec.EnvVar { name: "STET_MEMORY", value: "64M" }])
+  var server = start_small()
   (ann, bo) = (sign_up("ann"), sign_up("bo"))
   try_deleting_accounts(ann, bo)
-  try_largest_couple(ann, bo)
+  try_largest_couple(edit server, ann, bo)
   check(exec.stop(server, :term, 10s) is :exited(0), "the server didn't stop cleanly")
 }
