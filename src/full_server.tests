@@ -1,4 +1,4 @@
-// Deleting on a server whose memory is full. test/full_server.stet fills a real one, where a large
+// Deleting on a server whose memory is full. test/full_couple.stet fills a real one, where a large
 // change also runs out of memory.
 import runtime
 import server/scenarios { becomes_true, count_files_containing, start, stored_rows, wait }
