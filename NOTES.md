@@ -1,7 +1,7 @@
 # Notes
 
 ## Open questions about the spec
-None.
+- **Should a full server delete an account without checking its password?** With a memory limit under 112 MB it can't check one when it's full, so `DELETE /me` from an older login gets 503, in spite of rule 17. Skipping the check would let a stolen login delete the account, so it stays. Leaving each couple needs no password, and frees the same room.
 
 ## Rules that must always hold
 1. When my frame is told that a showing is shared, both frames hold that picture, and it starts at the same instant on each.
@@ -60,6 +60,7 @@ None.
 - It repeats the oldest match that its sender may see, or in a tie, the one that's listed first.
 - Its file replaces that of every picture that it matches, whoever sends it. That changes the file's `etag`, but each picture still counts toward its first sender's 10 GiB.
 - It supplies a caption or an anniversary that the picture lacks, even one that was removed on purpose. A caption of only spaces counts as none.
+- A request that's sent again under its `idempotency-key` is the same upload, and not a repeat. Rule 15 is about when it was first answered.
 - Leaving a surprise is never a repeat, and once it's tapped it's a picture of its own. Copies that are already stored stay.
 
 ### Hearts and listings

@@ -1,6 +1,7 @@
 // Proves that a waiting surprise makes no difference to what the album tells someone who can't see
 // it. So it isn't given away, and no photo of theirs depends on it. The album's table is private,
-// so these are all the questions that a route can ask of it. Nothing calls this code.
+// so these are all the questions that a route can ask of it, apart from the quota of bytes, which
+// is only tested. Nothing calls this code.
 import ./access { Viewer }
 import ./album { Album, Picture }
 
