@@ -324,6 +324,15 @@ fn Situation.due_among(
 ) -> Size? {
   proved require @is_tracked_by(rotation)
 
+  // A group is due exactly when it has a picture, and none of them had the turn before.
+  claim (result is not none)
+    == ((any candidate in @candidates { is_in_group(candidate) })
+      and every i, candidate in @candidates {
+        if is_in_group(candidate) {
+          max(rotation.here[i], candidate.last_missed) < start - turn_minutes
+        }
+      })
+
   for i, candidate in @candidates {
     last_turn = max(rotation.here[i], candidate.last_missed)
     if last_turn >= start - turn_minutes and is_in_group(candidate) { return none }
