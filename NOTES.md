@@ -1,30 +1,21 @@
 # Notes
 
-## Open questions about the spec
-- **Should a full server delete an account without checking its password?** With a memory limit under 112 MB it can't check one when it's full, so `DELETE /me` from an older login gets 503, in spite of rule 17. Skipping the check would let a stolen login delete the account, so it stays. Leaving each couple needs no password, and frees the same room.
-
 ## Rules that must always hold
 1. When my frame is told that a showing is shared, both frames hold that picture, and it starts at the same instant on each.
 2. Nothing is scheduled on my frame during my quiet hours.
-3. I can't see a surprise, or tell that there is one, before its reveal time on my clock.
+3. I can't see a surprise before its reveal time on my clock, or tell that there is one, even from hearts, `last_shown` or fresh showings.
 4. A surprise stays in my rotation until I tap it, unless it's deleted. Then it joins our collection.
-5. An anniversary comes up on my own local date, if the day has a turn for it, and no picture is neglected for good.
-6. Nobody outside our couple sees or changes our pictures, apart from a relative and what they sent.
+5. No picture is neglected for good, and an anniversary comes up on my own local date, if the day has a turn for it. That holds though my frame reports late, or fails to report some pictures. However many pictures are fresh, our frames stay in step, surprises and anniversaries keep their turns, and the older pictures keep coming round.
+6. Nobody outside our couple sees or changes our pictures, apart from a relative and what they sent. Clearing up after a partner who has left takes only their hearts and the surprises for them.
 7. A mistyped or blank field never shows my surprise earlier than I meant.
-8. Pictures that my frame fails to report never keep the others off it for good.
-9. When there's a join code, nobody gets an account without it.
-10. A picture has my heart only if my own frame tapped it when it could see it, and reporting a tap again changes nothing.
-11. However many pictures are fresh, our frames stay in step, surprises and anniversaries keep their turns, and the older pictures keep coming round.
-12. Hearts, `last_shown` and fresh showings tell nobody of a hidden surprise that's for them.
-13. Sending the same file to the collection twice adds one picture at most, even if both arrive at once.
-14. A repeat changes nothing but a missing caption or anniversary, and a missing or damaged file.
-15. When my upload gets 200 or 201, the couple has a good copy of that photo.
-16. Late reports never let a surprise or an anniversary keep my other pictures off the screen.
-17. Deleting always works, however full the server's memory is.
+8. When there's a join code, nobody gets an account without it.
+9. A picture has my heart only if my own frame tapped it when it could see it, and reporting a tap again changes nothing.
+10. Sending the same file to the collection twice adds one picture at most, even if both arrive at once. The repeat changes nothing but a missing caption or anniversary, and a missing or damaged file.
+11. When my upload is first answered with 200 or 201, the couple has a good copy of that photo.
+12. Deleting always works, however full the server's memory is, apart from the two limits of a small server that README.md gives.
 
 ## Other rules
 ### Playlists
-- A frame learns of any change, such as new quiet hours, a deleted picture or one that the other frame has lost, at its next check-in.
 - The picture changes every quarter of an hour. A quarter that's partly in quiet hours stays dark.
 - Unless a fresh picture is due or an overlooked one has the lot, the one that has gone longest without a showing comes next. In shared hours, that's on either frame. A past showing counts if the frame reports it. One that's dated up to a day ahead counts as now, each time that it's reported, and a later one is ignored.
 - A showing is *missed* if it's in the playlist that the frame was last given, it ends after that check-in and no later than this one, and no report of that picture so far counts at or after its start. A picture's first miss since its latest reported showing, or ever, costs it nothing. Each further one counts as a showing on that frame, at its start. A miss never stands for a tap.
@@ -47,7 +38,6 @@
 - Frames that have no picture in common each show their own. So does a frame once the other's playlist has been over for a day.
 
 ### Surprises
-- Until it's tapped, a surprise is seen only by its sender and, once it's revealed, by its recipient. It never appears on the sender's frame.
 - A frame can't fetch a surprise ahead of its reveal time, so one that checks in only once a day gets it up to a day late.
 - If its recipient travels, a surprise waits for the later of two instants: the one that the sender chose, and that time in the recipient's new zone. One who has moved west can still see it before that time on their new clock by setting their old zone again, but never before the sender's instant.
 - A reveal time that has passed is refused, and so is one from a relative who doesn't say which of two partners it's for.
@@ -56,39 +46,34 @@
 - Only `&` separates an upload's fields. So in `caption=Hi;local_time=…`, the time is part of the caption.
 
 ### Repeats
-- An upload to the collection is a *repeat* if the couple has a picture with exactly its bytes, whoever sent that, in the collection or waiting as a surprise that the uploader can see. Any other waiting surprise doesn't count, revealed or not, and nor does a deleted picture.
-- It repeats the oldest match that its sender may see, or in a tie, the one that's listed first.
-- Its file replaces that of every picture that it matches, whoever sends it. That changes the file's `etag`, but each picture still counts toward its first sender's 10 GiB.
-- It supplies a caption or an anniversary that the picture lacks, even one that was removed on purpose. A caption of only spaces counts as none.
-- A request that's sent again under its `idempotency-key` is the same upload, and not a repeat. Rule 15 is about when it was first answered.
-- Leaving a surprise is never a repeat, and once it's tapped it's a picture of its own. Copies that are already stored stay.
+- If the oldest matches were sent at the same time, an upload repeats the one that's listed first.
+- A repeat changes the `etag` of each file that it replaces, but each picture still counts toward its first sender's 10 GiB.
+- It supplies even a caption or an anniversary that was removed on purpose. A caption of only spaces counts as none.
 
 ### Hearts and listings
-- A tap on a picture that the frame may see gives it that partner's heart, dated at the check-in that first reports it. So does the tap that opens a surprise. The frame needn't still hold the picture. Any other tap does nothing.
-- A partner gives a picture one heart at most. Hearts outlast a frame, but go when their partner leaves the couple, and don't return if they rejoin.
-- Whoever may see a picture gets its `hearts` and `last_shown`, oldest first. So the sender of a waiting surprise sees when it was shown.
-- `last_shown` has the latest showing that each partner's present frame has reported, as it counts for rotation, to the minute. Misses aren't listed, and nor is a showing whose minute is more than a day before the one in which its picture was sent, though that still counts for rotation.
+- A frame needn't still hold a picture to give it a heart.
+- A partner's hearts don't return if they leave and rejoin.
+- The sender of a waiting surprise sees when it was shown.
+- `last_shown` dates a showing as it counts for rotation, and doesn't list misses. Whether a showing is too early to be listed goes by whole minutes, and one that is still counts for rotation.
 
 ### Fresh pictures
-- A picture in the collection is *fresh* on my frame for 72 hours from when someone else sent it, or from when my partner gave it a heart, whichever is later. Only what happened after my frame was paired counts, and a frame from before there were hearts was paired long ago.
-- Once it has my heart, it's never fresh for me. A waiting surprise isn't fresh, and nor is a picture on its anniversary. The 72 hours and the date are judged at each showing's start, and for `download`, at the check-in.
-- Any showing of a fresh picture has the reason `heart` if my partner has given it one, and otherwise `new`. A showing's reason changes as soon as its picture becomes fresh, even if it's on the screen, but it began too early to keep the picture from being due.
+- A frame from before there were hearts counts as paired long ago.
+- A picture's 72 hours, and whether it's on its anniversary, are judged at each showing's start, and for `download`, at the check-in.
+- A showing's reason changes as soon as its picture becomes fresh, even if it's on the screen, but it began too early to keep the picture from being due.
 - A fresh picture that the frame holds is *due* if no showing of it has begun there since it last became fresh, or if the latest began at least two hours before. The first kind goes first, most recently fresh first, and then the one that has waited longest. In a tie, as between hearts from one check-in, the one that was sent first wins. Showings count as they do for rotation.
 - Outside shared hours, each quarter that surprises and anniversaries leave goes to the first due picture. But if a fresh picture has been shown there later than every *ordinary* one (neither fresh, surprise nor today's anniversary), it goes to the ordinary one that has waited longest. Only pictures that the frame holds are compared.
 - A picture that the other frame lacks keeps the only unshared quarter. That is, the ordinary picture that has waited longest goes before a due one if the other frame lacks it, the frames have other pictures to share, and it's the only quarter that's left in that stretch outside shared hours. Otherwise it might never come round.
 - In shared hours, the first due picture other than that quarter's shared one gets the last five minutes, unless a surprise or an anniversary does.
 - Only showings still to begin are given to due pictures. One that's on the screen stays, but a surprise or an anniversary may interrupt it.
-- `download` lists surprises, then fresh pictures, most recently fresh first, then the rest, oldest first.
+- After surprises and fresh pictures, `download` lists the rest oldest first.
 
 ### People
 - A login lasts 30 days. A frame's key doesn't expire.
 - Quiet hours are one stretch a day, in whole minutes, and can't be empty.
 - A relative sees the couple's people and their hours, but only the pictures that they sent themselves.
-- Whoever can see a picture may edit or delete it.
 - Only partners invite, and neither can remove the other. An invitation ends when its sender leaves.
 - When someone leaves or deletes their account, what they gave to the collection stays. Their frame's key and the invitations that they sent end at once. Surprises for them are deleted, and so are theirs that aren't revealed yet.
 - A partner's hearts and the surprises for them have gone by the reply to leaving, and shortly after the reply to deleting an account. Until then, their accepting a new invitation gets 503.
-- The collection belongs to the couple, so a later partner sees what an earlier one gave.
 - When the last partner leaves, the couple and all its pictures are deleted.
 
 ### Limits
