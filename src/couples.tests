@@ -139,6 +139,43 @@ test "only a partner invites, and an invitation is good for nobody else" {
   })
 }
 
+test "a couple has at most 100 people and invitations, and inviting someone again adds none" {
+  set_time_limit(5m)
+  with_server(() => {
+    home = new_home()
+    (ann, _) = (home.ann.client, home.add_relative("cy"))
+    for n in 1..=98 { _ = sign_up("guest{n}") }
+    for n in 1..=97 {
+      expect send_invitation(ann, home.path, "guest{n}", "relative").status() == 201
+    }
+
+    refused = send_invitation(ann, home.path, "guest98", "relative")
+    expect refused.status() == 409 and refused.text_at("error") == "too_many_people"
+    expect refused.text_at("message") == "the couple is full at 100 people and invitations"
+
+    again = send_invitation(ann, home.path, "guest1", "relative")
+    expect again.status() == 201
+    expect ann.delete("{home.path}/people/{again.text_at("id")}").status() == 204
+    expect send_invitation(ann, home.path, "guest98", "relative").status() == 201
+  })
+}
+
+test "a new invitation replaces a member's earlier one, whatever its role" {
+  with_server(() => {
+    (home, di) = (new_home(), sign_up("di"))
+    expect home.remove(by: home.bo, whom: home.bo) == 204
+    for role in ["relative", "partner", "partner"] {
+      expect send_invitation(home.ann.client, home.path, "di", role).status() == 201
+    }
+
+    shown = home.ann.client.get(home.path)
+    expect shown.int_at("invitations.size") == 1 and shown.text_at("invitations.0.name") == "di"
+    expect shown.text_at("invitations.0.role") == "partner"
+    expect di.post("{home.path}/accept", `{}`).status() == 400
+    expect di.post("{home.path}/accept", hours_in("UTC")).status() == 200
+  })
+}
+
 // ## Repeats
 
 // The server answers this client's repeat of a request with its first reply.

@@ -1,6 +1,7 @@
+import json
 import tasks
 import server/scenarios { becomes_true, count_files_containing, power_loss, start }
-import ./helpers { new_home, png, sync, with_server }
+import ./helpers { Member, hours_in, new_home, png, send_invitation, sign_up, sync, with_server }
 
 with scenarios
 
@@ -53,6 +54,47 @@ test "pictures stay when their sender leaves, and go with the last partner" {
 
     expect home.remove(by: home.ann, whom: home.ann) == 204
     expect becomes_true(5m, () => count_files_containing("pretend pixels") == 0)
+  })
+}
+
+test "a later partner sees what an earlier one gave, and the relatives whom they invited stay" {
+  with_server(() => {
+    home = new_home()
+    (cy, client) = (home.add_relative("cy"), sign_up("di"))
+    invited = send_invitation(home.bo.client, home.path, "di", "relative")
+    di = Member { id: invited.text_at("id"), client }
+    expect di.client.post("{home.path}/accept", `{}`).status() == 200
+    bos = home.upload(home.bo)
+    for leaver in [home.bo, cy] { expect home.remove(by: leaver, whom: leaver) == 204 }
+
+    sent = home.send(di, png())
+    expect sent.status() == 201
+    expect send_invitation(home.ann.client, home.path, "cy", "partner").status() == 201
+    expect cy.client.post("{home.path}/accept", hours_in("UTC")).status() == 200
+    expect home.listed_for(cy) == [bos, sent.text_at("id")]
+    expect home.listed_for(di) == [sent.text_at("id")]
+  })
+}
+
+test "a caption may have 200 characters and a picture 20 MiB, and no more" {
+  set_time_limit(5m)
+  with_server(() => {
+    home = new_home()
+    (longest, too_long) = ("é".repeat(200), "é".repeat(201))
+    sent = home.send(home.ann, png("first"), "caption={longest.percent_encode()}")
+    expect sent.status() == 201
+
+    query = "caption={too_long.percent_encode()}"
+    expect_bad_field(home.send(home.ann, png("second"), query), "caption")
+    path = "{home.path}/pictures/{sent.text_at("id")}"
+    body = json.object().put("caption", too_long).finish()
+    expect_bad_field(home.ann.client.patch(path, body), "caption")
+
+    var large = png()
+    large.grow_to((20 << 20) + 1, 0)
+    refused = home.send(home.ann, large)
+    expect refused.status() == 413 and refused.text_at("error") == "too_large"
+    expect home.listing(home.ann).map(it => it.caption) == [longest]
   })
 }
 

@@ -72,6 +72,20 @@ test "a repeat supplies a missing caption or anniversary, and replaces neither" 
   })
 }
 
+test "a relative who sent a photo first reads the caption of its repeat, and may delete it" {
+  with_server(() => {
+    home = new_home()
+    cy = home.add_relative("cy")
+    id = added(home.send(cy, photo)).id
+    expect repeated(home.send(home.ann, photo, "caption=Ours")).id == id
+    expect home.listing(cy).map(it => it.caption) == ["Ours"]
+
+    expect cy.client.delete("{home.path}/pictures/{id}").status() == 204
+    expect home.listing(home.ann).is_empty()
+    expect added(home.send(home.ann, photo)).id != id
+  })
+}
+
 test "a caption of only spaces counts as none" {
   with_server(() => {
     home = new_home()

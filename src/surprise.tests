@@ -138,6 +138,20 @@ test "a reveal time may be in the year 9998, and no later" {
   })
 }
 
+test "a date alone means its midnight, and a year of five digits can't be read" {
+  with_server(() => {
+    home = new_home()
+    sent = home.leave_surprise(home.ann, "local_time=2030-02-14")
+    expect sent.status() == 201 and sent.text_at("surprise.recipient_id") == home.bo.id
+    expect sent.text_at("surprise.local_time") == "2030-02-14T00:00:00"
+    expect sent.text_at("surprise.reveal_at") == "2030-02-13T15:00:00.000Z"
+
+    refused = home.leave_surprise(home.ann, "local_time=10000-01-01T00:00")
+    expect refused.status() == 400 and refused.text_at("error") == "bad_request"
+    expect refused.text_at("field") == "local_time"
+  })
+}
+
 type HoursAhead = Int where -12 <= it <= 14
 
 // These zones' names have their signs reversed.

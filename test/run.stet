@@ -1,5 +1,6 @@
 // Tries the built server on real sockets and files, with the largest picture and a full collection.
 import exec
+import streams
 import tasks
 import web
 import ./support/calls {
@@ -73,6 +74,25 @@ fn try_repeats(ann: web.Client, couple_id: Str, large_id: Str) {
   Log.line("sending a full collection again took {Clock.monotonic() - began}")
 }
 
+// A full collection refuses a file that's too large by its length, or else for want of room.
+fn try_too_large(ann: web.Client, couple_id: Str) {
+  file = png(0, largest_picture + 1)
+  for (has_length, status, code) in [(true, 413, "too_large"), (false, 409, "too_many_pictures")] {
+    sent = ann.upload(
+      "/couples/{couple_id}/pictures",
+      web.Request { method: "POST" },
+      if has_length { file.size } else { none },
+      1m,
+      (edit at) => streams.next_from(file, edit at),
+    )
+
+    check(
+      sent is :response(refused) and refused.status == status and refused.body.contains(code),
+      "a file that's too large doesn't get {status}",
+    )
+  }
+}
+
 fn main() {
   var server = start()
   (ann, bo) = (sign_up("ann"), sign_up("bo"))
@@ -103,6 +123,7 @@ fn main() {
     "the frames are out of step",
   )
 
+  try_too_large(ann, id)
   try_repeats(ann, id, large)
   check(list(ann, id).size == full_collection, "a repeat has added a picture")
 
