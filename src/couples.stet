@@ -4,14 +4,13 @@ import error
 import json { Json }
 import tasks
 import server/http { Created, Reply, Request, Response, SignedIn }
-import server/jobs
 import server/saved_state { Tx }
 import server/verbs { Verbs }
 import ./access
 import ./couple { Couple, Invitation, Person, Role }
 import ./hours { Hours }
 import ./refusal
-import ./state { State, database }
+import ./state { database }
 
 pub fn add_routes(edit router: http.Router<Text>) {
   router.read("GET /couples", list)
@@ -21,21 +20,6 @@ pub fn add_routes(edit router: http.Router<Text>) {
   router.write("POST /couples/:couple_id/accept", accept)
   router.write("PUT /couples/:couple_id/hours", set_hours)
   router.write("DELETE /couples/:couple_id/people/:member_id", remove)
-  router.background(() => {
-    jobs.when_due(
-      database,
-      state => state.closed.times(it => it.next_batch),
-      State.delete_closed_pictures,
-    )
-  })
-
-  router.background(() => {
-    jobs.when_due(
-      database,
-      state => state.departed.times(it => it.next_batch),
-      State.clear_up_after,
-    )
-  })
 }
 
 const max_people = 100  // in one couple, counting invitations

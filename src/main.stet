@@ -10,6 +10,7 @@ import server/http
 import server/members
 import server/saved_state
 import ./accounts
+import ./clearing_up
 import ./couples
 import ./frames
 import ./join_code
@@ -23,6 +24,7 @@ fn add_routes(edit router: http.Router<Text>) {
   couples.add_routes(edit router)
   pictures.add_routes(edit router)
   frames.add_routes(edit router)
+  clearing_up.add_jobs(edit router)
   router.health("/healthz", () => true)
 }
 

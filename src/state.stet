@@ -5,6 +5,7 @@ import server/attachments
 import server/saved_state { Tx }
 import server/store
 import ./album { Album }
+import ./clearing_up { Backlog, clear_up_departed }
 import ./couple { Couple }
 import ./frame { FrameRow }
 
@@ -27,18 +28,6 @@ pub FrameIndexes is store.Indexes<(Text, Text), FrameRow> {
   }
 }
 
-pub data ClosedIndexes { next_batch: store.Due }
-
-pub ClosedIndexes is store.Indexes<Text, Moment> {
-  fn add_keys(edit self, _couple_id: Text, due: Moment) { @next_batch.add(due) }
-}
-
-pub data DepartedIndexes { next_batch: store.Due }
-
-pub DepartedIndexes is store.Indexes<(Text, Text), Moment> {
-  fn add_keys(edit self, _key: (Text, Text), due: Moment) { @next_batch.add(due) }
-}
-
 // Frames are keyed by their couple's id and their partner's. So is `departed`, which has the
 // partners who have left, until their hearts and the surprises for them are all gone. `closed` has
 // the couples that have ended, until their pictures are all deleted.
@@ -46,8 +35,8 @@ pub type State {
   pub couples: store.Table<Text, Couple, store.InMemory, CoupleIndexes> = store.Table(),
   pub album: Album = Album(),
   pub frames: store.Table<(Text, Text), FrameRow, store.InMemory, FrameIndexes> = store.Table(),
-  pub closed: store.Table<Text, Moment, store.InMemory, ClosedIndexes> = store.Table(),
-  pub departed: store.Table<(Text, Text), Moment, store.InMemory, DepartedIndexes> = store.Table(),
+  pub closed: Backlog<Text> = store.Table(),
+  pub departed: Backlog<(Text, Text)> = store.Table(),
 }
 
 pub State is store.Tables
@@ -61,10 +50,6 @@ pub const store_options: saved_state.Options = saved_state.Options {
 
 // The "team" that server/api_keys keeps a frame's key under.
 pub fn key_owner(couple_id: Str, member_id: Str) -> Text { "{couple_id}/{member_id}" }
-
-// Deleting has to work on a full server, where a change may use only about 1% of the memory limit.
-// So each of these changes is allowed then, and touches at most this many pictures at a time.
-const batch_size = 50
 
 pub fn State.remove_frame(edit self, edit tx: Tx, couple_id: Str, member_id: Str) {
   tx.allow_when_full()
@@ -83,34 +68,10 @@ pub fn State.remove_person(edit self, edit tx: Tx, couple_id: Str, member_id: St
   if couple.partner_count() > 0 {
     @couples.put(couple_id, couple)
     @album.withdraw_hidden_surprises(couple_id, member_id, tx.now)
-    @clear_up_after(edit tx, (couple_id, member_id))
+    clear_up_departed(edit self, edit tx, (couple_id, member_id))
   } else {
     @couples.remove(couple_id)
     @closed.insert(couple_id, tx.now)
-  }
-}
-
-// Withdraws a batch of a leaver's hearts and the surprises for them. A job does any others.
-pub fn State.clear_up_after(edit self, edit tx: Tx, key: (Text, Text)) {
-  (couple_id, member_id) = key
-  if @couples.get(couple_id)?.people.has(member_id) == true {
-    panic("nobody rejoins until this is done")
-  }
-
-  tx.allow_when_full()
-  if @album.withdraw_partner(couple_id, member_id, limit: batch_size) {
-    @departed.remove(key)
-  } else {
-    @departed.put(key, tx.now + 1ms)
-  }
-}
-
-pub fn State.delete_closed_pictures(edit self, edit tx: Tx, couple_id: Str) {
-  tx.allow_when_full()
-  if @album.remove_some(couple_id, limit: batch_size) {
-    @closed.remove(couple_id)
-  } else {
-    @closed.put(couple_id, tx.now + 1ms)
   }
 }
 

@@ -4,6 +4,7 @@ import error
 import time
 import ./access
 import ./album { Details, Picture }
+import ./clearing_up { clear_up_closed }
 import ./couple { Person }
 import ./frame { Frame }
 import ./hours { Hours }
@@ -219,9 +220,9 @@ test "an ended couple's pictures are deleted in batches" {
     var tx = saved_state.fake_tx("ann", morning)
     for name in ["bo", "ann"] { state.remove_person(edit tx, "us", name) }
 
-    state.delete_closed_pictures(edit tx, "us")
+    clear_up_closed(edit state, edit tx, "us")
     expect state.album.list(ann).size == 9 and state.closed.has("us")
-    state.delete_closed_pictures(edit tx, "us")
+    clear_up_closed(edit state, edit tx, "us")
     expect state.album.list(ann).is_empty() and not state.closed.has("us")
   })
 }
@@ -239,7 +240,7 @@ test "a partner's hearts and the surprises for them are withdrawn in batches" {
   expect state.departed.has(("us", "bo"))
   expect is_allowed_from(state, "", morning, it => {
     var job = saved_state.fake_tx("", morning)
-    it.clear_up_after(edit job, ("us", "bo"))
+    clear_up_departed(edit it, edit job, ("us", "bo"))
     pictures = it.album.list(access.partner(it, "us", "ann", morning))
     expect pictures.size == 60 and pictures.all(entry => entry.1.hearts.keys() == ["ann"])
     expect not it.departed.has(("us", "bo"))
