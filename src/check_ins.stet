@@ -1,10 +1,11 @@
 // A check-in, from what a frame reports to what it's told.
 import json { Json }
 import ./access { Viewer }
-import ./album { Album, Picture }
+import ./album { Album }
 import ./frame { Frame, FrameRow, PastShowing }
 import ./freshness { freshness_of }
 import ./hours { Routine, minute_of, moment_of }
+import ./picture { Picture }
 import ./playlist { Candidate, OtherFrame, Reason, Showing, Situation }
 import ./promises { frame_of, hours_of, other_station, quarter_start, station_of }
 import ./state { State }

@@ -1,5 +1,5 @@
 // When a picture is news to a partner's frame.
-import ./album { Picture }
+import ./picture { Picture }
 
 const fresh_for = 72h
 

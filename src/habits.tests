@@ -3,11 +3,11 @@
 import time
 import server/attachments
 import ./access
-import ./album { Details, Picture }
 import ./check_ins { Report, ShowingView }
 import ./couple { Couple, Person }
 import ./frame { Frame, FrameRow, PastShowing }
 import ./hours_helpers { hours_of }
+import ./picture { Details, Picture }
 import ./places { instant }
 import ./state { State }
 import ./surprise { Wish }

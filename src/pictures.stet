@@ -11,9 +11,10 @@ import server/http { Created, Reply, Request, Response, SignedIn }
 import server/rules
 import server/verbs { Verbs }
 import ./access { Viewer }
-import ./album { Caption, Details, Picture, max_gib, max_surprises }
+import ./album { max_gib, max_surprises }
 import ./frame { Frame }
 import ./hours { minute_of, moment_of }
+import ./picture { Caption, Details, Picture }
 import ./refusal
 import ./state { State, database }
 import ./surprise { Surprise, Wish }

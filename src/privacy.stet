@@ -3,7 +3,8 @@
 // so these are all the questions that a route can ask of it, apart from the quota of bytes, which
 // is only tested. Nothing calls this code.
 import ./access { Viewer }
-import ./album { Album, Picture }
+import ./album { Album }
+import ./picture { Picture }
 
 // Add a field for each new question.
 data Answers {

@@ -3,11 +3,11 @@
 import error
 import time
 import ./access
-import ./album { Details, Picture }
 import ./clearing_up { clear_up_closed }
 import ./couple { Person }
 import ./frame { Frame }
 import ./hours { Hours }
+import ./picture { Details, Picture }
 import ./surprise { Surprise, Wish }
 
 const midnight = Moment.epoch()
