@@ -102,12 +102,15 @@ pub State is saved_state.Stored {
     tx.guard_rule("a couple has one or two partners", one_or_two)
 
     calling_frame = before.frames.find(it => it.caller, tx.user_id).map(((key, _)) => key)
-    only_own_album = album.changes_only_couples(before.album, couple_id => {
-      before.closed.has(couple_id)
-        or before.departed.count_under(couple_id) > 0
-        or before.couples.get(couple_id)?.people.has(tx.user_id) == true
-        or calling_frame?.0 == couple_id
-    })
+    only_own_album = album.changes_only_own_couples(
+      before.album,
+      is_own: couple_id => {
+        calling_frame?.0 == couple_id
+          or before.couples.get(couple_id)?.people.has(tx.user_id) == true
+      },
+      is_closed: couple_id => before.closed.has(couple_id),
+      has_departed: (couple_id, partner_id) => before.departed.has((couple_id, partner_id)),
+    )
 
     tx.guard_rule(
       "only a couple's own people and frames change its pictures, except to clear up",

@@ -61,10 +61,19 @@ fn is_allowed_from(
   now: Moment,
   make_edit: fn(edit State) fails error.Error,
 ) -> Bool {
+  rule_broken_by(before, user_id, now, make_edit) is none
+}
+
+fn rule_broken_by(
+  before: State,
+  user_id: Str,
+  now: Moment,
+  make_edit: fn(edit State) fails error.Error,
+) -> Text? {
   var after = copy before, tx = saved_state.fake_tx(user_id, now)
   make_edit(edit after)
   saved_state.run_rules(before, after, edit tx)
-  tx.broken_rule is none
+  tx.broken_rule.map(it => "{it}")
 }
 
 test "a stranger changes neither a couple nor its pictures" {
@@ -120,17 +129,17 @@ test "a file that's in a collection isn't added to it again" {
   expect is_allowed_from(before, "bo's frame", morning, open_gift)
 }
 
-// Replaces Ann's gift with a changed copy.
-fn change_picture(edit state: State, change: fn(edit Picture)) {
+// Replaces one of Ann's pictures with a changed copy.
+fn change_picture(edit state: State, id: Str, change: fn(edit Picture)) {
   ann = access.partner(state, "us", "ann", midnight)
-  var picture = state.album.find(ann, "gift") else panic("Ann has sent it")
+  var picture = state.album.find(ann, id) else panic("Ann has sent it")
   change(edit picture)
-  state.album.remove(ann, "gift")
-  state.album.add(ann, "gift", picture)
+  state.album.remove(ann, id)
+  state.album.add(ann, id, picture)
 }
 
 fn change_gift(edit state: State, change: fn(edit Surprise)) {
-  change_picture(edit state, picture => if edit picture.surprise is some(gift) {
+  change_picture(edit state, "gift", picture => if edit picture.surprise is some(gift) {
     change(edit gift)
   })
 }
@@ -162,7 +171,7 @@ test "only a partner's frame gives their heart, to a picture that it can see" {
   (user_id, partner_id) = (each("bo's frame", "bo", "ann's frame"), each("bo", "ann"))
   (now, backdated_by) = (each(morning, morning - 1ms), each(0s, 1ms))
   is_given = is_allowed(user_id, now, state => {
-    change_picture(edit state, picture => picture.hearts[partner_id] = now - backdated_by)
+    change_picture(edit state, "gift", picture => picture.hearts[partner_id] = now - backdated_by)
   })
 
   expect is_given == ((user_id, partner_id, now, backdated_by) == ("bo's frame", "bo", morning, 0s))
@@ -178,7 +187,7 @@ test "a heart stays as it is until its partner leaves" {
     state => _ = state.album.withdraw_partner("us", "bo", limit: 1),
   )
   expect not is_allowed_from(before, "bo's frame", morning + 1m, state => {
-    change_picture(edit state, picture => picture.hearts["bo"] = morning + 1m)
+    change_picture(edit state, "gift", picture => picture.hearts["bo"] = morning + 1m)
   })
 
   expect is_allowed_from(before, "bo", morning, state => {
@@ -213,21 +222,25 @@ test "each sender may store 10 GiB in a couple, counting their surprises" {
   expect state.album.has_room_for_bytes(bo, 10 << 30)
 }
 
-test "an ended couple's pictures are deleted in batches" {
-  _ = is_allowed("ann", morning, state => {
-    for n in 0..59 { add_picture(edit state, "{n}") }
-    ann = access.partner(state, "us", "ann", morning)
-    var tx = saved_state.fake_tx("ann", morning)
-    for name in ["bo", "ann"] { state.remove_person(edit tx, "us", name) }
+// ## Clearing up
 
-    clear_up_closed(edit state, edit tx, "us")
-    expect state.album.list(ann).size == 9 and state.closed.has("us")
-    clear_up_closed(edit state, edit tx, "us")
-    expect state.album.list(ann).is_empty() and not state.closed.has("us")
+test "an ended couple's pictures are deleted in batches" {
+  var state = ann_and_bo(), tx = saved_state.fake_tx("ann", morning)
+  for n in 0..59 { add_picture(edit state, "{n}") }
+  ann = access.partner(state, "us", "ann", morning)
+  for name in ["bo", "ann"] { state.remove_person(edit tx, "us", name) }
+
+  expect is_allowed_from(state, "", morning, it => {
+    var job = saved_state.fake_tx("", morning)
+    clear_up_closed(edit it, edit job, "us")
+    expect it.album.list(ann).size == 9 and it.closed.has("us")
+    clear_up_closed(edit it, edit job, "us")
+    expect it.album.list(ann).is_empty() and not it.closed.has("us")
   })
 }
 
-test "a partner's hearts and the surprises for them are withdrawn in batches" {
+// Both frames had given 60 pictures a heart. Ten still have Bo's, and his surprise still waits.
+fn just_after_bo_leaves() -> State {
   var state = ann_and_bo(), tx = saved_state.fake_tx("bo", morning)
   for n in 0..60 {
     add_picture(edit state, "{n}")
@@ -238,11 +251,66 @@ test "a partner's hearts and the surprises for them are withdrawn in batches" {
 
   state.remove_person(edit tx, "us", "bo")
   expect state.departed.has(("us", "bo"))
-  expect is_allowed_from(state, "", morning, it => {
-    var job = saved_state.fake_tx("", morning)
-    clear_up_departed(edit it, edit job, ("us", "bo"))
+  state
+}
+
+fn clear_up_after_bo(edit state: State) {
+  var job = saved_state.fake_tx("", morning)
+  clear_up_departed(edit state, edit job, ("us", "bo"))
+}
+
+test "a partner's hearts and the surprises for them are withdrawn in batches" {
+  expect is_allowed_from(just_after_bo_leaves(), "", morning, it => {
+    clear_up_after_bo(edit it)
     pictures = it.album.list(access.partner(it, "us", "ann", morning))
     expect pictures.size == 60 and pictures.all(entry => entry.1.hearts.keys() == ["ann"])
     expect not it.departed.has(("us", "bo"))
   })
+}
+
+const only_own_album = "only a couple's own people and frames change its pictures"
+
+type AlbumEdit = add | delete | change_caption | replace_file | delete_anns_surprise
+
+fn AlbumEdit.apply(self, edit state: State, id: Str) {
+  ann = access.partner(state, "us", "ann", morning)
+  match self {
+    :add => add_picture(edit state, "new")
+    :delete => state.album.remove(ann, id)
+    :change_caption => state.album.set_details(ann, id, Details { caption: "Mine" })
+    :replace_file => change_picture(edit state, id, it => it.file = attachments.fake_file("new"))
+    :delete_anns_surprise => state.album.remove(ann, "for Ann")
+  }
+}
+
+test "while a partner's hearts are being withdrawn, an outsider can change nothing else" {
+  var before = just_after_bo_leaves()
+  add_picture(edit before, "for Ann")
+  gift = before.album.find(access.partner(before, "us", "ann", morning), "gift")?.surprise
+  change_picture(edit before, "for Ann", picture => {
+    picture.surprise = gift.map(it => Surprise { ..it, recipient_id: "ann" })
+  })
+
+  // The first of these has lost Bo's heart already.
+  id = each("0", "9")
+  (user_id, change) = (each("ann", "di", "bo", ""), each(AlbumEdit.all))
+  for also_clears_up in [false, true] {
+    broken = rule_broken_by(before, user_id, morning, state => {
+      if also_clears_up { clear_up_after_bo(edit state) }
+      change.apply(edit state, id)
+    })
+
+    expect if user_id == "ann" { broken is none } else { broken?.contains(only_own_album) == true }
+  }
+}
+
+test "nothing is added to a couple that ends before that's done" {
+  var before = just_after_bo_leaves(), tx = saved_state.fake_tx("ann", morning)
+  ann = access.partner(before, "us", "ann", morning)
+  gift = before.album.find(ann, "gift") else panic("Ann has sent it")
+  before.remove_person(edit tx, "us", "ann")
+
+  broken = rule_broken_by(before, "di", morning, state => state.album.add(ann, "new", gift))
+  expect broken?.contains(only_own_album) == true
+  expect is_allowed_from(before, "", morning, clear_up_after_bo)
 }

@@ -1,9 +1,35 @@
 // Checks of how a change has altered the album. Only `State.rules` calls these.
 part of album
 
-// Whether every couple whose pictures have changed since `before` passes the test.
-pub fn Album.changes_only_couples(self, before: Album, is_allowed: fn(Str) -> Bool) -> Bool {
-  @pictures.all_changes(before.pictures, ((couple_id, _), _, _) => is_allowed(couple_id))
+// Whether every change since `before` is in a couple that `is_own`, or else is just clearing up.
+// Each test is given the couple's id, and `has_departed` a partner's too.
+pub fn Album.changes_only_own_couples(
+  self,
+  before: Album,
+  is_own: fn(Str) -> Bool,
+  is_closed: fn(Str) -> Bool,
+  has_departed: fn(Str, Str) -> Bool,
+) -> Bool {
+  @pictures.all_changes(before.pictures, ((couple_id, _), old_picture, new_picture) => {
+    (new_picture is none and is_closed(couple_id))
+      or only_withdraws(old_picture, new_picture, id => has_departed(couple_id, id))
+      or is_own(couple_id)
+  })
+}
+
+// Whether a change just deletes a surprise for a partner who has departed, or takes their heart.
+fn only_withdraws(
+  old_picture: Picture?,
+  new_picture: Picture?,
+  has_departed: fn(Str) -> Bool,
+) -> Bool {
+  was = old_picture else return false
+  picture = new_picture else return was.surprise is some(it) and has_departed(it.recipient_id)
+  picture.hearts.size < was.hearts.size
+    and picture == Picture {
+      ..was,
+      hearts: was.hearts.filter((id, _) => picture.hearts.has(id) or not has_departed(id)),
+    }
 }
 
 // Whether every picture that has been sent to a collection since `before` is the only one there
