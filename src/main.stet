@@ -18,11 +18,13 @@ import ./pictures
 import ./privacy
 import ./refusal
 import ./state { database, store_options }
+import ./uploads
 
 fn add_routes(edit router: http.Router<Text>) {
   accounts.add_routes(edit router)
   couples.add_routes(edit router)
   pictures.add_routes(edit router)
+  uploads.add_routes(edit router)
   frames.add_routes(edit router)
   clearing_up.add_jobs(edit router)
   router.health("/healthz", () => true)

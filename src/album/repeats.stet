@@ -54,8 +54,24 @@ pub fn Album.oldest_copy(self, viewer: Viewer, sha256: Str) -> (Text, Picture)? 
   (id, picture)
 }
 
-// Gives a repeat's file to each picture that it matches, in case the stored one is lost or damaged.
-pub fn Album.renew_files(edit self, sender: Viewer, file: attachments.File) {
+// Does all that a repeat does, and returns the picture that's repeated, if the sender may see one.
+pub fn Album.accept_repeat(
+  edit self,
+  sender: Viewer,
+  file: attachments.File,
+  offered: Details,
+) -> (Text, Picture)? {
+  claim every key: (Text, Text) {
+    only_gains_details(@pictures.row(key), (old self).renewed_row(key, sender, file))
+  }
+
+  @renew_files(sender, file)
+  @fill_in_details(sender, file.sha256, offered)
+}
+
+// Gives a repeat's file to each picture that it matches. A change can't read the stored file to see
+// whether it's lost or damaged, so this always replaces it, and the library deletes the old one.
+fn Album.renew_files(edit self, sender: Viewer, file: attachments.File) {
   claim every key: (Text, Text) { @has_renewed(old self, key, sender, file) }
 
   copies = @copies(sender.couple_id, file.sha256)
@@ -71,7 +87,6 @@ pub fn Album.renew_files(edit self, sender: Viewer, file: attachments.File) {
   }
 }
 
-// The row has the new file if the upload repeats it, and nothing else about it has changed.
 spec fn Album.has_renewed(
   self,
   before: Album,
@@ -79,14 +94,29 @@ spec fn Album.has_renewed(
   sender: Viewer,
   file: attachments.File,
 ) -> Bool {
-  was = before.pictures.row(key) else return @pictures.row(key) is none
+  identical(@pictures.row(key), before.renewed_row(key, sender, file))
+}
+
+// The row with the new file if the upload repeats it, and with nothing else changed.
+spec fn Album.renewed_row(
+  self,
+  key: (Text, Text),
+  sender: Viewer,
+  file: attachments.File,
+) -> Picture? {
+  was = try @pictures.row(key)
   is_match =
     key.0 == sender.couple_id and was.file.sha256 == file.sha256 and is_repeated_by(was, sender)
-  identical(@pictures.row(key), some(if is_match { Picture { ..was, file } } else { was }))
+  if is_match { Picture { ..was, file } } else { was }
 }
 
 // Gives the oldest copy that the sender may see any details that it lacks, and returns it.
-pub fn Album.repeat(edit self, sender: Viewer, sha256: Str, offered: Details) -> (Text, Picture)? {
+fn Album.fill_in_details(
+  edit self,
+  sender: Viewer,
+  sha256: Str,
+  offered: Details,
+) -> (Text, Picture)? {
   claim match (old self).oldest_copy(sender, sha256) {
     none => result is none and identical(self, old self)
     some((id, was)) => result is some((same_id, repeated))
