@@ -3,7 +3,7 @@
 import time
 import ./helpers { hours_in }
 
-// These include odd offsets, a half-hour change of clocks, and quiet hours that split a turn.
+// These include odd offsets, a half-hour change of clocks, and quiet hours that split a quarter.
 // `before` and `after` are how far the clock is ahead of UTC, on each side of its change.
 pub table Place | time_zone: Str | quiet_from: Str | quiet_until: Str | before: Duration
     | after: Duration {

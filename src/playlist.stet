@@ -1,23 +1,23 @@
 // Works out a day's playlist for one frame.
 //
-// Time is cut into turns, which are the same everywhere in the world, and the planner fills them in
-// order. A frame is dark in any turn that touches its owner's quiet hours.
+// Time is cut into quarters of an hour, which are the same everywhere in the world, and the planner
+// fills them in order. A frame is dark in any quarter that touches its owner's quiet hours.
 //
 // The two frames check in at different times, and a playlist can't be recalled once it's collected.
-// So whichever frame first reaches a shared turn chooses its picture, and the other follows.
+// So whichever frame first reaches a shared quarter chooses its picture, and the other follows.
 import time
 import ./anniversary
 import ./freshness { Freshness }
 import ./hours { Minute, Routine, moment_of }
 
-pub const turn_minutes = 15
+pub const quarter_minutes = 15
 
 // A picture that's meant for just one frame can't replace a shared showing, so it gets the last few
-// minutes of the turn.
+// minutes of the quarter.
 const aside_minutes = 5
 
-// The turn that's under way, and then a full day.
-const playlist_turns = 1 + 24 * 60 / turn_minutes
+// The quarter that's under way, and then a full day.
+const playlist_quarters = 1 + 24 * 60 / quarter_minutes
 
 pub const never_shown: Minute = Int.min_value()
 
@@ -60,7 +60,7 @@ pub data Candidate {
 
 fn Candidate.can_be_shared(self) -> Bool { @is_on_other_frame and not @is_surprise }
 
-// A surprise has none until it's tapped, or its showings would use up the anniversaries' turns.
+// A surprise has none until it's tapped, or its showings would use up the anniversaries' quarters.
 fn Candidate.has_anniversary(self, today: time.Date) -> Bool {
   not @is_surprise and @anniversary is some(first) and anniversary.falls_on(first, today)
 }
@@ -121,13 +121,13 @@ spec fn Situation.both_hold(self, picture_id: Str) -> Bool {
   }
 }
 
-// If both partners are awake for the turn at `start`, and the other frame then shows a picture that
-// both hold, these showings join it.
+// If both partners are awake for the quarter at `start`, and the other frame then shows a picture
+// that both hold, these showings join it.
 spec fn Situation.follows_other_frame(self, start: Minute, showings: [Showing]) -> Bool {
   if @other is some(other)
       and other.playlist.picture_starting_at(start) is some(id)
       and @both_hold(id)
-      and every minute in start..start + turn_minutes {
+      and every minute in start..start + quarter_minutes {
         not @routine.is_quiet(minute) and not other.routine.is_quiet(minute)
       } {
     any showing in showings {
@@ -136,24 +136,24 @@ spec fn Situation.follows_other_frame(self, start: Minute, showings: [Showing]) 
   }
 }
 
-// The frame isn't dark in the turn at `start` if it has a picture and its owner is awake.
-spec fn Situation.fills_turn(self, start: Minute, showings: [Showing]) -> Bool {
+// The frame isn't dark in the quarter at `start` if it has a picture and its owner is awake.
+spec fn Situation.fills_quarter(self, start: Minute, showings: [Showing]) -> Bool {
   if not @candidates.is_empty()
-      and every minute in start..start + turn_minutes { not @routine.is_quiet(minute) } {
+      and every minute in start..start + quarter_minutes { not @routine.is_quiet(minute) } {
     any showing in showings { showing.start == start }
   }
 }
 
-// If the frame holds a surprise, then each waking turn that's still to come shows one, unless the
-// turn before it did.
+// If the frame holds a surprise, then each waking quarter that's still to come shows one, unless
+// the quarter before it did.
 spec fn Situation.keeps_surprises_coming(self, start: Minute, showings: [Showing]) -> Bool {
   if @is_owed_surprise(start) {
     any candidate in @candidates {
       candidate.is_surprise
-        and (max(candidate.last_shown, candidate.last_missed) >= start - turn_minutes
+        and (max(candidate.last_shown, candidate.last_missed) >= start - quarter_minutes
           or any showing in showings {
             showing.picture_id == candidate.id
-              and start - turn_minutes <= showing.start < start + turn_minutes
+              and start - quarter_minutes <= showing.start < start + quarter_minutes
           })
     }
   }
@@ -162,7 +162,7 @@ spec fn Situation.keeps_surprises_coming(self, start: Minute, showings: [Showing
 spec fn Situation.is_owed_surprise(self, start: Minute) -> Bool {
   start > @now
     and (any candidate in @candidates { candidate.is_surprise })
-    and every minute in start..start + turn_minutes { not @routine.is_quiet(minute) }
+    and every minute in start..start + quarter_minutes { not @routine.is_quiet(minute) }
 }
 
 // The showings follow one another without overlapping, between `start` and `end`.
@@ -173,8 +173,8 @@ spec fn are_in_order(showings: [Showing], start: Minute, end: Minute) -> Bool {
 
 // ## Planning
 
-fn Situation.turn_start(self, turn: Int) -> Minute {
-  (@now.floor_div(turn_minutes) + turn) * turn_minutes
+fn Situation.quarter_start(self, quarter: Int) -> Minute {
+  (@now.floor_div(quarter_minutes) + quarter) * quarter_minutes
 }
 
 pub fn Situation.plan(self) -> Playlist {
@@ -183,38 +183,44 @@ pub fn Situation.plan(self) -> Playlist {
     if showing.is_shared { @is_in_step(showing) }
   }
 
-  claim every turn in 0..playlist_turns { @follows_other_frame(@turn_start(turn), result.showings) }
-  claim every turn in 0..playlist_turns { @fills_turn(@turn_start(turn), result.showings) }
-  claim every turn in 0..playlist_turns {
-    @keeps_surprises_coming(@turn_start(turn), result.showings)
+  claim every quarter in 0..playlist_quarters {
+    @follows_other_frame(@quarter_start(quarter), result.showings)
   }
 
-  claim are_in_order(result.showings, @turn_start(0), result.until)
+  claim every quarter in 0..playlist_quarters {
+    @fills_quarter(@quarter_start(quarter), result.showings)
+  }
+
+  claim every quarter in 0..playlist_quarters {
+    @keeps_surprises_coming(@quarter_start(quarter), result.showings)
+  }
+
+  claim are_in_order(result.showings, @quarter_start(0), result.until)
   claim result.until > @now + 24 * 60
 
   var rotation = @rotation(), showings = List<Showing>()
-  for turn in 0..playlist_turns {
-    invariant are_in_order(showings, @turn_start(0), @turn_start(turn))
-    invariant every done in 0..turn { @keeps_surprises_coming(@turn_start(done), showings) }
+  for quarter in 0..playlist_quarters {
+    invariant are_in_order(showings, @quarter_start(0), @quarter_start(quarter))
+    invariant every done in 0..quarter { @keeps_surprises_coming(@quarter_start(done), showings) }
     invariant every i, candidate in @candidates {
       rotation.here[i] == candidate.last_shown or candidate.starts_in(showings, rotation.here[i])
     }
 
-    showings.append(@plan_turn(@turn_start(turn), edit rotation))
+    showings.append(@plan_quarter(@quarter_start(quarter), edit rotation))
   }
 
-  Playlist { until: @turn_start(playlist_turns), showings }
+  Playlist { until: @quarter_start(playlist_quarters), showings }
 }
 
-fn Situation.plan_turn(self, start: Minute, edit rotation: Rotation) -> List<Showing> {
+fn Situation.plan_quarter(self, start: Minute, edit rotation: Rotation) -> List<Showing> {
   proved require @is_tracked_by(rotation)
   claim every showing in result { @respects_quiet_hours(showing) and @is_held(showing) }
   claim every showing in result {
     if showing.is_shared { @is_in_step(showing) }
   }
 
-  claim @follows_other_frame(start, result) and @fills_turn(start, result)
-  claim are_in_order(result, start, start + turn_minutes)
+  claim @follows_other_frame(start, result) and @fills_quarter(start, result)
+  claim are_in_order(result, start, start + quarter_minutes)
   claim @is_tracked_by(rotation)
   claim every i, candidate in @candidates {
     rotation.here[i] == (old rotation).here[i] or candidate.starts_in(result, rotation.here[i])
@@ -223,12 +229,12 @@ fn Situation.plan_turn(self, start: Minute, edit rotation: Rotation) -> List<Sho
   claim if @is_owed_surprise(start) {
     any i, candidate in @candidates {
       candidate.is_surprise
-        and (max((old rotation).here[i], candidate.last_missed) >= start - turn_minutes
+        and (max((old rotation).here[i], candidate.last_missed) >= start - quarter_minutes
           or any showing in result { showing.picture_id == candidate.id })
     }
   }
 
-  end = start + turn_minutes
+  end = start + quarter_minutes
   if not @routine.is_awake_throughout(start, end) { return [] }
   if @other is some(other)
       and other.routine.is_awake_throughout(start, end)
@@ -244,7 +250,7 @@ fn Situation.plan_turn(self, start: Minute, edit rotation: Rotation) -> List<Sho
   [@show(chosen, start, end, edit rotation)]
 }
 
-// The picture for the last minutes of the shared turn at `start`, which begins with `joint`.
+// The picture for the last minutes of the shared quarter at `start`, which begins with `joint`.
 fn Situation.choose_aside(
   self,
   other: OtherFrame,
@@ -254,23 +260,23 @@ fn Situation.choose_aside(
 ) -> Size? {
   proved require @is_tracked_by(rotation)
 
-  cut = start + turn_minutes - aside_minutes
+  cut = start + quarter_minutes - aside_minutes
   current = @on_screen(cut)
   if current is some(i) and @reason(i, cut) is not :new | :heart { return current }
 
   @featured(start, rotation)
-    else @overlooked_anniversary(other, start, rotation)
+    else @unshown_anniversary(other, start, rotation)
     else @missed_anniversary(start, rotation)
     else current
     else @due_fresh(cut, rotation, except: joint)
 }
 
 // A featured picture may interrupt any other kind, so that a surprise needn't wait once it's
-// downloaded. Otherwise a check-in doesn't change the picture in the middle of a turn.
+// downloaded. Otherwise a check-in doesn't change the picture in the middle of a quarter.
 fn Situation.choose_alone(self, start: Minute, rotation: Rotation) -> Size? {
   proved require @is_tracked_by(rotation)
 
-  // In a turn that the frame hasn't begun, only a featured picture goes ahead of one that has
+  // In a quarter that the frame hasn't begun, only a featured picture goes ahead of one that has
   // waited longer, unless a fresh one is due or an overlooked one has the lot.
   claim if @on_screen(start) is none
       and @due_fresh(start, rotation) is none
@@ -283,6 +289,9 @@ fn Situation.choose_alone(self, start: Minute, rotation: Rotation) -> Size? {
 
   current = @on_screen(start)
   if current is some(i) and @reason(i, start) == :surprise { return current }
+
+  // A frame with a fast clock puts a picture up early, and a quarter that's still to come may be
+  // owed to a surprise. So an anniversary is safe from that only once its quarter has begun.
   if current is some(i) and @reason(i, start) == :anniversary and start <= @now { return current }
 
   featured = if @do_anniversaries_give_way(start) {
@@ -297,15 +306,7 @@ fn Situation.choose_alone(self, start: Minute, rotation: Rotation) -> Size? {
     else @next_in_line(start, rotation, :this_frame, _ => true)
 }
 
-const give_way_minutes = 2 * 60
-
-// Surprises and anniversaries would take every turn between them. So while a surprise is waiting,
-// anniversaries sit out the first half hour of every two hours.
-fn Situation.do_anniversaries_give_way(self, start: Minute) -> Bool {
-  start.floor_mod(give_way_minutes) < 30 and @candidates.any(it => it.is_surprise)
-}
-
-// The picture that's owed a place in the turn at `start`, ahead of the ordinary rotation.
+// The picture that's owed a place in the quarter at `start`, ahead of the ordinary rotation.
 fn Situation.featured(self, start: Minute, rotation: Rotation) -> Size? {
   proved require @is_tracked_by(rotation)
 
@@ -314,8 +315,12 @@ fn Situation.featured(self, start: Minute, rotation: Rotation) -> Size? {
     else @due_among(start, rotation, it => it.has_anniversary(today))
 }
 
-// A group of featured pictures gets every other turn, so that the rest aren't crowded out. Even a
-// free miss uses up the group's turn, since its report may only be late.
+// A group rests after each of its quarters, so that the other pictures aren't crowded out.
+const rest_minutes = quarter_minutes
+const featured_spacing = quarter_minutes + rest_minutes
+
+// The group's picture that has waited longest, unless the group is resting. Even a free miss uses
+// up the group's quarter, since its report may only be late.
 fn Situation.due_among(
   self,
   start: Minute,
@@ -324,26 +329,47 @@ fn Situation.due_among(
 ) -> Size? {
   proved require @is_tracked_by(rotation)
 
-  // A group is due exactly when it has a picture, and none of them had the turn before.
+  // A group is due exactly when it has a picture, and none of them had the quarter before.
   claim (result is not none)
     == ((any candidate in @candidates { is_in_group(candidate) })
       and every i, candidate in @candidates {
         if is_in_group(candidate) {
-          max(rotation.here[i], candidate.last_missed) < start - turn_minutes
+          max(rotation.here[i], candidate.last_missed) < start - quarter_minutes
         }
       })
 
   for i, candidate in @candidates {
-    last_turn = max(rotation.here[i], candidate.last_missed)
-    if last_turn >= start - turn_minutes and is_in_group(candidate) { return none }
+    latest = max(rotation.here[i], candidate.last_missed)
+    if latest >= start - rest_minutes and is_in_group(candidate) { return none }
   }
 
   @most_neglected(rotation, :this_frame, is_in_group)
 }
 
+const give_way_minutes = 2 * 60
+
+// Surprises and anniversaries would take every quarter between them. So while a surprise is
+// waiting, anniversaries sit out the first half hour of every two hours.
+fn Situation.do_anniversaries_give_way(self, start: Minute) -> Bool {
+  start.floor_mod(give_way_minutes) < featured_spacing and @candidates.any(it => it.is_surprise)
+}
+
+// How far apart the quarters are that surprises and anniversaries leave free, outside shared hours.
+// This follows from `due_among` and `do_anniversaries_give_way`, so change it when they change.
+fn Situation.free_quarter_spacing(self, start: Minute) -> Int {
+  today = @routine.clock_at(start).date
+  has_surprise = @candidates.any(it => it.is_surprise)
+  has_anniversary = @candidates.any(it => it.has_anniversary(today))
+  match (has_surprise, has_anniversary) {
+    (false, false) => quarter_minutes
+    (true, false) | (false, true) => featured_spacing
+    (true, true) => give_way_minutes
+  }
+}
+
 // Chooses a picture that both frames hold, and says whether the other frame will show it too. It
-// won't if it has already been told something else for this turn, until it next checks in, or if
-// the turn has begun without it.
+// won't if it has already been told something else for this quarter, until it next checks in, or if
+// the quarter has begun without it.
 fn Situation.choose_together(
   self,
   other: OtherFrame,
@@ -366,9 +392,9 @@ fn Situation.choose_together(
   (chosen, start > @now and start >= other.playlist.until)
 }
 
-// An anniversary that hasn't come up today and can't be chosen for the next shared turn, as when
+// An anniversary that hasn't come up today and can't be chosen for the next shared quarter, as when
 // that's chosen already. The other anniversaries would otherwise keep it from ever being due.
-fn Situation.overlooked_anniversary(
+fn Situation.unshown_anniversary(
   self,
   other: OtherFrame,
   start: Minute,
@@ -377,18 +403,18 @@ fn Situation.overlooked_anniversary(
   proved require @is_tracked_by(rotation)
 
   (our_date, their_date) = (@routine.clock_at(start).date, other.routine.clock_at(start).date)
-  is_next_turn_open = start + turn_minutes >= max(@previous.until, other.playlist.until)
+  is_next_quarter_open = start + quarter_minutes >= max(@previous.until, other.playlist.until)
   chosen = try @most_neglected(rotation, :this_frame, it => {
     it.has_anniversary(our_date)
-      and not (is_next_turn_open and it.can_be_shared() and it.has_anniversary(their_date))
+      and not (is_next_quarter_open and it.can_be_shared() and it.has_anniversary(their_date))
   })
 
   if @is_same_day(rotation.here[chosen], start) { none } else { chosen }
 }
 
 // An anniversary that has only been missed today may never have been seen. So it gets another try
-// once it has waited a full round of the day's anniversaries, as when the shared turns are chosen
-// already and all go to the others.
+// once it has waited a full round of the day's anniversaries, as when the shared quarters are
+// chosen already and all go to the others.
 fn Situation.missed_anniversary(self, start: Minute, rotation: Rotation) -> Size? {
   proved require @is_tracked_by(rotation)
 
@@ -401,7 +427,7 @@ fn Situation.missed_anniversary(self, start: Minute, rotation: Rotation) -> Size
 
   missed_at = @candidates[chosen].last_shown
   is_planned = rotation.here[chosen] != missed_at
-  round = 2 * turn_minutes * @candidates.count(it => it.has_anniversary(today))
+  round = featured_spacing * @candidates.count(it => it.has_anniversary(today))
   if is_planned or missed_at >= start - round { none } else { chosen }
 }
 
@@ -448,7 +474,7 @@ fn Situation.fresh_or_older(self, start: Minute, rotation: Rotation) -> Size? {
   proved require @is_tracked_by(rotation)
   claim (result is none) == (@due_fresh(start, rotation) is none)
 
-  // However many are fresh, one gets this turn only if no fresh picture has been shown since the
+  // However many are fresh, one gets this quarter only if no fresh picture has been shown since the
   // last ordinary one, or the frame holds no ordinary one.
   claim if result is some(chosen) and @reason(chosen, start) != :rotation {
     (every i in 0..@candidates.size { @reason(i, start) != :rotation })
@@ -481,29 +507,21 @@ fn Situation.fresh_or_older(self, start: Minute, rotation: Rotation) -> Size? {
     }
   }
 
-  if last_fresh > last_ordinary or @is_only_turn_for(older, start) { older } else { due }
+  if last_fresh > last_ordinary or @is_only_quarter_for(older, start) { older } else { due }
 }
 
 // A picture that the other frame lacks can't come round in shared hours. If this frame has so
-// little time to itself that only one turn is free, fresh pictures could take that every day.
-fn Situation.is_only_turn_for(self, older: Size, start: Minute) -> Bool {
+// little time to itself that only one quarter is free, fresh pictures could take that every day.
+fn Situation.is_only_quarter_for(self, older: Size, start: Minute) -> Bool {
   other = @other else return false
   if @candidates[older].is_on_other_frame or not @candidates.any(it => it.can_be_shared()) {
     return false
   }
 
-  today = @routine.clock_at(start).date
-  has_surprise = @candidates.any(it => it.is_surprise)
-  has_anniversary = @candidates.any(it => it.has_anniversary(today))
-  between_free_turns = match (has_surprise, has_anniversary) {
-    (false, false) => turn_minutes
-    (true, false) | (false, true) => 2 * turn_minutes
-    (true, true) => give_way_minutes
-  }
-
-  [start - between_free_turns, start + between_free_turns].all(turn => {
-    not @routine.is_awake_throughout(turn, turn + turn_minutes)
-      or other.routine.is_awake_throughout(turn, turn + turn_minutes)
+  spacing = @free_quarter_spacing(start)
+  [start - spacing, start + spacing].all(quarter => {
+    not @routine.is_awake_throughout(quarter, quarter + quarter_minutes)
+      or other.routine.is_awake_throughout(quarter, quarter + quarter_minutes)
   })
 }
 
@@ -546,20 +564,20 @@ fn Situation.due_fresh(self, start: Minute, rotation: Rotation, except: Size? = 
 
 // ## Lots
 // On a frame that's off at the same time each day, the rotation can give some pictures only the
-// turns when it's off. Lots bring those round at every time of day. They come no more often than
+// quarters when it's off. Lots bring those round at every time of day. They come no more often than
 // the rotation does, so it hardly matters if the picture is really a file that won't display.
 
-// The position of the candidate that has the lot for the turn at `start`, or one past the last.
+// The position of the candidate that has the lot for the quarter at `start`, or one past the last.
 fn Situation.lot(self, start: Minute) -> Int {
   // Each day starts 0.618 of the way on from the last. That's the golden ratio, which keeps the
   // starts evenly spread, however many days are looked at.
   places = @candidates.size / 2 * 2 + 1
   first = (start.floor_div(24 * 60) * 618_034).floor_mod(1_000_000) * places / 1_000_000
 
-  // Each turn goes just over half way round the odd number of places. So the lot moves on by one in
-  // two turns, and skips nobody if a surprise takes every other turn.
-  turn = start.floor_mod(24 * 60) / turn_minutes
-  (first + turn * (places / 2 + 1)) % places
+  // Each quarter goes just over half way round the odd number of places. So the lot moves on by one
+  // in two quarters, and skips nobody if a surprise takes every other quarter.
+  quarter = start.floor_mod(24 * 60) / quarter_minutes
+  (first + quarter * (places / 2 + 1)) % places
 }
 
 // The eligible candidate that has gone longest without being shown, unless an ordinary one that's

@@ -10,7 +10,7 @@ fn in_london(now: Str, candidates: List<Candidate>) -> Situation {
   Situation { now: utc(now), routine: routine_in("Europe/London"), candidates }
 }
 
-test "a playlist fills the waking hours of the next day, starting with the turn under way" {
+test "a playlist fills the waking hours of the next day, starting with the quarter under way" {
   playlist = in_london("2027-03-01T09:07", held(["a", "b", "c"])).plan()
   expect playlist.showings[0].start == utc("2027-03-01T09:00")
   expect playlist.until == utc("2027-03-02T09:15")
@@ -22,7 +22,7 @@ test "a frame that holds nothing shows nothing" {
   expect in_london("2027-03-01T09:07", []).plan().showings.is_empty()
 }
 
-test "a turn that touches quiet hours is left dark" {
+test "a quarter that touches quiet hours is left dark" {
   routine = routine_in("UTC", "22:10", "06:50")
   playlist = Situation { now: utc("2027-03-01T21:45"), routine, candidates: held(["a"]) }.plan()
   expect playlist.showings[0].end == utc("2027-03-01T22:00")
@@ -94,7 +94,7 @@ fn tokyo_after(london: Playlist, now: Str, candidates: List<Candidate>) -> Situa
 
 fn Playlist.shared(self) -> List<Showing> { @showings.filter(showing => showing.is_shared) }
 
-test "shared turns use only what both frames hold, and the second frame follows the first" {
+test "shared quarters use only what both frames hold, and the second frame follows the first" {
   london = in_london("2027-03-01T00:00", held(["mine"]) + on_both(["a", "b"])).with_tokyo().plan()
   expect london.shared().size == 8 * 4 and london.shared().all(it => it.picture_id != "mine")
   expect london.showings.any(it => it.picture_id == "mine")
@@ -108,7 +108,7 @@ test "frames with no picture in common show their own" {
   expect london.showings.size == 65 and london.shared().is_empty()
 }
 
-test "a turn isn't called shared while the other frame has been told something else" {
+test "a quarter isn't called shared while the other frame has been told something else" {
   first = in_london("2027-03-01T00:00", held(["old"])).plan()
   tokyo = tokyo_after(first, "2027-03-01T00:01", on_both(["new"])).plan()
   expect tokyo.shared().is_empty()
@@ -123,7 +123,7 @@ test "a frame keeps its shared choices, in case it never gets its new playlist" 
   expect later.with_tokyo().plan().shared() == previous.shared()
 }
 
-test "a shared turn goes to a picture that either frame has neglected" {
+test "a shared quarter goes to a picture that either frame has neglected" {
   (lately, long_ago) = (utc("2027-03-01T08:00"), utc("2026-03-01T08:00"))
   candidates: List<Candidate> = [
     Candidate {
@@ -158,7 +158,7 @@ fn Playlist.for_reason(self, reason: Reason) -> List<Showing> {
   @showings.filter(it => it.reason == reason)
 }
 
-test "an anniversary gets every other turn of its local day, and no more" {
+test "an anniversary gets every other quarter of its local day, and no more" {
   candidates = held(["a", "b", "c"]) + [wedding_on("2019-03-02")]
   routine = routine_in("Asia/Tokyo", "02:00", "07:00")
   playlist = Situation { now: utc("2027-03-01T14:00"), routine, candidates }.plan()
@@ -186,7 +186,7 @@ test "an anniversary is shared while it's that date for both, and is an aside wh
     == london.shared().map(it => (it.start, it.picture_id))
 }
 
-test "an anniversary that arrives once the day's shared turns are chosen still comes up" {
+test "an anniversary that arrives once the day's shared quarters are chosen still comes up" {
   other = OtherFrame { routine: routine_in("Europe/Lisbon") }
   first = Situation {
     ..in_london("2027-03-01T00:00", many_on_both() + [wedding_on("2019-03-01")]),
@@ -240,13 +240,13 @@ test "an anniversary that the other frame lacks still comes up, and the rest are
 
 fn surprise(id: Str) -> Candidate { Candidate { id, is_surprise: true } }
 
-test "surprises greet their recipient, and then take every other turn between them" {
+test "surprises greet their recipient, and then take every other quarter between them" {
   candidates = held(["a", "b", "c"]) + [surprise("x"), surprise("y")]
   expect in_london("2027-03-01T03:00", candidates).plan().first_ids(6)
     == ["x", "a", "y", "b", "x", "c"]
 }
 
-test "a surprise that has just arrived doesn't wait for the next turn" {
+test "a surprise that has just arrived doesn't wait for the next quarter" {
   previous = in_london("2027-03-01T07:00", held(["a"])).plan()
   later = Situation { ..in_london("2027-03-01T07:01", held(["a"]) + [surprise("x")]), previous }
   expect later.plan().first_ids(2) == ["x", "a"]
@@ -283,17 +283,29 @@ test "an anniversary doesn't interrupt a surprise that the frame has just report
   expect later.plan().first_ids(2) == ["x", "wedding"]
 }
 
-test "a surprise that's dated today doesn't use up the anniversaries' turns" {
+test "a surprise that's dated today doesn't use up the anniversaries' quarters" {
   gift = Candidate { ..surprise("x"), anniversary: time.Date.parse("2019-03-01") }
   candidates = many_on_both() + [wedding_on("2019-03-01"), gift]
   expect in_london("2027-03-01T09:00", candidates).plan().first_ids(4)
     == ["x", "wedding", "x", "wedding"]
 }
 
-test "a surprise and an anniversary together leave one turn in eight for the other pictures" {
+test "a surprise and an anniversary together leave one quarter in eight for the other pictures" {
   candidates = many_on_both() + [wedding_on("2019-03-01"), surprise("x")]
   expect in_london("2027-03-01T00:00", candidates).plan().first_ids(8)
     == ["x", "wedding", "x", "wedding", "x", "0", "x", "wedding"]
+}
+
+test "the quarters that surprises and anniversaries leave free are as far apart as is assumed" {
+  var candidates = many_on_both()
+  if each(false, true) { candidates.push(surprise("x")) }
+  if each(false, true) { candidates.push(wedding_on("2019-03-01")) }
+  situation = in_london("2027-03-01T00:00", candidates)
+  free = situation.plan().for_reason(:rotation).map(it => it.start)
+  expect free.size >= 8
+  for i in 1..free.size {
+    expect free[i] - free[i - 1] == situation.free_quarter_spacing(free[i])
+  }
 }
 
 // ## Fresh pictures
@@ -323,7 +335,7 @@ test "those that haven't been shown go first, newest first, and then the longest
     == ["a", "newer", "a", "tied", "a", "older", "a", "waited", "a", "seen"]
 }
 
-test "fresh pictures take every turn on a frame that has no ordinary one" {
+test "fresh pictures take every quarter on a frame that has no ordinary one" {
   candidates: List<Candidate> = [fresh("x", "2027-03-01T01:00"), fresh("y", "2027-03-01T02:00")]
   expect in_london("2027-03-01T03:00", candidates).plan().first_ids(4) == ["y", "x", "y", "x"]
 }
@@ -359,7 +371,7 @@ test "a fresh picture gets only an aside that's still to begin" {
   expect playlist.for_reason(:new)[0].start == utc("2027-03-01T{expected}")
 }
 
-test "a fresh picture leaves a lone turn to one that the other frame lacks, and to no other" {
+test "a fresh picture leaves a lone quarter to one that the other frame lacks, and to no other" {
   (wakes_at, is_on_other_frame) = (each("07:15", "07:30"), each(false, true))
   other = OtherFrame { routine: routine_in("Europe/London", "23:00", wakes_at) }
   candidates = [Candidate { id: "old", is_on_other_frame }] + on_both(["a"]) + [fresh("x")]

@@ -116,7 +116,7 @@ fn main() {
   fetched = bos.request("/frame/pictures/{large}", web.Request { max_body: largest_picture })
   check(fetched.body == png(0, largest_picture), "the large picture is damaged")
 
-  // A turn may have ended since the promise.
+  // A quarter may have ended since the promise.
   kept = shared_showings(check_in(bos, held))
   check(
     promised.size >= 87 and promised[2..].all(showing => kept.has(showing)),
