@@ -1,4 +1,4 @@
-// Who is asking, and what they may do. Handlers don't test the caller themselves.
+// Who is asking, and what they may do in a couple. src/picture.stet says which pictures they see.
 import error
 import ./couple { Couple }
 import ./refusal

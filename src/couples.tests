@@ -176,20 +176,20 @@ test "a new invitation replaces a member's earlier one, whatever its role" {
   })
 }
 
-// ## Repeats
+// ## Retries
 
-// The server answers this client's repeat of a request with its first reply.
-fn Member.repeating(self) -> Member {
+// The server answers this client's retry of a request with its first reply.
+fn Member.retrying(self) -> Member {
   Member { ..self, client: @client.with_header("idempotency-key", "key") }
 }
 
 test "a stranger who invites Ann and thinks better of it doesn't spoil her retry" {
   with_server(() => {
     (home, other) = (new_home(), new_home("other-"))
-    id = home.send(home.ann.repeating(), png()).text_at("id")
+    id = home.send(home.ann.retrying(), png()).text_at("id")
     expect send_invitation(other.ann.client, other.path, "ann", "relative").status() == 201
     expect other.remove(by: other.ann, whom: home.ann) == 204
-    retried = home.send(home.ann.repeating(), png())
+    retried = home.send(home.ann.retrying(), png())
     expect retried.status() == 201 and retried.text_at("id") == id
   })
 }
@@ -214,8 +214,8 @@ fn Home.member(self, target: Target) -> Member {
 // What a couple's partners are told when they send the same writes again, and look at the couple.
 fn Home.replies(self) -> List<Text> {
   [
-    @ann.repeating().client.post("/couples", hours_in("UTC")).body,
-    @leave_surprise(@bo.repeating()).body,
+    @ann.retrying().client.post("/couples", hours_in("UTC")).body,
+    @leave_surprise(@bo.retrying()).body,
     @ann.client.get("/couples").body,
     @bo.client.get("{@path}/pictures").body,
   ]
@@ -247,16 +247,16 @@ test "nothing that a stranger does changes what a couple's partners are told" (
   })
 }
 
-test "someone who has been removed can't see the couple again by repeating a request" {
+test "someone who has been removed can't see the couple again by retrying a request" {
   with_server(() => {
     (home, client) = (new_home(), sign_up("cy"))
     id = send_invitation(home.ann.client, home.path, "cy", "relative").text_at("id")
     cy = Member { id, client }
     for _ in 0..2 {
-      expect cy.repeating().client.post("{home.path}/accept", `{}`).status() == 200
+      expect cy.retrying().client.post("{home.path}/accept", `{}`).status() == 200
     }
 
     expect home.remove(by: home.ann, whom: cy) == 204
-    expect cy.repeating().client.post("{home.path}/accept", `{}`).text_at("error") == "already_done"
+    expect cy.retrying().client.post("{home.path}/accept", `{}`).text_at("error") == "already_done"
   })
 }

@@ -12,9 +12,13 @@ pub data Misses {
   counted_from: Minute = never_shown,
 } where previous <= latest
 
+// A picture's first miss since its latest reported showing is free, since a reply may have been
+// lost. Each further one counts as a showing, so that a file that won't display gives up its place.
+fn Misses.are_counting(self, last_reported: Minute) -> Bool { @previous > last_reported }
+
 fn Misses.followed_by(self, start: Minute, last_reported: Minute) -> Misses {
   latest = max(@latest, start)
-  counted_from = if @previous > last_reported { @counted_from } else { latest }
+  counted_from = if @are_counting(last_reported) { @counted_from } else { latest }
   Misses { previous: @latest, latest, counted_from }
 }
 
@@ -28,6 +32,7 @@ pub data Frame {
   paired_at: Moment = Moment.epoch(),
 }
 
+// Saved frames keep this field under the name that it had before misses could count as showings.
 pub Frame is store.Row { last_reported as "last_shown" }
 
 // A frame with a full collection takes over 1 MB. The rules copy each row that a change removes,
@@ -49,20 +54,19 @@ fn Frame.misses_of(self, picture_id: Str) -> Misses { @misses.get(picture_id) el
 
 pub fn Frame.when_last_missed(self, picture_id: Str) -> Minute { @misses_of(picture_id).latest }
 
-// A picture's first miss since its latest reported showing is free, since a reply may have been
-// lost. Each further one counts as a showing, so that a file that won't display gives up its place.
+// The latest showing that was reported, or was missed and counts.
 pub fn Frame.when_last_shown(self, picture_id: Str) -> Minute {
   claim result >= @when_last_reported(picture_id)
 
   (reported, misses) = (@when_last_reported(picture_id), @misses_of(picture_id))
-  if misses.previous > reported { misses.latest } else { reported }
+  if misses.are_counting(reported) { misses.latest } else { reported }
 }
 
 // Either the picture won't display, or it keeps coming up while the frame is off. A report that's
 // merely late doesn't take a day.
 pub fn Frame.is_overlooking(self, picture_id: Str, now: Minute) -> Bool {
   misses = @misses_of(picture_id)
-  misses.previous > @when_last_reported(picture_id) and misses.counted_from <= now - 24 * 60
+  misses.are_counting(@when_last_reported(picture_id)) and misses.counted_from <= now - 24 * 60
 }
 
 // A frame whose playlist ran out over a day ago is taken to be unplugged. The other frame would

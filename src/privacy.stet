@@ -30,7 +30,7 @@ fn answers(album: Album, viewer: Viewer, id: Text, sha256: Text) -> Answers {
 // The answers are the same once the sender has deleted the surprise. The viewer may be any other
 // person or frame, and may ask about any id or file, including the surprise's.
 // `fails nothing` rules out a refusal that gives it away.
-pub fn hidden_surprise_changes_no_answer(
+pub fn invisible_surprise_changes_no_answer(
   edit album: Album,
   viewer: Viewer,
   asked_id: Text,
@@ -40,7 +40,8 @@ pub fn hidden_surprise_changes_no_answer(
 ) -> ProofOnly<Bool> fails nothing {
   claim result
 
-  spec is_hidden = album.stored(sender.couple_id, id) is some(picture)
+  // Once it's revealed, it's still invisible to all but its sender and its recipient.
+  spec is_invisible = album.stored(sender.couple_id, id) is some(picture)
     and picture.sender_id != viewer.member_id
     and picture.surprise is some(surprise)
     and (surprise.recipient_id != viewer.member_id or viewer.now < surprise.reveal_at)
@@ -48,14 +49,14 @@ pub fn hidden_surprise_changes_no_answer(
   with_surprise = answers(album, viewer, asked_id, asked_sha256)
   album.remove(sender, id)
   without = answers(album, viewer, asked_id, asked_sha256)
-  prove if is_hidden {
+  prove if is_invisible {
     every other: Text {
       identical(album.meant_for(viewer, other), (old album).meant_for(viewer, other))
     }
   }
 
-  prove if is_hidden { with_surprise.is_repeat == without.is_repeat }
-  prove if is_hidden { with_surprise.oldest_copy?.0 == without.oldest_copy?.0 }
-  prove if is_hidden { identical(with_surprise.oldest_copy, without.oldest_copy) }
-  proof_only(not is_hidden or identical(with_surprise, without))
+  prove if is_invisible { with_surprise.is_repeat == without.is_repeat }
+  prove if is_invisible { with_surprise.oldest_copy?.0 == without.oldest_copy?.0 }
+  prove if is_invisible { identical(with_surprise.oldest_copy, without.oldest_copy) }
+  proof_only(not is_invisible or identical(with_surprise, without))
 }
