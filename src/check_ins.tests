@@ -1,11 +1,9 @@
 import tasks
 import server/scenarios { day, kill, move_clock, start, wait }
 import ./helpers { hours_in, new_home, send_report, sync, with_server }
-import ./hours_helpers { utc }
+import ./times { utc }
 
 with scenarios
-
-fn at(text: Str) -> Moment { moment_of(utc(text)) }
 
 test "a frame's playlist has only pictures that it holds" {
   with_server(() => {
@@ -14,9 +12,9 @@ test "a frame's playlist has only pictures that it holds" {
       (home.pair(home.ann), home.upload(home.bo, "caption=Lake"), home.upload(home.bo))
     told = send_report(frame, Report { held: [lake, "someone else's"] })
     expect told.playlist.size == 65 and told.playlist.all(showing => showing.picture_id == lake)
-    expect told.playlist[0].starts_at == at("2027-03-01T09:00")
+    expect told.playlist[0].starts_at == utc("2027-03-01T09:00")
       and told.playlist[0].caption == "Lake"
-    expect told.playlist_ends_at == at("2027-03-02T09:15")
+    expect told.playlist_ends_at == utc("2027-03-02T09:15")
 
     expect home.bo.client.delete("{home.path}/pictures/{lake}").status() == 204
     expect send_report(frame, Report { held: [lake] }).playlist.is_empty()
@@ -28,9 +26,9 @@ test "showings are remembered across a crash, whatever order they come in" {
     home = new_home()
     (frame, a, b) = (home.pair(home.ann), home.upload(home.bo), home.upload(home.bo))
     shown: List<PastShowing> = [
-      PastShowing { picture_id: a, at: at("2027-03-01T08:00") },
-      PastShowing { picture_id: b, at: at("2027-03-01T07:00") },
-      PastShowing { picture_id: a, at: at("2027-02-01T08:00") },
+      PastShowing { picture_id: a, at: utc("2027-03-01T08:00") },
+      PastShowing { picture_id: b, at: utc("2027-03-01T07:00") },
+      PastShowing { picture_id: a, at: utc("2027-02-01T08:00") },
     ]
 
     _ = send_report(frame, Report { held: [], shown })
@@ -44,7 +42,7 @@ test "a showing that's dated years ahead doesn't keep its picture out of rotatio
   with_server(() => {
     home = new_home()
     (frame, a, _) = (home.pair(home.ann), home.upload(home.bo), home.upload(home.bo))
-    shown: List<PastShowing> = [PastShowing { picture_id: a, at: at("9999-01-01T00:00") }]
+    shown: List<PastShowing> = [PastShowing { picture_id: a, at: utc("9999-01-01T00:00") }]
     _ = send_report(frame, Report { held: [], shown })
     expect sync(frame).first_items(3).any(showing => showing.picture_id == a)
   })
@@ -55,7 +53,7 @@ test "repeating a showing that's dated years ahead doesn't keep a surprise off t
     home = new_home()
     (frame, gift) = (home.pair(home.bo), home.leave_surprise(home.ann).text_at("id"))
     held = List.filled_by(5, _ => home.upload(home.ann)) + [gift]
-    misdated = PastShowing { picture_id: gift, at: at("2099-01-01T00:00") }
+    misdated = PastShowing { picture_id: gift, at: utc("2099-01-01T00:00") }
     move_clock(14h)
 
     var shown = List<PastShowing>()
@@ -84,9 +82,10 @@ test "new quiet hours apply from the next check-in" {
   with_server(() => {
     home = new_home()
     (frame, id) = (home.pair(home.ann), home.upload(home.bo))
-    expect sync(frame)[0].starts_at == at("2027-03-01T09:00")
+    expect sync(frame)[0].starts_at == utc("2027-03-01T09:00")
     expect home.ann.client.put("{home.path}/hours", hours_in("America/New_York")).status() == 204
-    expect send_report(frame, Report { held: [id] }).playlist[0].starts_at == at("2027-03-01T12:00")
+    expect send_report(frame, Report { held: [id] }).playlist[0].starts_at
+      == utc("2027-03-01T12:00")
   })
 }
 
@@ -101,7 +100,7 @@ test "frames that check in at the same time get the same shared showings" {
 
     // Each frame has neglected a different picture, so on its own each would choose differently.
     playlists = simulate(only: [], () => tasks.map_index(2, i => {
-      shown: List<PastShowing> = [PastShowing { picture_id: held[i], at: at("2027-03-01T08:00") }]
+      shown: List<PastShowing> = [PastShowing { picture_id: held[i], at: utc("2027-03-01T08:00") }]
       send_report(frames[i], Report { held, shown }).playlist
     }))
 
@@ -136,7 +135,7 @@ test "a showing isn't called shared if it began while the other frame was dark" 
     // Bo's playlist ran out at 09:15. His frame can still collect the quarters that are to come.
     move_clock(26h + 7m)
     expect sync(anns).first_items(2).map(it => (it.starts_at, it.shared))
-      == [(at("2027-03-02T11:00"), false), (at("2027-03-02T11:15"), true)]
+      == [(utc("2027-03-02T11:00"), false), (utc("2027-03-02T11:15"), true)]
   })
 }
 
@@ -150,7 +149,7 @@ test "an anniversary can be set on upload, moved and cleared" {
     expect home.ann.client.patch(path, `{"anniversary":"2019-02-30"}`).status() == 400
     expect home.ann.client.patch(path, `{"anniversary":"2019-03-02"}`).status() == 204
     expect sync(frame).first_where(it => it.reason == :anniversary)?.starts_at
-      == at("2027-03-02T07:00")
+      == utc("2027-03-02T07:00")
 
     expect home.ann.client.patch(path, `{"anniversary":null}`).status() == 204
     expect sync(frame).all(it => it.reason == :new)

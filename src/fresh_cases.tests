@@ -7,7 +7,7 @@ import ./check_ins { Instructions, Report, ShowingView }
 import ./frame { PastShowing }
 import ./helpers { Home, Member, hours_in, new_home, send_invitation, send_report, with_server }
 import ./pictures { Mark, PictureView }
-import ./places { instant }
+import ./times { utc }
 
 with scenarios
 
@@ -19,9 +19,7 @@ type Case { home: Home, devices: List<Device>, ids: Map<Text, Text> }
 const anns = 0
 const bos = 1
 
-fn at(clock: Str) -> Moment { instant("2027-03-01T{clock}") }
-
-fn wait_until(clock: Str) { move_clock(at(clock) - Clock.now()) }
+fn wait_until(clock: Str) { move_clock(utc("2027-03-01T{clock}") - Clock.now()) }
 
 // Bo sent P1 to P20 before the frames were paired, and each checked in with them at 09:01.
 fn Case.new(frame_count: Size) -> Case {
@@ -47,7 +45,7 @@ fn Case.surprise_ann(edit self) {
 }
 
 fn Case.showing(self, name: Str, clock: Str) -> PastShowing {
-  PastShowing { picture_id: @ids[name], at: at(clock) }
+  PastShowing { picture_id: @ids[name], at: utc("2027-03-01T{clock}") }
 }
 
 // The frame reports P1 at 09:00, downloads what it's offered, and checks in again. This returns the
@@ -81,23 +79,23 @@ fn line_up(playlist: [ShowingView], count: Size) -> Text {
     .join(" ")
 }
 
-test "1. a new picture comes next, and then every two hours for three days" {
+test "a new picture comes next, and then every two hours for three days" {
   with_server(() => {
     var case = Case(frame_count: 1)
     wait_until("09:05")
     case.send(case.home.bo, "N")
     wait_until("09:06")
     playlist = case.check_in(anns).playlist
-    expect playlist[0].starts_at == at("09:00")
+    expect playlist[0].starts_at == utc("2027-03-01T09:00")
     expect line_up(playlist, 11) == "P1 N:new P2 P3 P4 P5 P6 P7 P8 N:new P9"
 
-    move_clock(instant("2027-03-04T07:01") - Clock.now())
+    move_clock(utc("2027-03-04T07:01") - Clock.now())
     fresh = case.check_in(anns).playlist.filter(it => it.reason == :new)
-    expect not fresh.is_empty() and fresh.all(it => it.starts_at <= instant("2027-03-04T09:05"))
+    expect not fresh.is_empty() and fresh.all(it => it.starts_at <= utc("2027-03-04T09:05"))
   })
 }
 
-test "1. a picture that Ann sends herself waits its turn" {
+test "a picture that Ann sends herself waits its turn" {
   with_server(() => {
     var case = Case(frame_count: 1)
     wait_until("09:05")
@@ -105,11 +103,11 @@ test "1. a picture that Ann sends herself waits its turn" {
     wait_until("09:06")
     playlist = case.check_in(anns).playlist
     expect line_up(playlist, 21) == List.filled_by(20, i => "P{i + 1} ").join("") + "N"
-    expect playlist[20].starts_at == at("14:00")
+    expect playlist[20].starts_at == utc("2027-03-01T14:00")
   })
 }
 
-test "2. the newest comes first, and older pictures come in between" {
+test "the newest comes first, and older pictures come in between" {
   with_server(() => {
     var case = Case(frame_count: 1)
     wait_until("09:05")
@@ -121,7 +119,7 @@ test "2. the newest comes first, and older pictures come in between" {
   })
 }
 
-test "3. a surprise keeps every other quarter" {
+test "a surprise keeps every other quarter" {
   with_server(() => {
     var case = Case(frame_count: 1)
     wait_until("09:05")
@@ -149,7 +147,7 @@ fn Case.picture(self, viewer: Member, name: Str) -> PictureView {
   @home.described_to(viewer, @ids[name])
 }
 
-test "4. in shared hours a new picture gets the last five minutes, and its sender hears back" {
+test "in shared hours a new picture gets the last five minutes, and its sender hears back" {
   with_server(() => {
     var case = Case(frame_count: 2)
     (ann, cy) = (case.home.ann, case.home.add_relative("cy"))
@@ -168,14 +166,15 @@ test "4. in shared hours a new picture gets the last five minutes, and its sende
     wait_until("09:16")
     hers = case.check_in(anns, [case.showing("N", "09:10")], taps: ["N"])
     his = case.check_in(bos).playlist.filter(it => it.caption == "N")
-    expect case.picture(cy, "N").last_shown == [Mark { partner_id: ann.id, at: at("09:10") }]
+    expect case.picture(cy, "N").last_shown
+      == [Mark { partner_id: ann.id, at: utc("2027-03-01T09:10") }]
     expect case.picture(cy, "N").hearts == [Mark { partner_id: ann.id, at: hers.now }]
     expect hers.playlist.all(it => it.reason != :new)
     expect not his.is_empty() and his.all(it => it.reason == :heart)
   })
 }
 
-test "5. a heart brings a picture to the other frame, until that sends one back" {
+test "a heart brings a picture to the other frame, until that sends one back" {
   with_server(() => {
     var case = Case(frame_count: 2)
     before = shared_in(case.check_in(anns).playlist).map(it => (it.starts_at, it.caption))
@@ -207,7 +206,7 @@ test "5. a heart brings a picture to the other frame, until that sends one back"
   })
 }
 
-test "6. opening a surprise sends a heart back" {
+test "opening a surprise sends a heart back" {
   with_server(() => {
     var case = Case(frame_count: 2)
     wait_until("09:02")
@@ -216,7 +215,7 @@ test "6. opening a surprise sends a heart back" {
     case.ids["unknown"] = "0".repeat(32)
     [hidden, unknown] = ["S", "unknown"].map(name => {
       told = case.check_in(anns, [case.showing(name, "09:02")], taps: [name])
-      json.encode(Instructions { ..told, now: at("09:03") })
+      json.encode(Instructions { ..told, now: utc("2027-03-01T09:03") })
     }) else panic("there are two")
 
     expect hidden == unknown
@@ -238,7 +237,7 @@ test "6. opening a surprise sends a heart back" {
   })
 }
 
-test "7. a heart outlasts a frame, and goes with its partner" {
+test "a heart outlasts a frame, and goes with its partner" {
   with_server(() => {
     var case = Case(frame_count: 2)
     home = copy case.home

@@ -2,7 +2,7 @@
 import time
 import ./freshness { Freshness }
 import ./hours { Minute, moment_of }
-import ./hours_helpers { routine_in, utc }
+import ./hours_helpers { routine_in, utc_minute }
 import ./playlist { Candidate, OtherFrame, Showing, Situation, never_shown }
 
 // ## The rule
@@ -31,7 +31,8 @@ fn Picture.candidate(self, id: Str, now: Minute) -> Candidate {
 type Model { candidates: List<Candidate>, shown: Map<Text, Minute> }
 
 fn is_featured(candidate: Candidate, start: Minute) -> Bool {
-  candidate.is_surprise or (candidate.anniversary is not none and start >= utc("2027-03-02T00:00"))
+  candidate.is_surprise
+    or (candidate.anniversary is not none and start >= utc_minute("2027-03-02T00:00"))
 }
 
 fn Model.fresh(self, start: Minute) -> List<(Text, Moment)> {
@@ -69,7 +70,7 @@ test "each turn goes to the picture that the rules for fresh ones name" (
   minutes: u8,
   has_company: Bool,
 ) {
-  now = utc("2027-03-01T11:00") + minutes
+  now = utc_minute("2027-03-01T11:00") + minutes
   candidates = List.filled_by(pictures.size, i => pictures[i].candidate("{i}", now))
   other = if has_company {
     OtherFrame { routine: routine_in("Asia/Tokyo", "23:00", "08:00") }
@@ -107,7 +108,7 @@ fn on_both(prefix: Str, count: Size, freshness: Freshness? = none) -> List<Candi
 
 test "a flood of fresh pictures takes no turn from a surprise, an anniversary or the other frame" {
   set_time_limit(5m)
-  now = utc("2027-03-01T03:00")
+  now = utc_minute("2027-03-01T03:00")
   (fresh_count, zone) = (each(1, 7, 4_000), each("Asia/Tokyo", "Europe/Lisbon"))
   (gift_count, wedding_count) = (each(0, 2), each(0, 2))
   calm = on_both("old", 200)

@@ -1,8 +1,8 @@
 import server/scenarios { TestClient, move_clock }
 import ./check_ins { Report }
 import ./helpers { new_home, send_report, sync, with_server }
-import ./places { instant }
 import ./playlist { Reason }
+import ./times { utc }
 
 with scenarios
 
@@ -53,9 +53,9 @@ test "a picture is fresh for 72 hours from its sending or its heart, but not on 
     (reason, last) = if has_heart { (Reason.heart, "10:00") } else { (Reason.new, "09:00") }
     for showing in sync(anns) {
       expect showing.reason
-        == if showing.starts_at < instant("2027-03-04T00:00") {
+        == if showing.starts_at < utc("2027-03-04T00:00") {
           :anniversary
-        } else if showing.starts_at <= instant("2027-03-04T{last}") {
+        } else if showing.starts_at <= utc("2027-03-04T{last}") {
           reason
         } else {
           :rotation

@@ -8,12 +8,12 @@ import ./couple { Couple, Person }
 import ./frame { Frame, FrameRow, PastShowing }
 import ./hours_helpers { hours_of }
 import ./picture { Details, Picture }
-import ./places { instant }
 import ./state { State }
 import ./surprise { Wish }
+import ./times { utc }
 
 // London's clocks show UTC from this day until March 26.
-pub const first_day = instant("2027-11-01T00:00")
+pub const first_day = utc("2027-11-01T00:00")
 
 // Times of day are in UTC, on the frame's own clock.
 pub data Habit {

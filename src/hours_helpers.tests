@@ -1,10 +1,9 @@
 // Times and routines, written as a person would read them.
 import time
 import ./hours { ClockTime, Hours, Minute, Routine, minute_of }
+import ./times { utc }
 
-pub fn utc(text: Str) -> Minute {
-  minute_of(time.parse("{text}:00Z") else panic("that's a time"))
-}
+pub fn utc_minute(text: Str) -> Minute { minute_of(utc(text)) }
 
 pub fn hours_of(time_zone: Str, quiet_from: Str = "23:00", quiet_until: Str = "07:00") -> Hours {
   Hours { time_zone, quiet_from: clock_time(quiet_from), quiet_until: clock_time(quiet_until) }

@@ -3,7 +3,7 @@ import ./check_ins { Report }
 import ./frame { PastShowing }
 import ./helpers { Home, Member, new_home, png, send_report, with_server }
 import ./pictures { Mark }
-import ./places { instant, start_of_minute }
+import ./times { start_of_minute, utc }
 
 with scenarios
 
@@ -14,7 +14,7 @@ fn report(frame: TestClient, picture_id: Str, at: Moment) {
 fn Home.last_shown(self, id: Str) -> List<Mark> { @described_to(@ann, id).last_shown }
 
 fn mark(partner: Member, clock: Str) -> Mark {
-  Mark { partner_id: partner.id, at: instant("2027-03-01T{clock}") }
+  Mark { partner_id: partner.id, at: utc("2027-03-01T{clock}") }
 }
 
 test "a listing has each frame's latest report, to the minute and oldest first" {
@@ -25,9 +25,9 @@ test "a listing has each frame's latest report, to the minute and oldest first" 
     expect sent.json_at("last_shown") == "[]"
 
     id = sent.text_at("id")
-    report(anns, id, instant("2027-03-01T08:30") + 59s)
-    report(anns, id, instant("2027-03-01T07:00"))
-    report(bos, id, instant("2027-03-01T08:00"))
+    report(anns, id, utc("2027-03-01T08:30") + 59s)
+    report(anns, id, utc("2027-03-01T07:00"))
+    report(bos, id, utc("2027-03-01T08:00"))
     for member in [home.ann, home.bo, aunt] {
       expect home.described_to(member, id).last_shown
         == [mark(home.bo, "08:00"), mark(home.ann, "08:30")]
@@ -44,7 +44,7 @@ test "misses aren't listed, and nor are the showings of a frame that has gone" {
   with_server(() => {
     home = new_home()
     (anns, bos, id) = (home.pair(home.ann), home.pair(home.bo), home.upload(home.bo))
-    for frame in [anns, bos] { report(frame, id, instant("2027-03-01T08:00")) }
+    for frame in [anns, bos] { report(frame, id, utc("2027-03-01T08:00")) }
     _ = home.pair(home.bo)
     for _ in 0..3 {
       _ = send_report(anns, Report { held: [id] })
@@ -82,7 +82,7 @@ test "a frame that has lost its clock isn't listed at an impossible date" {
       expect home.last_shown(id).is_empty()
     }
 
-    report(frame, id, instant("2027-03-01T09:00"))
+    report(frame, id, utc("2027-03-01T09:00"))
     expect home.last_shown(id) == [mark(home.bo, "09:00")]
   })
 }

@@ -8,7 +8,8 @@ import ./check_ins { Instructions, Report, ShowingView }
 import ./frame { PastShowing }
 import ./helpers { Home, Member, log_in, new_home, png, send_report, with_server }
 import ./pictures { Mark }
-import ./places { Place, WallClock, instant, start_of_minute }
+import ./places { Place, WallClock }
+import ./times { start_of_minute, utc }
 
 with scenarios
 
@@ -85,7 +86,7 @@ type World {
 // ## What people and frames do
 
 fn World.new(places: [Place], start: Str) -> World {
-  move_clock(instant(start) - Clock.now())
+  move_clock(utc(start) - Clock.now())
   home = new_home()
   var world = World {
     home,
@@ -557,7 +558,7 @@ test "a surprise waits for a time that the clocks skip or repeat, wherever its r
   with_server(() => {
     var world = World([:tokyo, home], "2027-03-27T09:00")
     for text in ["2027-03-28T01:30", "2027-04-04T01:45"] {
-      world.send_surprise(0, clock: WallClock { in_utc: instant(text) })
+      world.send_surprise(0, clock: WallClock { in_utc: utc(text) })
     }
 
     world.move(1, away)

@@ -3,7 +3,7 @@ import server/scenarios { TestClient, move_clock }
 import ./check_ins { Report, ShowingView }
 import ./frame { PastShowing }
 import ./helpers { Home, hours_in, new_home, send_report, with_server }
-import ./places { instant }
+import ./times { utc }
 
 with scenarios
 
@@ -103,14 +103,14 @@ test "every picture keeps coming round, whichever ones a frame fails to report" 
       expect home.bo.client.put("{home.path}/hours", hours_in("Europe/London")).status() == 204
     }
 
-    while Clock.now() < instant("2027-03-04T00:00") {
+    while Clock.now() < utc("2027-03-04T00:00") {
       anns.check_in(reported)
       if company != :alone { bos.check_in() }
       move_clock(minutes * 1m)
     }
 
     anns.play()
-    lately = anns.begun.filter(it => it.at >= instant("2027-03-03T00:00"))
+    lately = anns.begun.filter(it => it.at >= utc("2027-03-03T00:00"))
     for id in anns.held { expect lately.any(it => it.picture_id == id) }
 
     // A miss isn't a tap, so no surprise has reached Bo's frame.
@@ -125,7 +125,7 @@ test "every picture is seen on a frame that's switched on only in the evenings" 
   with_server(() => {
     var device = Device(new_home(), picture_count), seen = Set<Text>()
     for evening in 0..20 {
-      move_clock(instant("2027-03-01T18:01") + evening * 24h - Clock.now())
+      move_clock(utc("2027-03-01T18:01") + evening * 24h - Clock.now())
       shown = send_report(device.client, Report { held: device.held }).playlist
         .first_items(20)
         .map(it => PastShowing { picture_id: it.picture_id, at: it.starts_at })
@@ -144,14 +144,14 @@ test "lots don't let files that won't display take over" {
   with_server(() => {
     var device = Device(new_home(), 70)
     good = copy device.held[66..]
-    while Clock.now() < instant("2027-03-25T00:00") {
+    while Clock.now() < utc("2027-03-25T00:00") {
       device.play()
       shown = device.begun.filter(it => good.has(it.picture_id))
       device.playlist = send_report(device.client, Report { held: device.held, shown }).playlist
       move_clock(between_check_ins)
     }
 
-    lately = device.begun.filter(it => it.at >= instant("2027-03-19T00:00"))
+    lately = device.begun.filter(it => it.at >= utc("2027-03-19T00:00"))
     for id in good { expect lately.any(it => it.picture_id == id) }
   })
 }

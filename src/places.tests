@@ -2,6 +2,7 @@
 // September 2027, so that it shares nothing with the code that it checks.
 import time
 import ./helpers { hours_in }
+import ./times { start_of_minute, utc }
 
 // These include odd offsets, a half-hour change of clocks, and quiet hours that split a quarter.
 // `before` and `after` are how far the clock is ahead of UTC, on each side of its change.
@@ -26,12 +27,8 @@ pub fn WallClock.time(self) -> Text {
   text[11..16]
 }
 
-pub fn start_of_minute(moment: Moment) -> Moment { Moment.from_ms(moment.ms() / 60_000 * 60_000) }
-
-pub fn instant(text: Str) -> Moment { time.parse("{text}:00Z") else panic("that's a time") }
-
 pub fn Place.clocks_change_at(self) -> Moment {
-  instant(if self == :lord_howe { "2027-04-03T15:00" } else { "2027-03-28T01:00" })
+  utc(if self == :lord_howe { "2027-04-03T15:00" } else { "2027-03-28T01:00" })
 }
 
 // The body of a request to move here.

@@ -1,4 +1,4 @@
-import ./hours_helpers { routine_in, utc }
+import ./hours_helpers { routine_in, utc_minute }
 
 fn held(ids: [Str]) -> List<Candidate> { ids.map(id => Candidate { id }) }
 
@@ -7,13 +7,13 @@ fn Playlist.first_ids(self, count: Size) -> List<Text> {
 }
 
 fn in_london(now: Str, candidates: List<Candidate>) -> Situation {
-  Situation { now: utc(now), routine: routine_in("Europe/London"), candidates }
+  Situation { now: utc_minute(now), routine: routine_in("Europe/London"), candidates }
 }
 
 test "a playlist fills the waking hours of the next day, starting with the quarter under way" {
   playlist = in_london("2027-03-01T09:07", held(["a", "b", "c"])).plan()
-  expect playlist.showings[0].start == utc("2027-03-01T09:00")
-  expect playlist.until == utc("2027-03-02T09:15")
+  expect playlist.showings[0].start == utc_minute("2027-03-01T09:00")
+  expect playlist.until == utc_minute("2027-03-02T09:15")
   expect playlist.showings.sum(showing => showing.end - showing.start) == 16 * 60 + 15
   expect playlist.first_ids(5) == ["a", "b", "c", "a", "b"]
 }
@@ -24,20 +24,21 @@ test "a frame that holds nothing shows nothing" {
 
 test "a quarter that touches quiet hours is left dark" {
   routine = routine_in("UTC", "22:10", "06:50")
-  playlist = Situation { now: utc("2027-03-01T21:45"), routine, candidates: held(["a"]) }.plan()
-  expect playlist.showings[0].end == utc("2027-03-01T22:00")
-  expect playlist.showings[1].start == utc("2027-03-02T07:00")
+  playlist =
+    Situation { now: utc_minute("2027-03-01T21:45"), routine, candidates: held(["a"]) }.plan()
+  expect playlist.showings[0].end == utc_minute("2027-03-01T22:00")
+  expect playlist.showings[1].start == utc_minute("2027-03-02T07:00")
 }
 
 test "the morning starts an hour sooner when the clocks go forward" {
   playlist = in_london("2027-03-27T23:30", held(["a"])).plan()
-  expect playlist.showings[0].start == utc("2027-03-28T06:00")
+  expect playlist.showings[0].start == utc_minute("2027-03-28T06:00")
 }
 
 test "the picture that has waited longest comes first" {
   candidates: List<Candidate> = [
-    Candidate { id: "today", last_shown: utc("2027-03-01T08:00") },
-    Candidate { id: "last year", last_shown: utc("2026-03-01T08:00") },
+    Candidate { id: "today", last_shown: utc_minute("2027-03-01T08:00") },
+    Candidate { id: "last year", last_shown: utc_minute("2026-03-01T08:00") },
     Candidate { id: "new" },
   ]
 
@@ -89,7 +90,7 @@ fn Situation.with_tokyo(self, playlist: Playlist = Playlist {}) -> Situation {
 
 fn tokyo_after(london: Playlist, now: Str, candidates: List<Candidate>) -> Situation {
   other = OtherFrame { routine: routine_in("Europe/London"), playlist: london }
-  Situation { now: utc(now), routine: routine_in("Asia/Tokyo"), candidates, other }
+  Situation { now: utc_minute(now), routine: routine_in("Asia/Tokyo"), candidates, other }
 }
 
 fn Playlist.shared(self) -> List<Showing> { @showings.filter(showing => showing.is_shared) }
@@ -124,7 +125,7 @@ test "a frame keeps its shared choices, in case it never gets its new playlist" 
 }
 
 test "a shared quarter goes to a picture that either frame has neglected" {
-  (lately, long_ago) = (utc("2027-03-01T08:00"), utc("2026-03-01T08:00"))
+  (lately, long_ago) = (utc_minute("2027-03-01T08:00"), utc_minute("2026-03-01T08:00"))
   candidates: List<Candidate> = [
     Candidate {
       id: "seen",
@@ -161,12 +162,12 @@ fn Playlist.for_reason(self, reason: Reason) -> List<Showing> {
 test "an anniversary gets every other quarter of its local day, and no more" {
   candidates = held(["a", "b", "c"]) + [wedding_on("2019-03-02")]
   routine = routine_in("Asia/Tokyo", "02:00", "07:00")
-  playlist = Situation { now: utc("2027-03-01T14:00"), routine, candidates }.plan()
+  playlist = Situation { now: utc_minute("2027-03-01T14:00"), routine, candidates }.plan()
 
   // March 2 begins in Tokyo at 15:00 UTC.
   featured = playlist.for_reason(:anniversary)
   expect featured.size == 4 + 33 and featured.all(it => it.picture_id == "wedding")
-  expect featured[0].start == utc("2027-03-01T15:15")
+  expect featured[0].start == utc_minute("2027-03-01T15:15")
 }
 
 test "an anniversary is shared while it's that date for both, and is an aside while it isn't" {
@@ -177,8 +178,8 @@ test "an anniversary is shared while it's that date for both, and is an aside wh
   // At 22:00 UTC it's still March 1 in London.
   first = tokyo.for_reason(:anniversary)[0]
   expect (first.start, first.end, first.is_shared)
-    == (utc("2027-03-01T22:10"), utc("2027-03-01T22:15"), false)
-  expect london.for_reason(:anniversary)[0].start == utc("2027-03-02T07:00")
+    == (utc_minute("2027-03-01T22:10"), utc_minute("2027-03-01T22:15"), false)
+  expect london.for_reason(:anniversary)[0].start == utc_minute("2027-03-02T07:00")
 
   together = london.shared().filter(it => it.reason == :anniversary)
   expect together.size == 14 and together.all(it => tokyo.showings.has(it))
@@ -196,7 +197,7 @@ test "an anniversary that arrives once the day's shared quarters are chosen stil
   (previous, cake) = (first.plan(), Candidate { ..wedding_on("2019-03-01"), id: "cake" })
   later = Situation { ..first, candidates: first.candidates + [cake], previous }.plan()
   expect later.showings.filter(it => it.picture_id == "cake").map(it => it.start)
-    == [utc("2027-03-01T07:10")]
+    == [utc_minute("2027-03-01T07:10")]
   expect later.shared().map(it => (it.start, it.picture_id))
     == previous.shared().map(it => (it.start, it.picture_id))
 }
@@ -208,7 +209,7 @@ test "an anniversary that was only missed gets another try once it's been passed
     other,
   }
 
-  (last_shown, was_reported) = (utc("2027-03-01T08:40"), each(false, true))
+  (last_shown, was_reported) = (utc_minute("2027-03-01T08:40"), each(false, true))
   cake = Candidate {
     ..wedding_on("2019-03-01"),
     id: "cake",
@@ -218,7 +219,7 @@ test "an anniversary that was only missed gets another try once it's been passed
 
   later = Situation { ..first, candidates: first.candidates + [cake], previous: first.plan() }
   starts = later.plan().showings.filter(it => it.picture_id == "cake").map(it => it.start)
-  expect starts == if was_reported { [] } else { [utc("2027-03-01T09:55")] }
+  expect starts == if was_reported { [] } else { [utc_minute("2027-03-01T09:55")] }
 }
 
 test "an anniversary that the other frame lacks still comes up, and the rest are shared" {
@@ -264,7 +265,7 @@ test "a couple who are always awake together still get surprises, and stay in st
 
 test "a check-in during an aside doesn't cut it short" {
   previous = in_london("2027-03-01T09:00", on_both(["a"]) + [surprise("x")]).with_tokyo().plan()
-  reported = Candidate { ..surprise("x"), last_shown: utc("2027-03-01T09:10") }
+  reported = Candidate { ..surprise("x"), last_shown: utc_minute("2027-03-01T09:10") }
   later = Situation { ..in_london("2027-03-01T09:12", on_both(["a"]) + [reported]), previous }
   expect later.with_tokyo().plan().first_ids(2) == ["a", "x"]
 }
@@ -278,7 +279,7 @@ test "a surprise doesn't crowd out an anniversary" {
 test "an anniversary doesn't interrupt a surprise that the frame has just reported" {
   wedding = wedding_on("2019-03-01")
   previous = in_london("2027-03-01T09:00", [wedding, surprise("x")]).plan()
-  reported = Candidate { ..surprise("x"), last_shown: utc("2027-03-01T09:00") }
+  reported = Candidate { ..surprise("x"), last_shown: utc_minute("2027-03-01T09:00") }
   later = Situation { ..in_london("2027-03-01T09:01", [wedding, reported]), previous }
   expect later.plan().first_ids(2) == ["x", "wedding"]
 }
@@ -311,21 +312,21 @@ test "the quarters that surprises and anniversaries leave free are as far apart 
 // ## Fresh pictures
 
 fn fresh(id: Str, since: Str = "2027-03-01T08:00") -> Candidate {
-  Candidate { id, freshness: Freshness { since: moment_of(utc(since)) } }
+  Candidate { id, freshness: Freshness { since: moment_of(utc_minute(since)) } }
 }
 
 test "a fresh picture is due if it hasn't been shown since it became so, and then after two hours" {
   (last_shown, expected) = each(("07:59", "09:15"), ("08:00", "10:00"), ("08:01", "10:15"))
   candidates =
-    many_on_both() + [Candidate { ..fresh("x"), last_shown: utc("2027-03-01T{last_shown}") }]
+    many_on_both() + [Candidate { ..fresh("x"), last_shown: utc_minute("2027-03-01T{last_shown}") }]
   expect in_london("2027-03-01T09:00", candidates).plan().for_reason(:new)[0].start
-    == utc("2027-03-01T{expected}")
+    == utc_minute("2027-03-01T{expected}")
 }
 
 test "those that haven't been shown go first, newest first, and then the longest waiting" {
   candidates = held(["a"]) + [
-    Candidate { ..fresh("seen", "2027-03-01T04:00"), last_shown: utc("2027-03-01T06:00") },
-    Candidate { ..fresh("waited", "2027-03-01T03:00"), last_shown: utc("2027-03-01T05:00") },
+    Candidate { ..fresh("seen", "2027-03-01T04:00"), last_shown: utc_minute("2027-03-01T06:00") },
+    Candidate { ..fresh("waited", "2027-03-01T03:00"), last_shown: utc_minute("2027-03-01T05:00") },
     fresh("older", "2027-03-01T01:00"),
     fresh("newer", "2027-03-01T02:00"),
     fresh("tied", "2027-03-01T02:00"),
@@ -368,7 +369,7 @@ test "a fresh aside stays on the screen, unless a surprise or an anniversary arr
 test "a fresh picture gets only an aside that's still to begin" {
   (now, expected) = each(("09:09", "09:10"), ("09:10", "09:25"))
   playlist = in_london("2027-03-01T{now}", many_on_both() + [fresh("x")]).with_tokyo().plan()
-  expect playlist.for_reason(:new)[0].start == utc("2027-03-01T{expected}")
+  expect playlist.for_reason(:new)[0].start == utc_minute("2027-03-01T{expected}")
 }
 
 test "a fresh picture leaves a lone quarter to one that the other frame lacks, and to no other" {
@@ -378,5 +379,5 @@ test "a fresh picture leaves a lone quarter to one that the other frame lacks, a
   playlist = Situation { ..in_london("2027-03-02T03:00", candidates), other }.plan()
   expect playlist.first_ids(1)
     == if wakes_at == "07:15" and not is_on_other_frame { ["old"] } else { ["x"] }
-  expect playlist.for_reason(:new)[0].start <= utc("2027-03-02T07:25")
+  expect playlist.for_reason(:new)[0].start <= utc_minute("2027-03-02T07:25")
 }

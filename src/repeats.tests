@@ -8,7 +8,7 @@ import ./check_ins { Report }
 import ./frame { PastShowing }
 import ./helpers { Home, Member, hours_in, new_home, png, send_report, sync, with_server }
 import ./pictures { PictureView }
-import ./places { instant }
+import ./times { utc }
 
 with scenarios
 
@@ -64,7 +64,7 @@ test "a repeat supplies a missing caption or anniversary, and replaces neither" 
     expect repeated(home.send(cy, photo, "caption=Wedding")) == picture
 
     wait(1h)
-    picture.anniversary = time.date(instant("2019-06-14T00:00"))
+    picture.anniversary = time.date(utc("2019-06-14T00:00"))
     expect repeated(home.send(home.bo, photo, "caption=Us&anniversary=2019-06-14")) == picture
     expect repeated(home.send(home.ann, photo, "anniversary=2020-01-01")) == picture
     expect home.send(home.ann, photo, "captoin=Us").status() == 400
@@ -248,7 +248,7 @@ test "my photo doesn't vanish with someone else's revealed surprise" {
     wait(day)
     wedding = added(home.send(home.ann, photo, "caption=Wedding&anniversary=2019-06-14"))
     expect wedding.caption == "Wedding"
-    expect wedding.anniversary == time.date(instant("2019-06-14T00:00"))
+    expect wedding.anniversary == time.date(utc("2019-06-14T00:00"))
     expect home.listing(cy) == [gift] and repeated(home.send(home.ann, photo)) == wedding
 
     if bo_leaves {
