@@ -1,6 +1,6 @@
 import tasks
 import server/scenarios { day, kill, move_clock, start, wait }
-import ./helpers { hours_in, new_home, send_report, sync, with_server }
+import ./helpers { hours_in, new_home, send_report, shared_in, sync, with_server }
 import ./times { utc }
 
 with scenarios
@@ -88,8 +88,6 @@ test "new quiet hours apply from the next check-in" {
       == utc("2027-03-01T12:00")
   })
 }
-
-fn shared_in(playlist: [ShowingView]) -> List<ShowingView> { playlist.filter(it => it.shared) }
 
 test "frames that check in at the same time get the same shared showings" {
   with_server(() => {

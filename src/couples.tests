@@ -229,6 +229,7 @@ test "nothing that a stranger does changes what a couple's partners are told" (
     (home, stranger) = (new_home(), sign_up("stranger"))
     created = stranger.post("/couples", hours_in("UTC"))
     path = "/couples/{created.text_at("id")}"
+    founder = Member { id: created.text_at("people.0.id"), client: stranger }
     first = home.replies()
     for step in steps {
       _ = match step {
@@ -236,9 +237,9 @@ test "nothing that a stranger does changes what a couple's partners are told" (
         :remove(target) => stranger.delete("{path}/people/{home.member(target).id}")
         :leave_surprise(target) => {
           query = "recipient_id={home.member(target).id}"
-          stranger.call_with_bytes("POST", "{path}/surprises?{query}", png())
+          Home { ..home, path }.leave_surprise(founder, query)
         }
-        :leave => stranger.delete("{path}/people/{created.text_at("people.0.id")}")
+        :leave => stranger.delete("{path}/people/{founder.id}")
         :delete_account => stranger.delete("/me")
       }
     }

@@ -5,7 +5,9 @@ import time
 import server/scenarios { TestClient, kill, move_clock, start }
 import ./check_ins { Instructions, Report, ShowingView }
 import ./frame { PastShowing }
-import ./helpers { Home, Member, hours_in, new_home, send_invitation, send_report, with_server }
+import ./helpers {
+  Home, Member, hours_in, new_home, send_invitation, send_report, shared_in, with_server,
+}
 import ./pictures { Mark, PictureView }
 import ./times { utc }
 
@@ -132,8 +134,6 @@ test "a surprise keeps every other quarter" {
       == ["Z:new", "P2", "Y:new", "P3", "X:new", "P4"].map(it => "S:surprise {it}").join(" ")
   })
 }
-
-fn shared_in(playlist: [ShowingView]) -> List<ShowingView> { playlist.filter(it => it.shared) }
 
 // The first two showings of a picture that aren't shared.
 fn asides_of(playlist: [ShowingView], name: Str) -> List<Text> {

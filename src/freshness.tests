@@ -1,6 +1,6 @@
 import server/scenarios { TestClient, move_clock }
 import ./check_ins { Report }
-import ./helpers { new_home, send_report, sync, with_server }
+import ./helpers { new_home, send_report, sync, tap, with_server }
 import ./playlist { Reason }
 import ./times { utc }
 
@@ -10,8 +10,6 @@ with scenarios
 fn reason_for(frame: TestClient, id: Text) -> Reason {
   send_report(frame, Report { held: [id] }).playlist[0].reason
 }
-
-fn tap(frame: TestClient, id: Text) { _ = send_report(frame, Report { held: [], tapped: [id] }) }
 
 test "a picture is fresh on a frame that was already paired, unless it's from that partner" {
   with_server(() => {
@@ -30,11 +28,11 @@ test "my partner's heart makes a picture fresh, until it has mine or I pair a ne
     (anns, bos) = (home.pair(home.ann), home.pair(home.bo))
     (hers, his) = (home.upload(home.ann), home.upload(home.bo))
     for id in [hers, his] {
-      tap(bos, id)
+      _ = tap(bos, [id])
       expect reason_for(anns, id) == :heart and reason_for(bos, id) == :rotation
     }
 
-    tap(anns, hers)
+    _ = tap(anns, [hers])
     expect reason_for(anns, hers) == :rotation and reason_for(bos, hers) == :rotation
     expect reason_for(home.pair(home.ann), his) == :rotation
   })
@@ -47,7 +45,7 @@ test "a picture is fresh for 72 hours from its sending or its heart, but not on 
     (anns, bos) = (home.pair(home.ann), home.pair(home.bo))
     id = home.upload(home.bo, "anniversary=2019-03-03")
     move_clock(1h)
-    if has_heart { tap(bos, id) }
+    if has_heart { _ = tap(bos, [id]) }
 
     move_clock(60h)
     (reason, last) = if has_heart { (Reason.heart, "10:00") } else { (Reason.new, "09:00") }
@@ -71,7 +69,7 @@ test "downloads begin with surprises, and then the most recently fresh" {
       (home.upload(home.bo), home.upload(home.bo), home.pair(home.ann), home.pair(home.bo))
     gift = home.leave_surprise(home.bo, "local_time=2027-03-01T09:01").text_at("id")
     (first, hers) = (home.upload(home.bo), home.upload(home.ann))
-    tap(bos, liked)
+    _ = tap(bos, [liked])
     (last, wedding) = (home.upload(home.bo), home.upload(home.bo, "anniversary=2019-03-01"))
 
     move_clock(1m)

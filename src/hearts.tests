@@ -1,15 +1,11 @@
 import tasks
-import server/scenarios { TestClient, kill, move_clock, start, wait }
-import ./check_ins { Report }
-import ./helpers { Home, Member, hours_in, new_home, send_invitation, send_report, with_server }
+import server/scenarios { kill, move_clock, start, wait }
+import ./helpers { Home, Member, hours_in, new_home, send_invitation, tap, with_server }
 import ./pictures { Mark }
 
 with scenarios
 
-// Returns the heart that these taps would give.
-fn tap(frame: TestClient, partner: Member, tapped: List<Text>) -> Mark {
-  Mark { partner_id: partner.id, at: send_report(frame, Report { held: [], tapped }).now }
-}
+fn Member.heart(self, at: Moment) -> Mark { Mark { partner_id: @id, at } }
 
 fn Home.hearts(self, id: Str) -> List<Mark> { @described_to(@ann, id).hearts }
 
@@ -18,12 +14,12 @@ test "a tap gives a heart, and a further one changes nothing" {
     home = new_home()
     (aunt, anns, bos) = (home.add_relative("aunt"), home.pair(home.ann), home.pair(home.bo))
     (lake, hill) = (home.upload(aunt), home.upload(aunt))
-    first = tap(bos, home.bo, [lake, lake, "unknown"])
+    first = home.bo.heart(tap(bos, [lake, lake, "unknown"]))
     move_clock(2m)
-    second = tap(anns, home.ann, [lake])
+    second = home.ann.heart(tap(anns, [lake]))
 
     move_clock(20m)
-    for frame in [bos, anns] { _ = send_report(frame, Report { held: [], tapped: [lake] }) }
+    for frame in [bos, anns] { _ = tap(frame, [lake]) }
     kill()
     start([])
     for member in [home.ann, home.bo, aunt] {
@@ -44,12 +40,12 @@ test "the tap that opens a surprise gives it a heart, and no earlier one does" {
     expect sent.json_at("hearts") == "[]"
 
     id = sent.text_at("id")
-    _ = tap(bos, home.bo, [id])
+    _ = tap(bos, [id])
     move_clock(14h)
-    _ = tap(anns, home.ann, [id])
+    _ = tap(anns, [id])
     expect home.hearts(id).is_empty()
 
-    heart = tap(bos, home.bo, [id])
+    heart = home.bo.heart(tap(bos, [id]))
     expect home.hearts(id) == [heart] and home.described_to(home.ann, id).surprise is none
   })
 }
@@ -58,7 +54,7 @@ test "another couple's frame gives no heart" {
   with_server(() => {
     (home, other) = (new_home(), new_home("other-"))
     id = home.upload(home.bo)
-    _ = tap(other.pair(other.ann), other.ann, [id])
+    _ = tap(other.pair(other.ann), [id])
     expect home.hearts(id).is_empty()
   })
 }
@@ -68,8 +64,10 @@ test "frames that tap at the same time each give one heart" {
     home = new_home()
     (frames, id) = ([home.pair(home.ann), home.pair(home.bo)], home.upload(home.bo))
     partners = [home.ann, home.bo]
-    taps =
-      simulate(only: [], () => tasks.map_index(4, i => tap(frames[i % 2], partners[i % 2], [id])))
+    taps = simulate(
+      only: [],
+      () => tasks.map_index(4, i => partners[i % 2].heart(tap(frames[i % 2], [id]))),
+    )
 
     hearts = home.hearts(id)
     expect hearts.map(it => it.partner_id).sorted() == [home.ann.id, home.bo.id].sorted()
@@ -84,8 +82,9 @@ test "hearts outlast a frame, but go with their partner and don't come back" {
   with_server(() => {
     home = new_home()
     id = home.upload(home.bo)
-    (bos, anns) = (tap(home.pair(home.bo), home.bo, [id]), tap(home.pair(home.ann), home.ann, [id]))
-    _ = tap(home.pair(home.bo), home.bo, [id])
+    (bos, anns) =
+      (home.bo.heart(tap(home.pair(home.bo), [id])), home.ann.heart(tap(home.pair(home.ann), [id])))
+    _ = tap(home.pair(home.bo), [id])
     expect home.bo.client.delete("{home.path}/frame").status() == 204
     expect home.remove(by: home.ann, whom: home.add_relative("aunt")) == 204
     expect home.hearts(id) == [bos, anns]
@@ -108,7 +107,7 @@ test "hearts that take several changes to withdraw have gone by the reply, or so
   with_server(() => {
     home = new_home()
     ids = List.filled_by(51, _ => home.upload(home.ann))
-    _ = send_report(home.pair(home.bo), Report { held: [], tapped: ids })
+    _ = tap(home.pair(home.bo), ids)
     path = "{home.path}/people/{home.bo.id}"
     left = simulate(() => home.bo.client.delete(path))
     if left.end is not :status(204) {

@@ -85,6 +85,10 @@ pub fn Home.upload(self, sender: Member, query: Str = "") -> Text {
   @send(sender, png(codec.hex(Random.bytes(16))), query).text_at("id")
 }
 
+pub fn Home.leave_surprise(self, sender: Member, query: Str = "", file: List<u8> = png()) -> Reply {
+  sender.client.call_with_bytes("POST", "{@path}/surprises?{query}", file)
+}
+
 pub fn Home.listed_for(self, member: Member) -> List<Text> {
   reply = member.client.get("{@path}/pictures")
   List.filled_by(reply.int_at("pictures.size"), i => reply.text_at("pictures.{i}.id"))
@@ -117,6 +121,9 @@ pub fn sync(frame: TestClient) -> List<ShowingView> {
   send_report(frame, Report { held }).playlist
 }
 
-pub fn Home.leave_surprise(self, sender: Member, query: Str = "") -> Reply {
-  sender.client.call_with_bytes("POST", "{@path}/surprises?{query}", png())
+// Reports these taps, and returns the time of that check-in.
+pub fn tap(frame: TestClient, tapped: List<Text>) -> Moment {
+  send_report(frame, Report { held: [], tapped }).now
 }
+
+pub fn shared_in(playlist: [ShowingView]) -> List<ShowingView> { playlist.filter(it => it.shared) }

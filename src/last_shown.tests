@@ -21,7 +21,7 @@ test "a listing has each frame's latest report, to the minute and oldest first" 
   with_server(() => {
     home = new_home()
     (aunt, anns, bos) = (home.add_relative("aunt"), home.pair(home.ann), home.pair(home.bo))
-    sent = aunt.client.call_with_bytes("POST", "{home.path}/pictures", png())
+    sent = home.send(aunt, png())
     expect sent.json_at("last_shown") == "[]"
 
     id = sent.text_at("id")

@@ -3,7 +3,7 @@ import json
 import tasks
 import server/scenarios { kill, main_host, move_clock, set_disk_fault, start }
 import ./check_ins { Report }
-import ./helpers { Home, Member, log_in, new_home, png, send_report, with_server }
+import ./helpers { Home, Member, log_in, new_home, png, send_report, tap, with_server }
 import ./pictures { PictureView }
 
 with scenarios
@@ -123,14 +123,13 @@ test "once an upload gets 200 or 201, the couple has a good copy" (steps: List<S
           for picture in seen { expect home.can_fetch(sender, picture.id, file) }
         }
         :leave_surprise(who, subject) => {
-          path = "{home.path}/surprises?caption={subject}"
-          reply = people[Int(who)].client.call_with_bytes("POST", path, png(subject.name))
+          reply = home.leave_surprise(people[Int(who)], "caption={subject}", png(subject.name))
           if reply.status() == 201 { gifts.push(reply.text_at("id")) }
         }
         :tap_surprises => {
           move_clock(24h)
           for edit person in people { person.client = log_in(person.client.name) }
-          for frame in frames { _ = send_report(frame, Report { held: [], tapped: gifts }) }
+          for frame in frames { _ = tap(frame, gifts) }
         }
         :damage(damage, subject) => damage.apply(png(subject.name))
       }

@@ -147,8 +147,7 @@ test "a surprise with a misspelled or blank field is refused" {
 test "a picture can't have a reveal time, but may have a blank caption and anniversary" {
   with_server(() => {
     home = new_home()
-    path = "{home.path}/pictures?local_time=2030-02-14T08:00"
-    expect_bad_field(home.bo.client.call_with_bytes("POST", path, png()), "local_time")
+    expect_bad_field(home.send(home.bo, png(), "local_time=2030-02-14T08:00"), "local_time")
     for partner in [home.ann, home.bo] { expect sync(home.pair(partner)).is_empty() }
 
     id = home.upload(home.bo, "caption=&anniversary=")

@@ -27,7 +27,7 @@ fn repeated(reply: Reply) -> PictureView { picture_in(reply, 200) }
 
 // Leaves the photo for when Bo next wakes, which is in 13 hours.
 fn Home.surprise_bo(self, sender: Member) -> Reply {
-  sender.client.call_with_bytes("POST", "{@path}/surprises?recipient_id={@bo.id}", photo)
+  @leave_surprise(sender, "recipient_id={@bo.id}", photo)
 }
 
 fn Home.open_surprise(self, id: Text) {

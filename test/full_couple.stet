@@ -3,11 +3,10 @@
 import error
 import exec
 import web
-import ./support/calls { check, check_in, list, png, sign_up }
-import ./support/filling {
-  Couple, Crowd, add_person, delete, full_collection, new_couple, pair, send_pictures, start_small,
-  wait_for_files,
+import ./support/calls {
+  add_person, check, check_in, full_collection, list, new_couple, pair, png, sign_up,
 }
+import ./support/filling { Couple, Crowd, delete, send_pictures, start_small, wait_for_files }
 
 // The store compacts itself inside other changes, and reads back each row as it does. A frame with
 // a full collection is too large for that here, which stops two changes before the store gives up.

@@ -3,10 +3,8 @@ import exec
 import json { Json }
 import tasks
 import web
-import ./support/calls { check, check_in, png, send, sign_up }
-import ./support/filling {
-  Couple, Crowd, delete, new_couple, pair, send_pictures, start_small, wait_for_files,
-}
+import ./support/calls { check, check_in, new_couple, pair, png, send, sign_up }
+import ./support/filling { Couple, Crowd, delete, send_pictures, start_small, wait_for_files }
 
 data Couples is Json { couples: List<Couple> }
 

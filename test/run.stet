@@ -4,11 +4,11 @@ import streams
 import tasks
 import web
 import ./support/calls {
-  Instructions, Row, check, check_in, list, make_couple, png, send, sign_up, start, upload,
+  Instructions, Row, check, check_in, couple_with_frames, full_collection, list, png, send, sign_up,
+  start, upload,
 }
 
 const largest_picture = 20 << 20
-const full_collection = 5_000
 const uploads_at_once = 8
 
 // These have no reason, since a picture can be fresh on just one frame.
@@ -18,7 +18,7 @@ fn shared_showings(told: Instructions) -> List<(Moment, Text)> {
 
 // A full collection is fresh on Ann's frame. Then it all gets both hearts, and Bo takes his away.
 fn try_fresh_collection(ann: web.Client, bo: web.Client) {
-  (id, anns, bos) = make_couple(ann, bo)
+  (id, anns, bos) = couple_with_frames(ann, bo)
   _ = tasks.map_index(uploads_at_once, first => {
     for n in first..full_collection by uploads_at_once {
       _ = upload(bo, id, png(n), has_anniversary: false)
@@ -98,7 +98,7 @@ fn main() {
   (ann, bo) = (sign_up("ann"), sign_up("bo"))
   try_fresh_collection(ann, bo)
 
-  (id, anns, bos) = make_couple(ann, bo)
+  (id, anns, bos) = couple_with_frames(ann, bo)
   large = upload(ann, id, png(0, largest_picture))
   _ = tasks.map_index(uploads_at_once, first => {
     for n in first + 1..full_collection by uploads_at_once { _ = upload(bo, id, png(n)) }

@@ -18,8 +18,10 @@ pub data Report is Json { held: List<Text>, shown: List<Shown>, tapped: List<Tex
 pub data Showing is Json { starts_at: Moment, picture_id: Text, shared: Bool, reason: Text }
 pub data Instructions is Json { download: List<Row>, playlist: List<Showing> }
 
+pub const full_collection = 5_000
+
 // The two are awake together for 22 hours a day, which is the most work for the planner.
-pub const hours = `{"hours":{"time_zone":"Asia/Tokyo","quiet_from":"03:00","quiet_until":"05:00"}}`
+const hours = `{"hours":{"time_zone":"Asia/Tokyo","quiet_from":"03:00","quiet_until":"05:00"}}`
 
 pub fn check(holds: Bool, problem: Str) {
   if holds { return }
@@ -90,14 +92,34 @@ pub fn list(member: web.Client, couple_id: Str) -> List<Picture> {
   pictures
 }
 
+pub fn new_couple(founder: web.Client) -> Text { founder.post_json<Row>("/couples", hours).id }
+
+// Returns the member's id.
+pub fn add_person(
+  by: web.Client,
+  couple_id: Str,
+  name: Str,
+  member: web.Client,
+  role: Str,
+) -> Text {
+  invitation = json.object().put("name", name).put("role", role).finish()
+  id = by.post_json<Row>("/couples/{couple_id}/invitations", invitation).id
+  _ = member.post(
+    "/couples/{couple_id}/accept",
+    :json(if role == "partner" { hours } else { `{}` }),
+  )
+  id
+}
+
+pub fn pair(partner: web.Client, couple_id: Str) -> web.Client {
+  client(partner.post_json<Paired>("/couples/{couple_id}/frame", `{}`).key)
+}
+
 // Returns the couple's id, and each partner's frame.
-pub fn make_couple(ann: web.Client, bo: web.Client) -> (Text, web.Client, web.Client) {
-  id = ann.post_json<Row>("/couples", hours).id
-  _ = ann.post("/couples/{id}/invitations", :json(`{"name":"bo","role":"partner"}`))
-  _ = bo.post("/couples/{id}/accept", :json(hours))
-  anns = client(ann.post_json<Paired>("/couples/{id}/frame", `{}`).key)
-  bos = client(bo.post_json<Paired>("/couples/{id}/frame", `{}`).key)
-  (id, anns, bos)
+pub fn couple_with_frames(ann: web.Client, bo: web.Client) -> (Text, web.Client, web.Client) {
+  id = new_couple(ann)
+  _ = add_person(ann, id, "bo", bo, "partner")
+  (id, pair(ann, id), pair(bo, id))
 }
 
 pub fn send(sender: web.Client, couple_id: Str, route: Str, file: [u8]) -> web.Response {

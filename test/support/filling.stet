@@ -4,37 +4,13 @@ import io
 import json { Json }
 import tasks
 import web
-import ./calls { Paired, Row, check, hours, png, send, sign_up, start }
+import ./calls { add_person, check, full_collection, new_couple, png, send, sign_up, start }
 
-pub const full_collection = 5_000
 const uploads_at_once = 2
 
 pub fn start_small() -> exec.Child { start([exec.EnvVar { name: "STET_MEMORY", value: "64M" }]) }
 
 pub fn delete(by: web.Client, path: Url) { _ = by.request(path, web.Request { method: "DELETE" }) }
-
-pub fn new_couple(founder: web.Client) -> Text { founder.post_json<Row>("/couples", hours).id }
-
-// Returns the member's id.
-pub fn add_person(
-  by: web.Client,
-  couple_id: Str,
-  name: Str,
-  member: web.Client,
-  role: Str,
-) -> Text {
-  invitation = json.object().put("name", name).put("role", role).finish()
-  id = by.post_json<Row>("/couples/{couple_id}/invitations", invitation).id
-  _ = member.post(
-    "/couples/{couple_id}/accept",
-    :json(if role == "partner" { hours } else { `{}` }),
-  )
-  id
-}
-
-pub fn pair(partner: web.Client, couple_id: Str) -> web.Client {
-  calls.client(partner.post_json<Paired>("/couples/{couple_id}/frame", `{}`).key)
-}
 
 // Sends tiny, different pictures, and returns false if the server fills up first.
 pub fn send_pictures(sender: web.Client, couple_id: Str, count: Int, from: Int = 0) -> Bool {
