@@ -2,18 +2,15 @@
 // are both awake until 14:00.
 import json
 import time
-import server/scenarios { TestClient, kill, move_clock, start }
-import ./check_ins { Instructions, Report, ShowingView }
+import server/scenarios { kill, move_clock, start }
+import ./check_ins { Instructions, ShowingView }
+import ./device { Device }
 import ./frame { PastShowing }
-import ./helpers {
-  Home, Member, hours_in, new_home, send_invitation, send_report, shared_in, with_server,
-}
+import ./helpers { Home, Member, hours_in, new_home, send_invitation, shared_in, with_server }
 import ./pictures { Mark, PictureView }
 import ./times { utc }
 
 with scenarios
-
-type Device { client: TestClient, held: List<Text> }
 
 // Ann's frame comes first. Pictures are known by their captions.
 type Case { home: Home, devices: List<Device>, ids: Map<Text, Text> }
@@ -33,7 +30,7 @@ fn Case.new(frame_count: Size) -> Case {
   }
 
   wait_until("09:01")
-  for device in case.devices { _ = send_report(device.client, Report { held: device.held }) }
+  for edit device in case.devices { _ = device.check_in() }
   case
 }
 
@@ -50,24 +47,14 @@ fn Case.showing(self, name: Str, clock: Str) -> PastShowing {
   PastShowing { picture_id: @ids[name], at: utc("2027-03-01T{clock}") }
 }
 
-// The frame reports P1 at 09:00, downloads what it's offered, and checks in again. This returns the
-// first reply, with the second's playlist.
+// The frame reports P1 at 09:00, downloads what it's offered, and checks in again.
 fn Case.check_in(
   edit self,
   side: Size,
   shown: List<PastShowing> = [],
   taps: [Str] = [],
 ) -> Instructions {
-  var report = Report {
-    held: @devices[side].held,
-    shown: [@showing("P1", "09:00")] + shown,
-    tapped: taps.map(name => @ids[name]),
-  }
-
-  first = send_report(@devices[side].client, report)
-  report.held.append(first.download.map(it => it.id))
-  @devices[side].held = report.held
-  Instructions { ..first, playlist: send_report(@devices[side].client, report).playlist }
+  @devices[side].sync([@showing("P1", "09:00")] + shown, taps.map(name => @ids[name]))
 }
 
 fn Case.downloads(self, told: Instructions) -> List<Text> {

@@ -27,7 +27,8 @@ fn Picture.candidate(self, id: Str, now: Minute) -> Candidate {
   }
 }
 
-// A slow model, written from NOTES.md. This frame is in UTC. `shown` follows the playlist so far.
+// A slow model, written from README.md and NOTES.md. This frame is in UTC. `shown` follows the
+// playlist so far.
 type Model { candidates: List<Candidate>, shown: Map<Text, Minute> }
 
 fn is_featured(candidate: Candidate, start: Minute) -> Bool {

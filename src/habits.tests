@@ -2,10 +2,12 @@
 // Months of check-ins would be slow in a scene, so these call the check-in on a plain State.
 import time
 import server/attachments
+import server/scenarios { as_user }
 import ./access
-import ./check_ins { Report, ShowingView }
+import ./check_ins { Report }
 import ./couple { Couple, Person }
-import ./frame { Frame, FrameRow, PastShowing }
+import ./device { Device, report_of }
+import ./frame { Frame, FrameRow }
 import ./hours_helpers { hours_of }
 import ./picture { Details, Picture }
 import ./state { State }
@@ -28,51 +30,40 @@ pub data Habit {
   cannot_display: List<Text> = [],
 }
 
-// Only a showing that's on the screen two minutes after its start counts as `seen`.
-pub type Device {
-  owner: Text,
-  habit: Habit,
-  held: List<Text> = [],
-  playlist: List<ShowingView> = [],
-  unreported: List<PastShowing> = [],
-  pub readonly seen: List<ShowingView> = [],
+// Only a showing that's on the screen this long after its start counts as shown.
+const noticed_after = 2m
+
+fn Habit.play_until(self, edit device: Device, clock: Moment) {
+  device.play(showing => {
+    noticed_at = showing.starts_at + noticed_after
+    noticed_at <= clock
+      and @on_from <= (noticed_at.seconds() % 86_400) * 1s < @on_until
+      and not @cannot_display.has(showing.picture_id)
+  })
 }
 
-fn Device.play_until(edit self, clock: Moment) {
-  for showing in @playlist {
-    watched_at = showing.starts_at + 2m
-    if watched_at > clock { break }
-    if @seen.last() is some(last) and showing.starts_at <= last.starts_at { continue }
-    if not (@habit.on_from <= (watched_at.seconds() % 86_400) * 1s < @habit.on_until) { continue }
-    if @habit.cannot_display.has(showing.picture_id) { continue }
-    @seen.push(showing)
-    @unreported.push(PastShowing { picture_id: showing.picture_id, at: showing.starts_at })
-  }
-}
-
-fn Device.check_in(edit self, edit state: State, now: Moment) {
-  clock = now + @habit.clock_ahead
-  @play_until(clock)
-  var shown = @unreported.filter(it => it.at + @habit.reports_after <= clock)
-  @unreported.retain(it => it.at + @habit.reports_after > clock)
+fn Habit.check_in(self, edit device: Device, edit state: State, now: Moment) {
+  clock = now + @clock_ahead
+  on_screen = device.to_show.first_where(it => it.starts_at <= clock < it.ends_at).map(report_of)
+  @play_until(edit device, clock)
+  var shown = device.unreported.filter(it => it.at + @reports_after <= clock)
+  device.unreported.retain(it => it.at + @reports_after > clock)
 
   // A prompt frame reports a picture as soon as it has put that up.
-  if @habit.reports_after == 0s
-      and @playlist.first_where(it => it.starts_at <= clock < it.ends_at) is some(current) {
-    shown.push(PastShowing { picture_id: current.picture_id, at: current.starts_at })
-    @unreported.clear()
+  if @reports_after == 0s and on_screen is some(current) {
+    shown.push(current)
+    device.unreported.clear()
   }
 
-  for edit showing in shown { showing.at += @habit.dates_ahead }
-  viewer = access.frame(state, "{@owner}'s frame", now)
-  told = check_ins.check_in(edit state, viewer, Report { held: @held, shown })
-  @held.append(told.download.map(it => it.id))
-  @playlist = told.playlist.filter(it => it.starts_at + 2m > clock)
+  for edit showing in shown { showing.at += @dates_ahead }
+  viewer = access.frame(state, device.client.name, now)
+  device.obey(check_ins.check_in(edit state, viewer, Report { held: device.held, shown }))
+  device.to_show.retain(it => it.starts_at + noticed_after > clock)
 }
 
 // The pictures that it showed on these days, counting from 0, with one entry for each showing.
-pub fn Device.shown_on(self, from: Int, until: Int) -> List<Text> {
-  @seen
+pub fn shown_on(device: Device, from: Int, until: Int) -> List<Text> {
+  device.history
     .filter(it => first_day + from * 24h <= it.starts_at < first_day + until * 24h)
     .map(it => it.picture_id)
 }
@@ -82,6 +73,7 @@ pub type Household {
   state: State = State {},
   pub readonly plain: List<Text> = [],
   pub readonly devices: List<Device> = [],
+  habits: List<Habit> = [],  // one for each device
 }
 
 const day_before = first_day - 24h
@@ -120,16 +112,17 @@ pub fn Household.send_anniversary(edit self, id: Str, day: Int) {
 // The frame has downloaded everything by the time that the first day begins.
 pub fn Household.pair(edit self, owner: Str, habit: Habit) {
   paired_at = first_day - 1h
-  @state.frames.insert(("us", owner), FrameRow(Frame { caller_id: "{owner}'s frame", paired_at }))
-  var device = Device { owner, habit }
-  device.check_in(edit @state, paired_at)
+  caller_id = "{owner}'s frame"
+  @state.frames.insert(("us", owner), FrameRow(Frame { caller_id, paired_at }))
+  var device = Device { client: as_user(caller_id) }
+  habit.check_in(edit device, edit @state, paired_at)
   @devices.push(device)
+  @habits.push(habit)
 }
 
 pub fn Household.live(edit self, days: Int) {
   var check_ins_by_time = List<(Moment, Int)>()
-  for i, device in @devices {
-    habit = device.habit
+  for i, habit in @habits {
     for day in 0..days {
       var clock = habit.first_check_in
       while clock <= habit.last_check_in and clock < 24h {
@@ -139,6 +132,9 @@ pub fn Household.live(edit self, days: Int) {
     }
   }
 
-  for (now, i) in check_ins_by_time.sorted_by(it => it.0) { @devices[i].check_in(edit @state, now) }
-  for edit device in @devices { device.play_until(first_day + days * 24h) }
+  for (now, i) in check_ins_by_time.sorted_by(it => it.0) {
+    @habits[i].check_in(edit @devices[i], edit @state, now)
+  }
+
+  for i, habit in @habits { habit.play_until(edit @devices[i], first_day + days * 24h) }
 }

@@ -4,6 +4,7 @@ import codec
 import json
 import server/scenarios { Reply, TestClient, anonymous, as_user }
 import ./check_ins { Instructions, Report, ShowingView }
+import ./device { Device }
 import ./main
 import ./pictures { PictureList, PictureView }
 
@@ -117,8 +118,8 @@ pub fn send_report(frame: TestClient, report: Report) -> Instructions {
 
 // Checks in as a frame that downloads all that it's offered, and returns its playlist.
 pub fn sync(frame: TestClient) -> List<ShowingView> {
-  held = send_report(frame, Report { held: [] }).download.map(download => download.id)
-  send_report(frame, Report { held }).playlist
+  var device = Device { client: frame }
+  device.sync().playlist
 }
 
 // Reports these taps, and returns the time of that check-in.

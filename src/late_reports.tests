@@ -1,5 +1,5 @@
 // A surprise or an anniversary gets about every other quarter, however its frame reports.
-import ./habits { Habit, Household }
+import ./habits { Habit, Household, shown_on }
 
 // Each checks in as a quarter begins on its own clock, or a second later.
 const prompt = Habit { first_check_in: 1s }
@@ -16,9 +16,10 @@ test "a surprise gets half of a fortnight, though reports are late or the clock 
   home.live(days: 14)
 
   anns = home.devices[0]
-  expect anns.seen.size == 896 and 400 <= anns.seen.count(it => it.picture_id == "gift") <= 500
+  expect anns.history.size == 896
+    and 400 <= anns.history.count(it => it.picture_id == "gift") <= 500
   for day in 0..14 {
-    shown = anns.shown_on(day, day + 1)
+    shown = shown_on(anns, day, day + 1)
     expect home.plain.all(id => shown.has(id))
   }
 }
@@ -29,7 +30,7 @@ test "an anniversary gets half of its day, though reports are late or the clock 
   home.pair("ann", each(prompt, one_check_in_late, dated_early, clock_fast, clock_slow))
   home.live(days: 2)
 
-  shown = home.devices[0].shown_on(1, 2)
+  shown = shown_on(home.devices[0], 1, 2)
   expect shown.size == 64 and 28 <= shown.count(id => id == "wedding") <= 36
   expect home.plain.all(id => shown.has(id))
 }
@@ -80,7 +81,7 @@ test "however a frame reports, what's featured gets its share and leaves the res
   if has_company { home.pair("bo", Habit {}) }
   home.live(days: 2)
 
-  shown = home.devices[0].shown_on(1, 2)
+  shown = shown_on(home.devices[0], 1, 2)
   (gifts, weddings) = (shown.count(id => id == "gift"), shown.count(id => id == "wedding"))
   match featured {
     :surprise => expect 28 <= gifts <= 36

@@ -1,11 +1,11 @@
-// A couple living with their frames, on the real server. The checks here are written from SPEC.md
-// and NOTES.md, and keep their own record of what was sent and when it's revealed.
+// A couple living with their frames, on the real server. The checks here are written from SPEC.md,
+// README.md and NOTES.md, and keep their own record of what was sent and when it's revealed.
 import json
 import random
 import time
-import server/scenarios { TestClient, day, move_clock, power_loss }
+import server/scenarios { day, move_clock, power_loss }
 import ./check_ins { Instructions, Report, ShowingView }
-import ./frame { PastShowing }
+import ./device { Device }
 import ./helpers { Home, Member, log_in, new_home, png, send_report, with_server }
 import ./pictures { Mark }
 import ./places { Place, WallClock }
@@ -48,30 +48,27 @@ fn Sent.is_listed_for(self, who: Who, now: Moment) -> Bool {
   @sender == who or (who != aunt and @is_for_frame(who, now))
 }
 
-type Device {
+// A partner's place and their frame, with the record of what it has said and been told.
+type Station {
   place: Place,
-  client: TestClient,
+  device: Device,
   paired_at: Moment,
   reported: Map<Text, Moment> = Map(),  // the latest showing of each picture
-  held: List<Text> = [],
   reported_held: List<Text> = [],
-  told: Instructions? = none,           // the last reply that it was sent, even if that was lost
-  to_show: List<ShowingView> = [],      // what's left of the last playlist that reached it
-  history: List<ShowingView> = [],      // what it has finished showing
-  unconfirmed: List<PastShowing> = [],  // It reports these until it gets a reply.
+  told: Instructions? = none,  // the last reply that it was sent, even if that was lost
 }
 
 // When it last became fresh on this side's frame, if it's fresh there at this moment.
-fn Sent.fresh_since(self, side: Side, device: Device, moment: Moment) -> Moment? {
+fn Sent.fresh_since(self, side: Side, station: Station, moment: Moment) -> Moment? {
   if @gift is not none
       or @hearts.any(it => it.side == side)
-      or @anniversary == device.place.clock_at(moment).date() {
+      or @anniversary == station.place.clock_at(moment).date() {
     return none
   }
 
   sent_by_other: List<Moment> = if @sender == side { [] } else { [@at] }
   (sent_by_other + @hearts.map(it => it.at))
-    .filter(it => it > device.paired_at and moment < it + 72h)
+    .filter(it => it > station.paired_at and moment < it + 72h)
     .max()
 }
 
@@ -79,7 +76,7 @@ type World {
   home: Home,
   people: List<Member>,
   logged_in_at: Moment,
-  devices: List<Device> = [],
+  stations: List<Station> = [],
   album: List<Sent> = [],
 }
 
@@ -95,10 +92,10 @@ fn World.new(places: [Place], start: Str) -> World {
   }
 
   for side, place in places {
-    world.devices.push(Device {
+    world.stations.push(Station {
       place,
       paired_at: Clock.now(),
-      client: home.pair(world.people[side]),
+      device: Device { client: home.pair(world.people[side]) },
     })
 
     world.move(side, place)
@@ -141,12 +138,12 @@ fn World.send_favorite(edit self, sender: Who, caption: Text, anniversary: time.
 // Returns none if a surprise like this has to be refused.
 fn World.gift_from(self, sender: Who, named: Side?, clock: WallClock?) -> Gift? {
   now = Clock.now()
-  wakings = @devices.map(it => it.place.next_waking(now))
+  wakings = @stations.map(it => it.place.next_waking(now))
   if named == sender or (sender == aunt and named is none and clock is not none) { return none }
   first_awake = if wakings[0] <= wakings[1] { 0 } else { 1 }
   recipient = named else if sender == aunt { first_awake } else { 1 - sender }
 
-  place = @devices[recipient].place
+  place = @stations[recipient].place
   chosen = if clock is some(asked) { place.moment_at(asked) } else { wakings[recipient] }
   if chosen <= now { return none }
   Gift { recipient, clock: clock else place.clock_at(chosen), chosen, reveal_at: chosen }
@@ -199,7 +196,7 @@ fn World.date_newest(edit self, who: Who, anniversary: time.Date) {
 
 fn World.move(edit self, side: Side, place: Place) {
   expect @people[side].client.put("{@home.path}/hours", place.hours()).status() == 204
-  @devices[side].place = place
+  @stations[side].place = place
   for edit sent in @album {
     if edit sent.gift is some(gift) and gift.recipient == side and Clock.now() < gift.reveal_at {
       gift.reveal_at = max(gift.chosen, place.moment_at(gift.clock))
@@ -208,37 +205,30 @@ fn World.move(edit self, side: Side, place: Place) {
 }
 
 fn World.replace_frame(edit self, side: Side) {
-  (place, paired_at) = (@devices[side].place, Clock.now())
-  @devices[side] = Device { place, paired_at, client: @home.pair(@people[side]) }
+  (place, paired_at) = (@stations[side].place, Clock.now())
+  @stations[side] = Station {
+    place,
+    paired_at,
+    device: Device { client: @home.pair(@people[side]) },
+  }
 }
 
-fn Device.play_until(edit self, now: Moment) {
-  finished = @to_show.filter(it => it.ends_at <= now)
-  @to_show.retain(it => it.ends_at > now)
-  @unconfirmed.append(finished.map(it => PastShowing {
-    picture_id: it.picture_id,
-    at: it.starts_at,
-  }))
+fn Station.play_until(edit self, now: Moment) { @device.play(it => it.ends_at <= now) }
 
-  @history.append(finished)
-}
-
-fn Device.obey(edit self, told: Instructions) {
-  @held.retain(id => not told.discard.has(id))
-  @held.append(told.download.map(it => it.id))
-  @to_show = told.playlist
-  @unconfirmed.clear()
-}
-
-// Reports what has finished since the last check-in, and checks the reply.
+// Reports what has finished since the last reply that reached the frame, and checks this one.
 fn World.check_in(edit self, side: Side, tapped: List<Text> = [], loses_reply: Bool = false) {
-  var device = @devices[side]
+  var station = @stations[side]
   now = Clock.now()
-  device.play_until(now)
-  told = send_report(device.client, Report { held: device.held, shown: device.unconfirmed, tapped })
-  for showing in device.unconfirmed {
-    latest = device.reported.get(showing.picture_id) else showing.at
-    device.reported[showing.picture_id] = max(latest, showing.at)
+  station.play_until(now)
+  told = send_report(station.device.client, Report {
+    held: station.device.held,
+    shown: station.device.unreported,
+    tapped,
+  })
+
+  for showing in station.device.unreported {
+    latest = station.reported.get(showing.picture_id) else showing.at
+    station.reported[showing.picture_id] = max(latest, showing.at)
   }
 
   for edit sent in @album {
@@ -248,18 +238,22 @@ fn World.check_in(edit self, side: Side, tapped: List<Text> = [], loses_reply: B
   }
 
   allowed = @album.filter(it => it.is_for_frame(side, now))
-  showable = allowed.filter(it => device.held.has(it.id))
-  device.reported_held = showable.map(it => it.id)
-  check_downloads(told, device, allowed.map(it => it.id))
-  check_playlist(told, device, @devices[1 - side])
-  check_quarters(told, device, @devices[1 - side])
+  showable = allowed.filter(it => station.device.held.has(it.id))
+  station.reported_held = showable.map(it => it.id)
+  check_downloads(told, station, allowed.map(it => it.id))
+  check_playlist(told, station, @stations[1 - side])
+  check_quarters(told, station, @stations[1 - side])
   check_surprises(told, showable.filter(it => it.gift is not none).map(it => it.id))
-  check_anniversaries(told, device, showable)
-  check_freshness(told, side, device, allowed)
+  check_anniversaries(told, station, showable)
+  check_freshness(told, side, station, allowed)
 
-  if not loses_reply { device.obey(told) }
-  device.told = told
-  @devices[side] = device
+  if not loses_reply {
+    station.device.obey(told)
+    station.device.unreported.clear()
+  }
+
+  station.told = told
+  @stations[side] = station
 }
 
 // ## The checks
@@ -278,7 +272,7 @@ fn World.check_listings(self) {
         == sent.hearts.map(it => Mark { partner_id: @people[it.side].id, at: it.at })
 
       shown = [0, 1].filter_map(side => {
-        Mark { partner_id: @people[side].id, at: try @devices[side].reported.get(sent.id) }
+        Mark { partner_id: @people[side].id, at: try @stations[side].reported.get(sent.id) }
       })
 
       expect listed.last_shown.map(it => it.at) == shown.map(it => it.at).sorted()
@@ -294,25 +288,25 @@ fn World.check_files(self, sent: Sent) {
       == if sent.is_listed_for(who, Clock.now()) { 200 } else { 404 }
   }
 
-  for side, device in @devices {
-    expect device.client.get("/frame/pictures/{sent.id}").status()
+  for side, station in @stations {
+    expect station.device.client.get("/frame/pictures/{sent.id}").status()
       == if sent.is_for_frame(side, Clock.now()) { 200 } else { 404 }
   }
 }
 
-fn check_downloads(told: Instructions, device: Device, allowed: List<Text>) {
+fn check_downloads(told: Instructions, station: Station, allowed: List<Text>) {
   expect told.download.map(it => it.id).sorted()
-    == allowed.filter(id => not device.held.has(id)).sorted()
-  expect told.discard == device.held.filter(id => not allowed.has(id))
+    == allowed.filter(id => not station.device.held.has(id)).sorted()
+  expect told.discard == station.device.held.filter(id => not allowed.has(id))
 }
 
-fn check_playlist(told: Instructions, device: Device, other: Device) {
+fn check_playlist(told: Instructions, station: Station, other: Station) {
   expect told.playlist_ends_at >= told.now + 24h
   for i, showing in told.playlist {
     expect showing.starts_at < showing.ends_at
       and (i == 0 or told.playlist[i - 1].ends_at <= showing.starts_at)
-    expect device.place.is_awake_for(showing.starts_at, showing.ends_at)
-    expect device.reported_held.has(showing.picture_id)
+    expect station.place.is_awake_for(showing.starts_at, showing.ends_at)
+    expect station.reported_held.has(showing.picture_id)
     if not showing.shared { continue }
 
     theirs = other.told else panic("the other frame has never checked in")
@@ -332,14 +326,14 @@ fn waking_quarters(told: Instructions, place: Place) -> List<Moment> {
 }
 
 // No waking quarter is dark, and the frame joins the other wherever it can.
-fn check_quarters(told: Instructions, device: Device, other: Device) {
-  for start in waking_quarters(told, device.place) {
+fn check_quarters(told: Instructions, station: Station, other: Station) {
+  for start in waking_quarters(told, station.place) {
     ours = told.playlist.first_where(it => it.starts_at == start)
-    expect (ours is none) == device.reported_held.is_empty()
+    expect (ours is none) == station.reported_held.is_empty()
 
     theirs = other.told?.playlist.first_where(it => it.starts_at == start) else continue
     if other.place.is_awake_for(start, start + 15m)
-        and [device.reported_held, other.reported_held].all(held => held.has(theirs.picture_id)) {
+        and [station.reported_held, other.reported_held].all(held => held.has(theirs.picture_id)) {
       expect ours?.picture_id == theirs.picture_id and ours?.shared == true
     }
   }
@@ -356,8 +350,8 @@ fn check_surprises(told: Instructions, waiting: List<Text>) {
 }
 
 // `showable` has the pictures that the frame holds and may show. Their dates are all in this year.
-fn check_anniversaries(told: Instructions, device: Device, showable: List<Sent>) {
-  place = device.place
+fn check_anniversaries(told: Instructions, station: Station, showable: List<Sent>) {
+  place = station.place
   for date, quarters in waking_quarters(told, place).group_by(it => place.clock_at(it).date()) {
     due = Set.of(showable.filter(it => it.gift is none and it.anniversary == date).map(it => it.id))
     planned = told.playlist.filter(it => place.clock_at(it.starts_at).date() == date)
@@ -377,24 +371,24 @@ fn check_anniversaries(told: Instructions, device: Device, showable: List<Sent>)
     expect planned.count(it => it.reason == :anniversary) >= places_owed
 
     // None of them is left out while another is repeated.
-    earlier = device.history.filter(it => place.clock_at(it.starts_at).date() == date)
+    earlier = station.device.history.filter(it => place.clock_at(it.starts_at).date() == date)
     come_up = Set.of((earlier + planned).map(it => it.picture_id)).intersection(due)
     expect come_up.size >= min(due.size, places_owed)
   }
 }
 
 // `allowed` has the pictures that the frame may see, oldest first.
-fn check_freshness(told: Instructions, side: Side, device: Device, allowed: List<Sent>) {
+fn check_freshness(told: Instructions, side: Side, station: Station, allowed: List<Sent>) {
   for showing in told.playlist {
     sent = allowed.first_where(it => it.id == showing.picture_id) else panic("it's allowed")
-    is_fresh = sent.fresh_since(side, device, showing.starts_at) is not none
+    is_fresh = sent.fresh_since(side, station, showing.starts_at) is not none
     expect (showing.reason == :new) == (is_fresh and sent.hearts.is_empty())
     expect (showing.reason == :heart) == (is_fresh and not sent.hearts.is_empty())
   }
 
-  wanted = allowed.filter(it => not device.held.has(it.id))
+  wanted = allowed.filter(it => not station.device.held.has(it.id))
   fresh = wanted
-    .filter_map(it => (told.now - try it.fresh_since(side, device, told.now), it.id))
+    .filter_map(it => (told.now - try it.fresh_since(side, station, told.now), it.id))
     .sorted_by(it => it.0)
     .map(it => it.1)
   gifts = wanted.filter(it => it.gift is not none).map(it => it.id)
@@ -405,12 +399,12 @@ fn check_freshness(told: Instructions, side: Side, device: Device, allowed: List
 // What the frames really showed was the same whenever both partners were awake, apart from the
 // last five minutes of a quarter, which each may give to its own new picture.
 fn World.check_screens_agreed(edit self) {
-  for edit device in @devices { device.play_until(Clock.now()) }
-  for side, device in @devices {
-    other = @devices[1 - side]
-    theirs = Set.of(other.history.map(it => (it.starts_at, it.picture_id)))
-    expect device.history.any(it => it.shared)
-    for showing in device.history {
+  for edit station in @stations { station.play_until(Clock.now()) }
+  for side, station in @stations {
+    other = @stations[1 - side]
+    theirs = Set.of(other.device.history.map(it => (it.starts_at, it.picture_id)))
+    expect station.device.history.any(it => it.shared)
+    for showing in station.device.history {
       if showing.reason == :new and showing.starts_at.seconds() % 900 == 600 { continue }
       if other.place.is_awake_for(showing.starts_at, showing.ends_at) {
         expect theirs.has((showing.starts_at, showing.picture_id))
@@ -471,8 +465,8 @@ fn World.take_step(edit self, step: Step) {
     }
     :check_in(side, loses_reply) => @check_in(side, [], loses_reply)
     :tap_everything(side, loses_reply) => @check_in(side, @album.map(it => it.id), loses_reply)
-    :tap_newest(side) => @check_in(side, copy @devices[side].held.last_items(1))
-    :lose_a_picture(side) => _ = @devices[side].held.pop()
+    :tap_newest(side) => @check_in(side, copy @stations[side].device.held.last_items(1))
+    :lose_a_picture(side) => _ = @stations[side].device.held.pop()
     :send(sender) => @send(sender)
     :send_anniversary(sender) => @send(sender, anniversary: time.date(Clock.now() + 12h))
     :send_favorite(sender, caption, has_anniversary) => {
@@ -563,7 +557,7 @@ test "a surprise waits for a time that the clocks skip or repeat, wherever its r
 
     world.move(1, away)
     for _ in 0..2 { world.take_step(:wait_for_reveal) }
-    expect world.devices[1].held.size == 2
+    expect world.stations[1].device.held.size == 2
   })
 }
 
@@ -581,8 +575,8 @@ test "in a week, each frame shows every picture, and the two agree whenever both
       if hour % hours_between_check_ins == 0 { world.check_in(1) }
     }
 
-    for device in world.devices {
-      expect Set.of(device.history.map(it => it.picture_id)).size == 64
+    for station in world.stations {
+      expect Set.of(station.device.history.map(it => it.picture_id)).size == 64
     }
 
     world.check_screens_agreed()
@@ -646,8 +640,8 @@ test "pictures keep coming round, among daily anniversaries and a surprise that'
 
     // At worst, the other frame is stuck with one picture. The other 16 then share four quarters a
     // day, from the eight hours that this one has to itself.
-    world.devices[0].play_until(end)
-    lately = world.devices[0].history.filter(it => it.starts_at > end - day * 4)
+    world.stations[0].play_until(end)
+    lately = world.stations[0].device.history.filter(it => it.starts_at > end - day * 4)
     for sent in world.album { expect lately.any(it => it.picture_id == sent.id) }
   })
 }

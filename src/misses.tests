@@ -1,21 +1,15 @@
 // Frames that don't report all that they're told to show.
-import server/scenarios { TestClient, move_clock }
-import ./check_ins { Report, ShowingView }
+import server/scenarios { move_clock }
+import ./check_ins { Report }
+import ./device { Device, report_of }
 import ./frame { PastShowing }
 import ./helpers { Home, hours_in, new_home, send_report, with_server }
 import ./times { utc }
 
 with scenarios
 
-// Ann's frame. Its pictures are known by letters, in the order that they were added.
-type Device {
-  client: TestClient,
-  held: List<Text>,
-  playlist: List<ShowingView> = [],
-  begun: List<PastShowing> = [],
-}
-
-fn Device.new(home: Home, picture_count: Size) -> Device {
+// Its pictures are known by letters, in the order that they were added.
+fn anns_frame(home: Home, picture_count: Size) -> Device {
   held = List.filled_by(picture_count, _ => home.upload(home.bo))
   Device { client: home.pair(home.ann), held }
 }
@@ -25,31 +19,30 @@ fn Device.letter(self, picture_id: Str) -> Text {
   "ABCDEFGH"[position..position + 1]
 }
 
-fn Device.play(edit self) {
-  for showing in @playlist {
-    if showing.starts_at > Clock.now() { break }
-    @begun.push_unique(PastShowing { picture_id: showing.picture_id, at: showing.starts_at })
-  }
+// Plays up to now, and returns every showing that has ever begun, once each.
+fn Device.all_begun(edit self) -> List<PastShowing> {
+  now = Clock.now()
+  @play(it => it.starts_at <= now)
+  Set.of(@history.map(report_of)).keys()
 }
 
 // Reports every showing that has ever begun of the pictures with these letters.
-fn Device.check_in(edit self, reported: Str = "") {
-  @play()
-  shown = @begun.filter(it => reported.contains(@letter(it.picture_id)))
-  @playlist = send_report(@client, Report { held: @held, shown }).playlist
+fn Device.report_letters(edit self, reported: Str) {
+  begun = @all_begun()
+  _ = @check_in(begun.filter(it => reported.contains(@letter(it.picture_id))))
 }
 
 fn Device.coming(self, count: Size) -> Text {
-  @playlist.first_items(count).map(it => @letter(it.picture_id)).join("")
+  @to_show.first_items(count).map(it => @letter(it.picture_id)).join("")
 }
 
 test "pictures that aren't reported get one more try, and then wait their turn" {
   (reported, expected) = each(("CD", "ABABCDABCD"), ("", "ABABCDCDAB"), ("ABCD", "ABCDABCDAB"))
   with_server(() => {
-    var device = Device(new_home(), 4), screen = ""
+    var device = anns_frame(new_home(), 4), screen = ""
     move_clock(1m)
     for _ in 0..10 {
-      device.check_in(reported)
+      device.report_letters(reported)
       screen += device.coming(1)
       move_clock(15m)
     }
@@ -60,12 +53,12 @@ test "pictures that aren't reported get one more try, and then wait their turn" 
 
 test "a first miss costs nothing, and no showing is missed twice" {
   with_server(() => {
-    var device = Device(new_home(), 4)
+    var device = anns_frame(new_home(), 4)
     move_clock(1m)
-    device.check_in()
+    _ = device.check_in()
     for pause in [30m, 1m] {
       move_clock(pause)
-      device.check_in()
+      _ = device.check_in()
       expect device.coming(5) == "CABDC"
     }
   })
@@ -86,7 +79,7 @@ test "every picture keeps coming round, whichever ones a frame fails to report" 
   set_time_limit(5m)
   with_server(() => {
     home = new_home()
-    var anns = Device(home, 0), reported = ""
+    var anns = anns_frame(home, 0), reported = ""
     for picture in pictures {
       id = match picture.kind {
         :ordinary => home.upload(home.bo)
@@ -104,13 +97,12 @@ test "every picture keeps coming round, whichever ones a frame fails to report" 
     }
 
     while Clock.now() < utc("2027-03-04T00:00") {
-      anns.check_in(reported)
-      if company != :alone { bos.check_in() }
+      anns.report_letters(reported)
+      if company != :alone { _ = bos.check_in() }
       move_clock(minutes * 1m)
     }
 
-    anns.play()
-    lately = anns.begun.filter(it => it.at >= utc("2027-03-03T00:00"))
+    lately = anns.all_begun().filter(it => it.at >= utc("2027-03-03T00:00"))
     for id in anns.held { expect lately.any(it => it.picture_id == id) }
 
     // A miss isn't a tap, so no surprise has reached Bo's frame.
@@ -123,14 +115,12 @@ test "every picture is seen on a frame that's switched on only in the evenings" 
   set_time_limit(5m)
   picture_count = each(50, 60, 100)
   with_server(() => {
-    var device = Device(new_home(), picture_count), seen = Set<Text>()
+    var device = anns_frame(new_home(), picture_count), seen = Set<Text>()
     for evening in 0..20 {
       move_clock(utc("2027-03-01T18:01") + evening * 24h - Clock.now())
-      shown = send_report(device.client, Report { held: device.held }).playlist
-        .first_items(20)
-        .map(it => PastShowing { picture_id: it.picture_id, at: it.starts_at })
+      shown = device.check_in().playlist.first_items(20).map(report_of)
       move_clock(5h)
-      _ = send_report(device.client, Report { held: device.held, shown })
+      _ = device.check_in(shown)
       seen.extend(shown.map(it => it.picture_id))
     }
 
@@ -142,16 +132,15 @@ test "lots don't let files that won't display take over" {
   set_time_limit(5m)
   between_check_ins = each(2h, 24h)
   with_server(() => {
-    var device = Device(new_home(), 70)
+    var device = anns_frame(new_home(), 70)
     good = copy device.held[66..]
     while Clock.now() < utc("2027-03-25T00:00") {
-      device.play()
-      shown = device.begun.filter(it => good.has(it.picture_id))
-      device.playlist = send_report(device.client, Report { held: device.held, shown }).playlist
+      shown = device.all_begun().filter(it => good.has(it.picture_id))
+      _ = device.check_in(shown).playlist
       move_clock(between_check_ins)
     }
 
-    lately = device.begun.filter(it => it.at >= utc("2027-03-19T00:00"))
+    lately = device.history.filter(it => it.starts_at >= utc("2027-03-19T00:00"))
     for id in good { expect lately.any(it => it.picture_id == id) }
   })
 }
@@ -212,17 +201,17 @@ test "that holds over eight days of late reports, by when some pictures are over
 
 fn compare_with_model(visits: [Visit]) {
   with_server(() => {
-    var device = Device(new_home(), 4), history = History {}
-    device.check_in()
+    var device = anns_frame(new_home(), 4), history = History {}
+    var playlist = device.check_in().playlist
     for visit in visits {
       last_check_in = Clock.now()
       move_clock(Int(visit.minutes_later) * 1m)
-      device.play()
-      shown = visit.reports.map(n => device.begun.reversed()[n % device.begun.size])
-      told = send_report(device.client, Report { held: device.held, shown })
+      begun = device.all_begun()
+      shown = visit.reports.map(n => begun.reversed()[n % begun.size])
+      told = device.check_in(shown)
 
       history.reports.extend(shown)
-      for showing in device.playlist {
+      for showing in playlist {
         if last_check_in < showing.ends_at <= told.now
             and history.latest_report(showing.picture_id) < showing.starts_at {
           history.miss(showing.picture_id, showing.starts_at)
@@ -232,7 +221,7 @@ fn compare_with_model(visits: [Visit]) {
       var last_shown = Map.of(device.held, id => (id, history.latest_showing(id)))
       for showing in told.playlist.first_items(4) {
         // The picture on the screen stays there.
-        on_screen = device.playlist.first_where(it => it.starts_at == showing.starts_at)
+        on_screen = playlist.first_where(it => it.starts_at == showing.starts_at)
         lot = device.held.get(lot_at(showing.starts_at))
         longest = device.held.sorted_by(id => last_shown[id])[0]
         expected = if showing.starts_at <= told.now and on_screen is some(it) {
@@ -249,7 +238,7 @@ fn compare_with_model(visits: [Visit]) {
         last_shown[expected] = showing.starts_at
       }
 
-      device.playlist = told.playlist
+      playlist = told.playlist
     }
   })
 }

@@ -1,9 +1,8 @@
 // The older pictures have to keep coming round on Ann's frame, though fresh ones never stop.
 import time
-import server/scenarios { TestClient, move_clock }
-import ./check_ins { Report, ShowingView }
-import ./frame { PastShowing }
-import ./helpers { hours_in, new_home, send_report, with_server }
+import server/scenarios { move_clock }
+import ./device { Device }
+import ./helpers { hours_in, new_home, with_server }
 
 with scenarios
 
@@ -18,16 +17,12 @@ type Life {
   reports_fresh: Bool = true,
 }
 
-// Downloads what's offered, and returns the playlist for the day.
-fn collect(frame: TestClient, held: [Text], shown: List<PastShowing>) -> List<ShowingView> {
-  offered = send_report(frame, Report { held, shown }).download.map(it => it.id)
-  send_report(frame, Report { held: held + offered }).playlist
-}
-
-fn reports_of(playlist: [ShowingView]) -> List<PastShowing> {
-  playlist
-    .filter(it => it.ends_at <= Clock.now())
-    .map(it => PastShowing { picture_id: it.picture_id, at: it.starts_at })
+// Reports the day that has passed, and downloads everything but the older pictures afresh.
+fn start_day(edit device: Device, older: List<Text>, reports_fresh: Bool = true) {
+  device.play(it => it.ends_at <= Clock.now() and (reports_fresh or it.reason != :new))
+  device.held = older
+  _ = device.sync(device.unreported)
+  device.unreported.clear()
 }
 
 // Lives for two weeks, and expects every older picture to be shown in the second.
@@ -39,12 +34,13 @@ fn Life.check(self) {
     expect home.ann.client.put("{home.path}/hours", hours_in("Europe/London", "22:30")).status()
       == 204
     older = List.filled_by(3, _ => home.upload(home.bo))
-    (anns, bos) = (home.pair(home.ann), home.pair(home.bo))
+    var anns = Device { client: home.pair(home.ann) }
+    var bos = Device { client: home.pair(home.bo), held: copy older[..1] }
     if @has_surprise { _ = home.leave_surprise(home.bo) }
 
     // The same picture is dated afresh each day.
     wedding = home.upload(home.ann)
-    var hers = List<ShowingView>(), his = List<ShowingView>(), seen = Set<Text>()
+    var seen = Set<Text>()
     move_clock(18h)
     for day in 0..14 {
       if day % 3 == 0 {
@@ -56,16 +52,10 @@ fn Life.check(self) {
         expect home.ann.client.patch("{home.path}/pictures/{wedding}", body).status() == 204
       }
 
-      if @is_stuck {
-        _ = send_report(bos, Report { held: copy older[..1] })
-      } else {
-        his = collect(bos, older, reports_of(his))
-      }
-
-      hers =
-        collect(anns, older, reports_of(hers.filter(it => @reports_fresh or it.reason != :new)))
-      expect hers.any(it => it.reason == :new) or (@has_surprise and @has_anniversaries)
-      if day >= 7 { seen.extend(hers.map(it => it.picture_id)) }
+      if @is_stuck { _ = bos.check_in() } else { start_day(edit bos, older) }
+      start_day(edit anns, older, @reports_fresh)
+      expect anns.to_show.any(it => it.reason == :new) or (@has_surprise and @has_anniversaries)
+      if day >= 7 { seen.extend(anns.to_show.map(it => it.picture_id)) }
       move_clock(24h)
     }
 

@@ -1,17 +1,19 @@
 // Every picture has to come round on a frame that's off for part of each day.
-import ./habits { Device, Habit, Household }
+import ./device { Device }
+import ./habits { Habit, Household, shown_on }
+import ./helpers { shared_in }
 
 fn Device.expect_all_come_round(self, pictures: [Text], every_days: Int) {
   for from in [0, every_days] {
-    shown = Set.of(@shown_on(from, from + every_days))
+    shown = Set.of(shown_on(self, from, from + every_days))
     expect pictures.count(id => not shown.has(id)) == 0
   }
 }
 
 // Wherever one frame showed a shared picture while the other was on, the other showed the same.
 fn Household.expect_in_step(self) {
-  bos = Map.of(@devices[1].seen, it => (it.starts_at, it.picture_id))
-  shared = @devices[0].seen.filter(it => it.shared)
+  bos = Map.of(@devices[1].history, it => (it.starts_at, it.picture_id))
+  shared = shared_in(@devices[0].history)
   expect shared.all(it => bos.get(it.starts_at) == it.picture_id)
 }
 
@@ -44,7 +46,7 @@ test "so does one that's on for part of the shared hours, and the frames stay in
   home.live(days: 120)
 
   for device in home.devices { device.expect_all_come_round(home.plain, every_days: 60) }
-  expect home.devices[0].seen.size == 120 * 12 and home.devices[0].seen.all(it => it.shared)
+  expect home.devices[0].history.size == 120 * 12 and home.devices[0].history.all(it => it.shared)
   home.expect_in_step()
 }
 
