@@ -12,7 +12,7 @@
 9. A picture has my heart only if my own frame tapped it when it could see it, and reporting a tap again changes nothing.
 10. Sending the same file to the collection twice adds one picture at most, even if both arrive at once. The repeat changes nothing but a missing caption or anniversary, and a missing or damaged file.
 11. When my upload is first answered with 200 or 201, the couple has a good copy of that photo.
-12. Deleting always works, however full the server's memory is, apart from the two limits of a small server that README.md gives.
+12. Deleting always works, however full the server's memory is, apart from the two limits of a small server under "Running a server" in README.md.
 
 ## Other rules
 ### Playlists
@@ -54,7 +54,7 @@
 - A frame needn't still hold a picture to give it a heart.
 - A partner's hearts don't return if they leave and rejoin.
 - The sender of a waiting surprise sees when it was shown.
-- `last_shown` dates a showing as it counts for rotation, and doesn't list misses. Whether a showing is too early to be listed goes by whole minutes, and one that is still counts for rotation.
+- `last_shown` dates a showing as it counts for rotation, and doesn't list misses. Whether a showing is too early to be listed goes by whole minutes. It counts for rotation either way.
 
 ### Fresh pictures
 - A frame from before there were hearts counts as paired long ago.
@@ -70,13 +70,8 @@
 ### People
 - A login lasts 30 days. A frame's key doesn't expire.
 - Quiet hours are one stretch a day, in whole minutes, and can't be empty.
-- A relative sees the couple's people and their hours, but only the pictures that they sent themselves.
+- A relative sees the couple's people and their hours.
 - Only partners invite, and neither can remove the other. An invitation ends when its sender leaves.
 - When someone leaves or deletes their account, what they gave to the collection stays. Their frame's key and the invitations that they sent end at once. Surprises for them are deleted, and so are theirs that aren't revealed yet.
 - A partner's hearts and the surprises for them have gone by the reply to leaving, and shortly after the reply to deleting an account. Until then, their accepting a new invitation gets 503.
 - When the last partner leaves, the couple and all its pictures are deleted.
-
-### Limits
-- A picture may have 20 MiB, and a caption 200 characters. Each sender may store 10 GiB in each couple.
-- A collection takes no more uploads at 5,000 pictures. A repeat still gets its 200, as it does once its sender has stored their 10 GiB. Each sender may have 50 surprises waiting in a couple.
-- A couple may have 100 people and invitations, and a member may belong to 50 couples.
